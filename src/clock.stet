@@ -1,0 +1,29 @@
+// Times of day, for an evening that may run past midnight.
+import time
+
+const seconds_per_day = 86_400
+
+// Seconds since the midnight before the match. Times on the next morning are above 24 hours.
+pub type Time = Int where 0 <= it < 2 * seconds_per_day
+
+// A time of day that's earlier than `day_start` belongs to the next morning.
+pub fn place(time_of_day: time.TimeOfDay, day_start: time.TimeOfDay) -> Time {
+  seconds = time_of_day.ms_since_midnight() / 1000
+  if seconds < day_start.ms_since_midnight() / 1000 { seconds + seconds_per_day } else { seconds }
+}
+
+// Writes a time as HH:MM.
+pub fn minute_text(at: Int) -> Text {
+  minutes = at.floor_mod(seconds_per_day) / 60
+  "{(minutes / 60).zero_pad(2)}:{(minutes % 60).zero_pad(2)}"
+}
+
+// Writes a time as HH:MM:SS.
+pub fn second_text(at: Int) -> Text { "{minute_text(at)}:{at.floor_mod(60).zero_pad(2)}" }
+
+test second_text {
+  0      => "00:00:00"
+  79_265 => "22:01:05"
+  87_000 => "00:10:00"
+  -60    => "23:59:00"
+}

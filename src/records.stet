@@ -1,0 +1,97 @@
+// Reads the three CSV files, checks each row, and sorts the rows into pens.
+import csv
+import time
+import ./clock { Time }
+
+// No counter or bus comes near this limit, so a larger number is a mistake in the file.
+pub type Headcount = Int where 0 <= it <= 1_000_000
+
+// The people who were counted in during the minute that starts at `minute`.
+pub data Count { minute: Time, people: Headcount }
+
+// One visit of a bus to a pen.
+pub data Bus { arrived: Time, loading: Time, departed: Time, boarded: Headcount }
+  where arrived <= loading <= departed
+
+// All that was recorded at one pen, in no particular order.
+pub data Pen {
+  name: Text,
+  counts: List<Count> = [],
+  buses: List<Bus> = [],
+  seen_empty: List<Time> = [],
+}
+
+pub data BadRow { line: Int, problem: Problem }
+
+pub table Problem | message: Str {
+  blank_pen       | "the pen has no name"
+  unknown_pen     | "the counts don't name this pen"
+  partial_minute  | "a count's time has to be the start of a minute"
+  out_of_order    | "a bus has to arrive, start loading and depart in that order"
+}
+
+BadRow is Shown {
+  fn text(self) -> Text { "line {@line}: {@problem.message}" }
+}
+
+data CountRow { pen: Text, time: time.TimeOfDay, count: Headcount }
+CountRow is csv.Csv
+
+data BusRow {
+  pen: Text,
+  arrived: time.TimeOfDay,
+  loading: time.TimeOfDay?,
+  departed: time.TimeOfDay,
+  boarded: Headcount,
+}
+
+BusRow is csv.Csv
+
+data SightingRow { pen: Text, time: time.TimeOfDay }
+SightingRow is csv.Csv
+
+const cells = csv.RecordOptions { trim_cells: true, allow_missing: ["loading"] }
+
+pub type Records { day_start: time.TimeOfDay, pub readonly pens: Map<Text, Pen> }
+
+pub fn Records.new(day_start: time.TimeOfDay) -> Records { Records { day_start, pens: Map() } }
+
+// The counts come first, since they say which pens there are.
+pub fn Records.add_counts(edit self, text: Str) {
+  var reader = csv.named_reader(text, ',')
+  while reader.next() {
+    row = reader.decode<CountRow>(cells)
+    minute = clock.place(row.time, @day_start)
+    if row.pen.is_empty() { fail BadRow { line: reader.line, problem: :blank_pen } }
+    if minute % 60 != 0 { fail BadRow { line: reader.line, problem: :partial_minute } }
+
+    edit pen = @pens.get_or_insert(row.pen, Pen { name: row.pen })
+    pen.counts.push(Count { minute, people: row.count })
+  }
+}
+
+pub fn Records.add_buses(edit self, text: Str) {
+  var reader = csv.named_reader(text, ',')
+  while reader.next() {
+    row = reader.decode<BusRow>(cells)
+    arrived = clock.place(row.arrived, @day_start)
+    loading = clock.place(row.loading else row.arrived, @day_start)
+    departed = clock.place(row.departed, @day_start)
+    if not (arrived <= loading <= departed) {
+      fail BadRow { line: reader.line, problem: :out_of_order }
+    }
+
+    edit pen = @pens.get(row.pen) else fail BadRow { line: reader.line, problem: :unknown_pen }
+    pen.buses.push(Bus { arrived, loading, departed, boarded: row.boarded })
+  }
+}
+
+pub fn Records.add_sightings(edit self, text: Str) {
+  var reader = csv.named_reader(text, ',')
+  while reader.next() {
+    row = reader.decode<SightingRow>(cells)
+    at = clock.place(row.time, @day_start)
+    edit pen = @pens.get(row.pen) else fail BadRow { line: reader.line, problem: :unknown_pen }
+    pen.seen_empty.push(at)
+  }
+}

@@ -1,0 +1,50 @@
+fn with_counts(rows: Str) -> Records {
+  var records = Records(time.TimeOfDay { hour: 4, minute: 0, second: 0, ms: 0 })
+  records.add_counts("pen,time,count\n{rows}")
+  records
+}
+
+fn with_buses(rows: Str) -> Records {
+  var records = with_counts("North,22:00,5")
+  records.add_buses("pen,arrived,loading,departed,boarded\n{rows}")
+  records
+}
+
+test "rows are sorted into pens, and the night runs past midnight" {
+  var records = with_counts("North,23:59,5\nSouth,04:00,1\n North , 00:00 , 7\n")
+  records.add_buses("bus,boarded,pen,departed,arrived\nX1,12,North,00:01:30,23:59\n")
+  records.add_sightings("pen,time\nNorth,03:59:59\n")
+
+  expect records.pens.keys() == ["North", "South"]
+  expect records.pens.get("South")?.counts == [Count { minute: 14_400, people: 1 }]
+  expect records.pens.get("North") == Pen {
+    name: "North",
+    counts: [Count { minute: 86_340, people: 5 }, Count { minute: 86_400, people: 7 }],
+    buses: [Bus { arrived: 86_340, loading: 86_340, departed: 86_490, boarded: 12 }],
+    seen_empty: [100_799],
+  }
+}
+
+test "a bus with no loading time loads as soon as it arrives" {
+  records = with_buses("North,22:00,,22:05,5\nNorth,22:00,22:01,22:05,5")
+  pen = records.pens.get("North") else panic("it has a count")
+  expect pen.buses.map(bus => bus.loading - bus.arrived) == [0, 60]
+}
+
+test "a row that can't be right is refused, with its line" {
+  expect with_counts("North,22:00,1\n,22:01,1") fails BadRow { line: 3, problem: :blank_pen }
+  expect with_counts("North,22:00:30,1") fails BadRow { line: 2, problem: :partial_minute }
+  expect with_counts(
+    "North,{each("22:00,-1", "22:00,1.5", "22:00,1000001", "25:00,1", ",1")}"
+  ) fails csv.RecordError { line: 2, .. }
+  expect with_buses("Nrth,22:00,,22:05,5") fails BadRow { line: 2, problem: :unknown_pen }
+  expect with_buses(
+    "North,{each("22:06,,22:05", "22:01,22:00,22:05", "22:00,22:06,22:05")},5"
+  ) fails BadRow { line: 2, problem: :out_of_order }
+
+  var records = with_counts("North,22:00,5")
+  expect records.add_sightings("pen,time\nSouth,22:00") fails BadRow {
+    line: 2,
+    problem: :unknown_pen,
+  }
+}
