@@ -1,0 +1,139 @@
+// What one pen's records say about each second of the evening, before any correction.
+import ./records { Bus, Count, Pen }
+
+// What stood at the pen. `bus_waiting` means that a bus had arrived, but none was loading.
+pub type Stand = no_bus | bus_waiting | bus_loading
+
+// The records at one instant. The numbers of people are running totals, and the last three say how
+// many had boarded: at least `departed`, at most `boardable`, and about `paced`.
+pub data Tick {
+  counted: Int,
+  departed: Int,      // people on the buses that have left
+  paced: Int,         // the same, and a steady share of each load that's being boarded
+  boardable: Int,     // the same, and all of each load that's being boarded
+  loading_ends: Int,  // when the buses that are loading will all have left, or now if there's none
+  stand: Stand,       // during the second that ends at this instant
+  is_seen_empty: Bool,
+}
+
+// There's a tick for each second from `start`, for a whole number of minutes, and at both ends.
+pub type Timeline { pub readonly start: Int, pub readonly ticks: List<Tick> }
+  claim @ticks.size % 60 == 1
+  claim @ticks[0].counted == 0 and @ticks[0].boardable == 0
+  claim every tick in @ticks { 0 <= tick.departed <= tick.paced <= tick.boardable }
+  claim every early in 0..@ticks.size {
+    every late in early..@ticks.size { precedes(@ticks[early], @ticks[late]) }
+  }
+
+pub spec fn precedes(early: Tick, late: Tick) -> Bool {
+  early.counted <= late.counted
+    and early.departed <= late.departed
+    and early.boardable <= late.boardable
+}
+
+// A minute's people are spread evenly over it.
+fn counted_by(count: Count, at: Int) -> Int {
+  if at <= count.minute { return 0 }
+  if at >= count.minute + 60 { return count.people }
+  (count.people * (at - count.minute) + 30) / 60
+}
+
+fn is_loading(bus: Bus, at: Int) -> Bool { bus.loading < at < bus.departed }
+
+fn departed_by(bus: Bus, at: Int) -> Int {
+  if bus.departed <= at { bus.boarded } else { 0 }
+}
+
+fn boardable_by(bus: Bus, at: Int) -> Int {
+  if is_loading(bus, at) { bus.boarded } else { departed_by(bus, at) }
+}
+
+fn paced_by(bus: Bus, at: Int) -> Int {
+  claim departed_by(bus, at) <= result <= boardable_by(bus, at)
+
+  if not is_loading(bus, at) { return departed_by(bus, at) }
+  bus.boarded * (at - bus.loading) / (bus.departed - bus.loading)
+}
+
+// Describes the second that ends at `at`.
+fn stand_before(buses: [Bus], at: Int) -> Stand {
+  if buses.any(bus => bus.loading < at <= bus.departed) { return :bus_loading }
+  if buses.any(bus => bus.arrived < at <= bus.departed) { return :bus_waiting }
+  :no_bus
+}
+
+// Says that a tick is true to the records.
+pub spec fn describes(tick: Tick, pen: Pen, at: Int) -> Bool {
+  tick.departed == pen.buses.sum(bus => if bus.departed <= at { bus.boarded } else { 0 })
+    and tick.boardable
+      == pen.buses.sum(bus => if bus.loading < at or bus.departed <= at { bus.boarded } else { 0 })
+    and (tick.stand == :no_bus)
+      == (every bus in pen.buses { at <= bus.arrived or bus.departed < at })
+    and tick.is_seen_empty == pen.seen_empty.any(seen => seen == at)
+}
+
+spec fn counted_before(pen: Pen, at: Int) -> Int { pen.counts.sum(count => counted_by(count, at)) }
+
+proof fn totals_only_grow(pen: Pen, early: Tick, early_at: Int, late: Tick, late_at: Int) {
+  require early_at <= late_at, describes(early, pen, early_at), describes(late, pen, late_at)
+  require early.counted == counted_before(pen, early_at)
+  require late.counted == counted_before(pen, late_at)
+  claim precedes(early, late)
+}
+
+fn tick_at(pen: Pen, at: Int) -> Tick {
+  claim describes(result, pen, at)
+  claim result.counted == counted_before(pen, at)
+  claim 0 <= result.departed <= result.paced <= result.boardable
+
+  Tick {
+    counted: pen.counts.sum(count => counted_by(count, at)),
+    departed: pen.buses.sum(bus => departed_by(bus, at)),
+    paced: pen.buses.sum(bus => paced_by(bus, at)),
+    boardable: pen.buses.sum(bus => boardable_by(bus, at)),
+    loading_ends: pen.buses.filter(bus => is_loading(bus, at)).map(bus => bus.departed).max()
+      else at,
+    stand: stand_before(pen.buses, at),
+    is_seen_empty: pen.seen_empty.any(seen => seen == at),
+  }
+}
+
+// Returns the whole minutes that hold all of a pen's records. Nobody has entered or left by the
+// start, so a bus that leaves as it arrives needs the second before.
+fn span(pen: Pen) -> (Int, Int) {
+  claim result.0 <= result.1 and result.0 % 60 == 0 and result.1 % 60 == 0
+  claim every count in pen.counts { result.0 <= count.minute and count.minute + 60 <= result.1 }
+  claim every bus in pen.buses {
+    result.0 <= bus.arrived and result.0 < bus.departed <= result.1
+  }
+
+  claim every at in pen.seen_empty { result.0 <= at <= result.1 }
+
+  starts: List<Int> = pen.counts.map(count => Int(count.minute))
+    + pen.buses.map(bus => min(bus.arrived, bus.departed - 1))
+    + pen.seen_empty.map(at => Int(at))
+  ends: List<Int> = pen.counts.map(count => count.minute + 60)
+    + pen.buses.map(bus => Int(bus.departed))
+    + pen.seen_empty.map(at => Int(at))
+  (some(first), some(last)) = (starts.min(), ends.max()) else return (0, 0)
+  (first.floor_div(60) * 60, last.ceil_div(60) * 60)
+}
+
+pub fn Timeline.of(pen: Pen) -> Timeline {
+  claim every i, tick in result.ticks { describes(tick, pen, result.start + i) }
+
+  // No record falls outside the timeline.
+  claim result.ticks[result.ticks.size - 1].counted == pen.counts.sum(count => count.people)
+  claim result.ticks[result.ticks.size - 1].departed == pen.buses.sum(bus => bus.boarded)
+  claim every at in pen.seen_empty { 0 <= at - result.start < result.ticks.size }
+
+  (start, end) = span(pen)
+  ticks = List.filled_by(end - start + 1, i => tick_at(pen, start + i))
+  prove every early in 0..ticks.size {
+    every late in early..ticks.size { precedes(ticks[early], ticks[late]) }
+  } by {
+    totals_only_grow(pen, ticks[early], start + early, ticks[late], start + late)
+  }
+
+  Timeline { start, ticks }
+}

@@ -1,0 +1,24 @@
+import ./samples { bus, pen }
+
+test "a minute's count is spread over that minute" {
+  timeline = Timeline.of(pen([120, 1]))
+  expect timeline.ticks.size == 121
+  expect [0, 1, 30, 60, 89, 90, 120].map(i => timeline.ticks[i].counted)
+    == [0, 2, 60, 120, 120, 121, 121]
+}
+
+test "a bus waits, loads at a steady pace and leaves" {
+  ticks = Timeline.of(pen([0], [Bus { arrived: 10, loading: 20, departed: 40, boarded: 60 }])).ticks
+  expect [10, 11, 20, 21, 40, 41].map(i => ticks[i].stand)
+    == [:no_bus, :bus_waiting, :bus_waiting, :bus_loading, :bus_loading, :no_bus]
+  expect [20, 25, 40].map(i => (ticks[i].departed, ticks[i].paced, ticks[i].boardable))
+    == [(0, 0, 0), (0, 15, 60), (60, 60, 60)]
+  expect [20, 25, 50].map(i => ticks[i].loading_ends) == [20, 40, 50]
+}
+
+test "the timeline takes whole minutes, and starts before the first departure" {
+  timeline = Timeline.of(pen([5], [bus(0, 0, 3)], [61]))
+  expect timeline.start == -60 and timeline.ticks.size == 181
+  expect timeline.ticks[59].departed == 0 and timeline.ticks[60].departed == 3
+  expect timeline.ticks.find_where(tick => tick.is_seen_empty) == 121
+}
