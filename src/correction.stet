@@ -1,0 +1,152 @@
+// Corrects the counter, so that it agrees with the buses and with what the stewards saw.
+import ./timeline { Tick, Timeline }
+
+// The time up to a sighting of the empty pen, from the one before or from the start.
+pub data Stretch { from: Int, to: Int, counted: Int, corrected: Int }
+
+// A departure that took more people than had entered, and how many were missing. Before a sighting
+// they're moved up from later in the stretch. After the last one there's no total to keep to, so
+// they're added.
+pub data TopUp { at: Int, people: Int, is_added: Bool }
+
+// `arrived` has a running total for each tick.
+pub data Correction { arrived: List<Int>, stretches: List<Stretch>, top_ups: List<TopUp> }
+
+pub spec fn is_running_total(totals: [Int]) -> Bool {
+  totals.size > 0 and totals[0] == 0 and every early in 0..totals.size {
+    every late in early..totals.size { totals[early] <= totals[late] }
+  }
+}
+
+// If the pen was seen empty, everyone who had entered by then was on a bus.
+spec fn agrees_with_sighting(entered: Int, tick: Tick) -> Bool {
+  not tick.is_seen_empty or tick.departed <= entered <= tick.boardable
+}
+
+// Returns `part / whole` of `people`, to the nearest person, or nobody if `whole` is 0.
+fn share(people: Int, part: Int, whole: Int) -> Int {
+  require 0 <= people, 0 <= part <= whole
+  claim 0 <= result <= people
+  claim if whole > 0 and people == whole { result == part }
+
+  if whole == 0 { return 0 }
+  people.mul_div(part, whole, :half_up) else panic("a share is no more than the whole")
+}
+
+// Returns how many people had entered by the sighting at tick `to`, given those by tick `from`.
+//
+// With no bus loading, that's exactly the people who have left. Otherwise the records don't say how
+// much of the load was already aboard. So we believe the counter as far as the buses allow, after
+// raising it by the share that it must have missed by the time that those buses left.
+fn entered_by_sighting(timeline: Timeline, from: Int, to: Int, entered_before: Int) -> Int {
+  require 0 <= from < to < timeline.ticks.size
+  require 0 <= entered_before <= timeline.ticks[from].boardable
+  claim entered_before <= result
+  claim timeline.ticks[to].departed <= result <= timeline.ticks[to].boardable
+
+  first = timeline.ticks[from]
+  sighting = timeline.ticks[to]
+  all_gone = timeline.ticks[sighting.loading_ends - timeline.start]
+  counted = sighting.counted - first.counted
+  carried = max(all_gone.departed - entered_before, 0)
+  raised = share(carried, counted, all_gone.counted - first.counted)
+  (entered_before + max(counted, raised)).clamp(sighting.departed, sighting.boardable)
+}
+
+// Scales the count in each stretch to the people who must have entered, since a counter misses more
+// people when more are passing. After the last sighting, the count stands as it is.
+fn scaled_counts(timeline: Timeline) -> List<Int> {
+  claim result.size == timeline.ticks.size and is_running_total(result)
+  claim every i, tick in timeline.ticks { agrees_with_sighting(result[i], tick) }
+
+  ticks = timeline.ticks
+  var scaled: List<Int> = [0]
+  for to in 1..ticks.size {
+    invariant is_running_total(scaled) and scaled.size <= to
+    invariant scaled[scaled.size - 1] <= ticks[scaled.size - 1].boardable
+    invariant every i in 0..scaled.size { agrees_with_sighting(scaled[i], ticks[i]) }
+    invariant every i in scaled.size..to { not ticks[i].is_seen_empty }
+
+    if not ticks[to].is_seen_empty { continue }
+    from = scaled.size - 1
+    entered = entered_by_sighting(timeline, from, to, scaled[from])
+    scaled.append(scaled_stretch(ticks[from..to + 1], scaled[from], entered))
+  }
+
+  last = scaled.size - 1
+  uncounted = scaled[last] - ticks[last].counted
+  scaled + ticks[last + 1..].map(tick => tick.counted + uncounted)
+}
+
+// Returns the running totals for all but the first of a stretch's ticks. They rise from `before` to
+// `after`, in step with the count.
+fn scaled_stretch(ticks: [Tick], before: Int, after: Int) -> List<Int> {
+  require ticks.size >= 2, before <= after
+  proved require every early in 0..ticks.size {
+    every late in early..ticks.size { ticks[early].counted <= ticks[late].counted }
+  }
+
+  claim result.size == ticks.size - 1 and result[result.size - 1] == after
+  claim every total in result { before <= total <= after }
+  claim every early in 0..result.size {
+    every late in early..result.size { result[early] <= result[late] }
+  }
+
+  counted = ticks[ticks.size - 1].counted - ticks[0].counted
+  within = ticks[1..ticks.size - 1].map(
+    tick => before + share(after - before, tick.counted - ticks[0].counted, counted)
+  )
+  within + [after]
+}
+
+fn stretches(timeline: Timeline, arrived: [Int]) -> List<Stretch> {
+  var found = List<Stretch>(), from = 0
+  for to in 1..timeline.ticks.size {
+    if not timeline.ticks[to].is_seen_empty { continue }
+    found.push(Stretch {
+      from: timeline.start + from,
+      to: timeline.start + to,
+      counted: timeline.ticks[to].counted - timeline.ticks[from].counted,
+      corrected: arrived[to] - arrived[from],
+    })
+
+    from = to
+  }
+
+  found
+}
+
+pub fn correct(timeline: Timeline) -> Correction {
+  claim result.arrived.size == timeline.ticks.size and is_running_total(result.arrived)
+  claim every i, tick in timeline.ticks {
+    tick.departed <= result.arrived[i] and agrees_with_sighting(result.arrived[i], tick)
+  }
+
+  ticks = timeline.ticks
+  scaled = scaled_counts(timeline)
+  last_sighting = ticks.find_last_where(tick => tick.is_seen_empty) else 0
+  var arrived: List<Int> = [0], top_ups = List<TopUp>()
+  for i in 1..ticks.size {
+    invariant arrived.size == i and is_running_total(arrived)
+    invariant every j in 0..i { ticks[j].departed <= arrived[j] }
+    invariant every j in 0..i {
+      if j <= last_sighting { arrived[j] == max(scaled[j], ticks[j].departed) }
+    }
+
+    is_added = i > last_sighting
+    expected = if is_added {
+      arrived[i - 1] + scaled[i] - scaled[i - 1]
+    } else {
+      max(arrived[i - 1], scaled[i])
+    }
+
+    missing = ticks[i].departed - expected
+    if missing > 0 {
+      top_ups.push(TopUp { at: timeline.start + i, people: missing, is_added })
+    }
+
+    arrived.push(max(expected, ticks[i].departed))
+  }
+
+  Correction { stretches: stretches(timeline, arrived), arrived, top_ups }
+}
