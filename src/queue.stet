@@ -1,0 +1,150 @@
+// The reconstructed queue at one pen.
+import ./correction { Stretch, TopUp }
+import ./records { Pen }
+import ./timeline { Stand, Tick, Timeline }
+
+// The running totals at one instant, and what stood at the pen during the second before it.
+pub data State { counted: Int, arrived: Int, boarded: Int, departed: Int, stand: Stand }
+
+pub fn State.waiting(self) -> Int { @arrived - @boarded }
+
+// There's a state for each second from `start`, for a whole number of minutes, and at both ends.
+pub type Queue {
+  pub readonly start: Int,
+  pub readonly states: List<State>,
+  pub readonly stretches: List<Stretch>,
+  pub readonly top_ups: List<TopUp>,
+}
+  claim @states.size % 60 == 1
+  claim @states[0].counted == 0 and @states[0].arrived == 0
+
+  // The queue is never negative, and nobody leaves without boarding.
+  claim every state in @states { 0 <= state.departed <= state.boarded <= state.arrived }
+  claim every early in 0..@states.size {
+    every late in early..@states.size { precedes(@states[early], @states[late]) }
+  }
+
+pub spec fn precedes(early: State, late: State) -> Bool {
+  early.arrived <= late.arrived
+    and early.boarded <= late.boarded
+    and early.departed <= late.departed
+}
+
+// Says that a state agrees with all that the bus records and the stewards say of that instant.
+pub spec fn is_true_to(state: State, pen: Pen, at: Int) -> Bool {
+  state.departed == pen.buses.sum(bus => if bus.departed <= at { bus.boarded } else { 0 })
+    and state.boarded
+      <= pen.buses.sum(bus => if bus.loading < at or bus.departed <= at { bus.boarded } else { 0 })
+    and (state.stand == :no_bus)
+      == (every bus in pen.buses { at <= bus.arrived or bus.departed < at })
+    and (state.arrived == state.boarded or not pen.seen_empty.any(seen => seen == at))
+}
+
+// A bus loads at a steady pace, unless it runs out of people, or a steward saw that they were all
+// aboard sooner.
+fn boarded_by(tick: Tick, arrived: Int, boarded_before: Int) -> Int {
+  if tick.is_seen_empty { arrived } else { max(boarded_before, min(tick.paced, arrived)) }
+}
+
+spec fn follows(state: State, tick: Tick, arrived: Int) -> Bool {
+  state.counted == tick.counted
+    and state.departed == tick.departed
+    and state.stand == tick.stand
+    and state.arrived == arrived
+    and tick.departed <= state.boarded <= min(tick.boardable, arrived)
+    and (state.boarded == arrived or not tick.is_seen_empty)
+}
+
+pub fn Queue.of(pen: Pen) -> Queue {
+  claim every i, state in result.states { is_true_to(state, pen, result.start + i) }
+
+  // No record is left out.
+  claim result.last().counted == pen.counts.sum(count => count.people)
+  claim result.last().boarded == pen.buses.sum(bus => bus.boarded)
+  claim every at in pen.seen_empty { 0 <= at - result.start < result.states.size }
+
+  recorded = Timeline.of(pen)
+  corrected = correction.correct(recorded)
+  var states = List<State>(), boarded = 0
+  for i, tick in recorded.ticks {
+    invariant states.size == i and boarded == if i == 0 { 0 } else { states[i - 1].boarded }
+    invariant every j in 0..i { follows(states[j], recorded.ticks[j], corrected.arrived[j]) }
+    invariant every early in 0..i {
+      every late in early..i { states[early].boarded <= states[late].boarded }
+    }
+
+    arrived = corrected.arrived[i]
+    boarded = boarded_by(tick, arrived, boarded)
+    states.push(State {
+      counted: tick.counted,
+      arrived,
+      boarded,
+      departed: tick.departed,
+      stand: tick.stand,
+    })
+  }
+
+  Queue {
+    start: recorded.start,
+    states,
+    stretches: corrected.stretches,
+    top_ups: corrected.top_ups,
+  }
+}
+
+pub fn Queue.last(self) -> State { @states[@states.size - 1] }
+
+pub fn Queue.end(self) -> Int { @start + @states.size - 1 }
+
+// What happened in the minute from `start`, and how many people were waiting at its end.
+pub data Minute {
+  start: Int,
+  counted: Int,
+  correction: Int,
+  arrived: Int,
+  boarded: Int,
+  waiting: Int,
+  seconds_without_bus: Int,
+}
+
+pub fn Queue.minutes(self) -> List<Minute> {
+  claim result.size * 60 + 1 == @states.size
+  claim every minute in result {
+    minute.counted + minute.correction == minute.arrived
+      and minute.arrived >= 0
+      and minute.boarded >= 0
+      and minute.waiting >= 0
+  }
+
+  // At the end of each minute, everyone who has arrived has boarded or is waiting.
+  claim every i in 0..result.size {
+    result[..i + 1].sum(minute => minute.arrived)
+      == result[..i + 1].sum(minute => minute.boarded) + result[i].waiting
+  }
+
+  claim result.sum(minute => minute.counted) == @last().counted
+  claim result.sum(minute => minute.boarded) == @last().boarded
+
+  var minutes = List<Minute>()
+  for i in 0..@states.size / 60 {
+    invariant minutes.sum(minute => minute.counted) == @states[i * 60].counted
+    invariant minutes.sum(minute => minute.arrived) == @states[i * 60].arrived
+    invariant minutes.sum(minute => minute.boarded) == @states[i * 60].boarded
+
+    before = @states[i * 60]
+    after = @states[i * 60 + 60]
+    counted = after.counted - before.counted
+    arrived = after.arrived - before.arrived
+    minutes.push(Minute {
+      start: @start + i * 60,
+      counted,
+      correction: arrived - counted,
+      arrived,
+      boarded: after.boarded - before.boarded,
+      waiting: after.waiting(),
+      seconds_without_bus: @states[i * 60 + 1..i * 60 + 61].count(state => state.stand == :no_bus),
+    })
+  }
+
+  minutes
+}

@@ -1,0 +1,30 @@
+import ./samples { bus, pen }
+
+fn queue_lengths(recorded: Pen) -> List<Int> {
+  Queue.of(recorded).minutes().map(minute => minute.waiting)
+}
+
+test "the queue falls steadily while a bus loads" {
+  expect queue_lengths(pen([90], [bus(120, 300, 60)])) == [90, 90, 70, 50, 30]
+}
+
+test "a bus that stands before anyone comes loads nobody early" {
+  minutes = Queue.of(pen([0, 0, 30], [bus(0, 180, 30)])).minutes()
+  expect minutes.map(minute => (minute.correction, minute.boarded)) == [(0, 0), (0, 0), (0, 30)]
+}
+
+test "a pen that's seen empty during loading stays empty" {
+  expect queue_lengths(pen([40], [bus(60, 300, 40)], [180])) == [40, 30, 0, 0, 0]
+}
+
+test "a minute shows its count, its correction and its time without a bus" {
+  expect Queue.of(pen([50], [bus(45, 120, 75)], [120])).minutes()[0] == Minute {
+    start: 0,
+    counted: 50,
+    correction: 25,
+    arrived: 75,
+    boarded: 15,
+    waiting: 60,
+    seconds_without_bus: 45,
+  }
+}
