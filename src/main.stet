@@ -5,6 +5,7 @@ import io
 import system
 import time
 import ./records { Records }
+import ./report
 
 // Reconstructs the shuttle queues after a match, from three CSV files.
 data Options {
@@ -48,7 +49,8 @@ fn run(options: Options) {
     fail Failure { trouble: :bad_records, message: "{options.counts.path()}: there are no counts" }
   }
 
-  io.with_stdout(add => for name, _ in recorded.pens { add("Pen {name}\n") }) catch e {
+  text = recorded.pens.map((_, pen) => report.for_pen(pen)).join("\n\n")
+  io.with_stdout(add => add(text)) catch e {
     fail Failure { trouble: :output_lost, message: "the report is incomplete: {e.text()}" }
   }
 }

@@ -5,6 +5,25 @@ const counts = "pen,time,count\nNorth,22:00,60\nNorth,22:01,30\n"
 const buses = "pen,arrived,loading,departed,boarded\nNorth,22:02,22:02:30,22:04,100\n"
 const empty = "pen,time\nNorth,22:04\n"
 
+const short_report = """
+  Pen North, 22:00 to 22:04
+    Counted 90, corrected by +10.
+    Arrived 100 = 100 boarded on 1 bus + 0 still waiting.
+    The longest queue was 100 people, at 22:01:59.
+
+  Corrections
+    From      Seen empty  Counted  Correction  Arrived
+    22:00:00    22:04:00       90         +10      100
+
+  By minute, with the queue at the end of each
+    Minute  Counted  Correction  Arrived  Boarded  No bus  Queue
+    22:00        60          +7       67        0    1:00     67  #################
+    22:01        30          +3       33        0    1:00    100  ########################
+    22:02         0           0        0       33    0:00     67  #################
+    22:03         0           0        0       67    0:00      0
+
+  """
+
 fn with_tool(scene: fn()) {
   files: [(Str, [u8])] = [("counts", counts), ("buses", buses), ("empty", empty)]
   scenarios.run(main, autostart: false, files: files, scene)
@@ -14,9 +33,9 @@ fn refusal(exit_code: u8, message: Str) -> CommandResult {
   CommandResult { exit_code, stderr: "shuttle-queue: {message}\n" }
 }
 
-test "the report names each pen" with scenarios {
+test "the whole report on a short evening" with scenarios {
   with_tool(() => {
-    expect run_command("counts buses empty") == CommandResult { stdout: "Pen North\n" }
+    expect run_command("counts buses empty") == CommandResult { stdout: short_report }
   })
 }
 

@@ -96,6 +96,11 @@ pub fn Queue.last(self) -> State { @states[@states.size - 1] }
 
 pub fn Queue.end(self) -> Int { @start + @states.size - 1 }
 
+// Returns the position of the first state with the longest queue.
+pub fn Queue.peak(self) -> Int {
+  @states.find_min_by(state => -state.waiting()) else panic("a queue has a first state")
+}
+
 // What happened in the minute from `start`, and how many people were waiting at its end.
 pub data Minute {
   start: Int,

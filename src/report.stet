@@ -1,0 +1,106 @@
+// The report on one pen, as text for a terminal.
+import printf
+import unicode { Align }
+import ./clock
+import ./correction { TopUp }
+import ./queue { Queue }
+import ./records { Pen }
+
+const chart_width = 24
+
+fn people(count: Int) -> Text { count.with_noun("person", "people") }
+
+fn signed(change: Int) -> Text {
+  if change > 0 { "+{change}" } else { "{change}" }
+}
+
+fn minutes_and_seconds(seconds: Int) -> Text { "{seconds / 60}:{(seconds % 60).zero_pad(2)}" }
+
+// Lines up a table, whose first and last columns are words or times and whose others are numbers.
+fn table_lines(rows: [List<Text>]) -> List<Text> {
+  columns = rows[0].size
+  alignments = List.filled_by(columns, i => if 0 < i < columns - 1 { Align.right } else { :left })
+  unicode.format_table(rows, alignments).lines().map(line => Text(line.trim_end()))
+}
+
+fn section(title: Str, lines: [Text]) -> Text {
+  "{title}\n" + lines.map(line => "  {line}\n").join("")
+}
+
+fn summary(pen: Pen, queue: Queue) -> Text {
+  last = queue.last()
+  buses = pen.buses.size.with_noun("bus", "buses")
+  var lines: List<Text> = [
+    "Counted {last.counted}, corrected by {signed(last.arrived - last.counted)}.",
+    "Arrived {last.arrived} = {last.boarded} boarded on {buses} + {last.waiting()} still waiting.",
+  ]
+
+  peak = queue.peak()
+  longest = queue.states[peak].waiting()
+  if longest > 0 {
+    lines.push(
+      "The longest queue was {people(longest)}, at {clock.second_text(queue.start + peak)}."
+    )
+  }
+
+  name = printf.replace_control_chars(pen.name)
+  section("Pen {name}, {clock.minute_text(queue.start)} to {clock.minute_text(queue.end())}", lines)
+}
+
+fn top_up_line(top_up: TopUp) -> Text {
+  remedy = if top_up.is_added { "added" } else { "moved earlier" }
+  "{clock.second_text(top_up.at)}: {people(top_up.people)} {remedy}, to match a bus that left then."
+}
+
+fn corrections(queue: Queue) -> Text {
+  var rows: List<List<Text>> = [["From", "Seen empty", "Counted", "Correction", "Arrived", ""]]
+  for stretch in queue.stretches {
+    rows.push([
+      clock.second_text(stretch.from),
+      clock.second_text(stretch.to),
+      "{stretch.counted}",
+      signed(stretch.corrected - stretch.counted),
+      "{stretch.corrected}",
+      if stretch.counted == 0 and stretch.corrected > 0 { "nobody was counted" } else { "" },
+    ])
+  }
+
+  var lines = if queue.stretches.is_empty() { List<Text>() } else { table_lines(rows) }
+  lines.append(queue.top_ups.map(top_up => top_up_line(top_up)))
+
+  checked_until = queue.stretches.last()?.to else queue.start
+  if queue.last().arrived > queue.states[checked_until - queue.start].arrived {
+    since = clock.second_text(checked_until)
+    lines.push("Nobody saw the pen empty after {since}, so the counts from then on are unchecked.")
+  }
+
+  section("Corrections", if lines.is_empty() { ["None."] } else { lines })
+}
+
+fn by_minute(queue: Queue) -> Text {
+  longest = queue.states[queue.peak()].waiting()
+  var rows: List<List<Text>> = [
+    ["Minute", "Counted", "Correction", "Arrived", "Boarded", "No bus", "Queue", ""],
+  ]
+
+  for minute in queue.minutes() {
+    bar = if minute.waiting == 0 { 0 } else { (minute.waiting * chart_width).ceil_div(longest) }
+    rows.push([
+      clock.minute_text(minute.start),
+      "{minute.counted}",
+      signed(minute.correction),
+      "{minute.arrived}",
+      "{minute.boarded}",
+      minutes_and_seconds(minute.seconds_without_bus),
+      "{minute.waiting}",
+      "#".repeat(bar),
+    ])
+  }
+
+  section("By minute, with the queue at the end of each", table_lines(rows))
+}
+
+pub fn for_pen(pen: Pen) -> Text {
+  queue = Queue.of(pen)
+  [summary(pen, queue), corrections(queue), by_minute(queue)].join("\n")
+}
