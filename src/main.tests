@@ -10,6 +10,7 @@ const short_report = """
     Counted 90, corrected by +10.
     Arrived 100 = 100 boarded on 1 bus + 0 still waiting.
     The longest queue was 100 people, at 22:01:59.
+    Those who left waited 3:10 (min:sec) on average, and 3:59 at most.
 
   Corrections
     From      Seen empty  Counted  Correction  Arrived
@@ -21,6 +22,11 @@ const short_report = """
     22:01        30          +3       33        0    1:00    100  ########################
     22:02         0           0        0       33    0:00     67  #################
     22:03         0           0        0       67    0:00      0
+
+  Waits by arrival minute, until the bus left
+    Minute  Arrived  Mean  Longest
+    22:00        67  3:29     3:59
+    22:01        33  2:30     2:59
 
   """
 

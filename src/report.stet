@@ -5,6 +5,7 @@ import ./clock
 import ./correction { TopUp }
 import ./queue { Queue }
 import ./records { Pen }
+import ./waits { Waits }
 
 const chart_width = 24
 
@@ -27,7 +28,7 @@ fn section(title: Str, lines: [Text]) -> Text {
   "{title}\n" + lines.map(line => "  {line}\n").join("")
 }
 
-fn summary(pen: Pen, queue: Queue) -> Text {
+fn summary(pen: Pen, queue: Queue, overall: Waits) -> Text {
   last = queue.last()
   buses = pen.buses.size.with_noun("bus", "buses")
   var lines: List<Text> = [
@@ -40,6 +41,13 @@ fn summary(pen: Pen, queue: Queue) -> Text {
   if longest > 0 {
     lines.push(
       "The longest queue was {people(longest)}, at {clock.second_text(queue.start + peak)}."
+    )
+  }
+
+  if overall.mean() is some(mean) {
+    lines.push(
+      "Those who left waited {minutes_and_seconds(mean)} (min:sec) on average, "
+        + "and {minutes_and_seconds(overall.longest)} at most."
     )
   }
 
@@ -100,7 +108,31 @@ fn by_minute(queue: Queue) -> Text {
   section("By minute, with the queue at the end of each", table_lines(rows))
 }
 
+fn waits_by_minute(queue: Queue, estimates: [Waits]) -> Text {
+  var rows: List<List<Text>> = [["Minute", "Arrived", "Mean", "Longest", ""]]
+  for i, minute in queue.minutes() {
+    if minute.arrived == 0 { continue }
+    served = estimates[i]
+    stranded = minute.arrived - served.people
+    rows.push([
+      clock.minute_text(minute.start),
+      "{minute.arrived}",
+      served.mean().map(mean => minutes_and_seconds(mean)) else "-",
+      if served.people > 0 { minutes_and_seconds(served.longest) } else { "-" },
+      if stranded > 0 { "{stranded} still waiting" } else { "" },
+    ])
+  }
+
+  section("Waits by arrival minute, until the bus left", table_lines(rows))
+}
+
 pub fn for_pen(pen: Pen) -> Text {
   queue = Queue.of(pen)
-  [summary(pen, queue), corrections(queue), by_minute(queue)].join("\n")
+  estimate = waits.estimate(queue)
+  [
+    summary(pen, queue, estimate.overall),
+    corrections(queue),
+    by_minute(queue),
+    waits_by_minute(queue, estimate.by_minute),
+  ].join("\n")
 }

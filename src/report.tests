@@ -13,6 +13,15 @@ test "people who are moved or added are listed, and unchecked counts are pointed
     """
 }
 
+test "people who never got a bus are shown beside the waits" {
+  expect for_pen(pen([60, 60, 5], [bus(120, 180, 61)])).ends_with("""
+      00:00        60  2:30     2:59
+      00:01        60  1:59     1:59  59 still waiting
+      00:02         5     -        -  5 still waiting
+
+    """)
+}
+
 test "a pen that nobody used has a report" {
   report = for_pen(pen([0]))
   expect report.contains("Arrived 0 = 0 boarded on 0 buses + 0 still waiting.")
