@@ -4,6 +4,7 @@ import csv
 import io
 import system
 import time
+import ./buildups { Positive, Threshold }
 import ./records { Records }
 import ./report
 
@@ -13,6 +14,9 @@ data Options {
   buses: cli.File,   // each bus's visit: pen,arrived,loading,departed,boarded
   empty: cli.File?,  // when a steward saw a pen empty: pen,time
 
+  long_queue: Positive = 20,   // a long buildup has at least this many people
+  long_minutes: Positive = 5,  // and lasts at least this many minutes
+
   // earlier times belong to the next morning
   day_start: time.TimeOfDay = time.TimeOfDay { hour: 4, minute: 0, second: 0, ms: 0 },
 }
@@ -21,6 +25,8 @@ Options is cli.Cli {
   counts as "COUNTS"
   buses as "BUSES"
   empty as "EMPTY"
+  long_queue as "--long-queue PEOPLE"
+  long_minutes as "--long-minutes MINUTES"
   day_start as "--day-start HH:MM"
 }
 
@@ -49,7 +55,8 @@ fn run(options: Options) {
     fail Failure { trouble: :bad_records, message: "{options.counts.path()}: there are no counts" }
   }
 
-  text = recorded.pens.map((_, pen) => report.for_pen(pen)).join("\n\n")
+  threshold = Threshold { people: options.long_queue, minutes: options.long_minutes }
+  text = recorded.pens.map((_, pen) => report.for_pen(pen, threshold)).join("\n\n")
   io.with_stdout(add => add(text)) catch e {
     fail Failure { trouble: :output_lost, message: "the report is incomplete: {e.text()}" }
   }

@@ -12,6 +12,9 @@ const short_report = """
     The longest queue was 100 people, at 22:01:59.
     Those who left waited 3:10 (min:sec) on average, and 3:59 at most.
 
+  Buildups of at least 20 people for at least 5 minutes
+    None.
+
   Corrections
     From      Seen empty  Counted  Correction  Arrived
     22:00:00    22:04:00       90         +10      100
@@ -59,6 +62,14 @@ test "a mistake is reported with its file and line, and nothing is printed" with
 
     write_file("bad", "pen,time,count\n")
     expect run_command("bad bad") == refusal(1, "bad: there are no counts")
+  })
+}
+
+test "options say what a long buildup is" with scenarios {
+  with_tool(() => {
+    expect run_command("counts buses empty --long-queue 50 --long-minutes 2").stdout
+      .contains("22:00:44 to 22:03:15, up to 100 people: mostly slow boarding\n")
+    expect run_command("counts buses {each("--long-queue", "--long-minutes")} 0").exit_code == 2
   })
 }
 

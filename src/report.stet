@@ -1,10 +1,12 @@
 // The report on one pen, as text for a terminal.
 import printf
 import unicode { Align }
+import ./buildups { Buildup, Threshold }
 import ./clock
 import ./correction { TopUp }
-import ./queue { Queue }
+import ./queue { Queue, State }
 import ./records { Pen }
+import ./timeline { Stand }
 import ./waits { Waits }
 
 const chart_width = 24
@@ -32,8 +34,9 @@ fn summary(pen: Pen, queue: Queue, overall: Waits) -> Text {
   last = queue.last()
   buses = pen.buses.size.with_noun("bus", "buses")
   var lines: List<Text> = [
-    "Counted {last.counted}, corrected by {signed(last.arrived - last.counted)}.",
-    "Arrived {last.arrived} = {last.boarded} boarded on {buses} + {last.waiting()} still waiting.",
+    "Counted {last.counted.with_commas()}, corrected by {signed(last.arrived - last.counted)}.",
+    "Arrived {last.arrived.with_commas()} = {last.boarded.with_commas()} boarded on {buses} "
+      + "+ {last.waiting().with_commas()} still waiting.",
   ]
 
   peak = queue.peak()
@@ -53,6 +56,60 @@ fn summary(pen: Pen, queue: Queue, overall: Waits) -> Text {
 
   name = printf.replace_control_chars(pen.name)
   section("Pen {name}, {clock.minute_text(queue.start)} to {clock.minute_text(queue.end())}", lines)
+}
+
+table stand_words(stand: Stand) -> Str {
+  :no_bus      => "No bus"
+  :bus_waiting => "Bus not loading"
+  :bus_loading => "Bus loading"
+}
+
+// Shows how much of a buildup's delay fell to each thing that stood at the pen.
+fn blame_lines(seconds: [State]) -> List<Text> {
+  total = seconds.sum(state => state.waiting())
+  var rows: List<List<Text>> = [["At the pen", "Time", "Person-minutes", "Share", "Blamed on"]]
+  for stand in Stand.all {
+    delay = buildups.delay(seconds, stand)
+    if delay == 0 { continue }
+    percent = delay.mul_div(100, total, :half_up) else panic("people wait in a buildup")
+    rows.push([
+      stand_words(stand),
+      minutes_and_seconds(seconds.count(state => state.stand == stand)),
+      "{(delay + 30) / 60}",
+      "{percent}%",
+      buildups.blame(stand).words,
+    ])
+  }
+
+  table_lines(rows)
+}
+
+fn buildup_lines(queue: Queue, buildup: Buildup) -> List<Text> {
+  seconds = buildup.seconds(queue)
+  from = clock.second_text(queue.start + buildup.first - 1)
+  to = clock.second_text(queue.start + buildup.last)
+  longest = seconds.map(state => state.waiting()).max() else panic("a buildup isn't empty")
+  boarding = if buildup.boardings_per_minute(queue) is some(pace) {
+    ", and boarded at {pace} a minute while a bus was loading"
+  } else {
+    ""
+  }
+
+  var details = blame_lines(seconds)
+  details.push("People arrived at {buildup.arrivals_per_minute(queue)} a minute{boarding}.")
+  if buildup.last == queue.states.size - 1 { details.push("The records end before it cleared.") }
+
+  heading = "{from} to {to}, up to {people(longest)}: {buildups.cause(seconds).words}"
+  [heading] + details.map(line => "  {line}")
+}
+
+fn long_buildups(queue: Queue, threshold: Threshold) -> Text {
+  lines = buildups.find(queue, threshold).flat_map(buildup => buildup_lines(queue, buildup))
+  minutes = threshold.minutes.with_noun("minute", "minutes")
+  section(
+    "Buildups of at least {people(threshold.people)} for at least {minutes}",
+    if lines.is_empty() { ["None."] } else { lines },
+  )
 }
 
 fn top_up_line(top_up: TopUp) -> Text {
@@ -126,11 +183,12 @@ fn waits_by_minute(queue: Queue, estimates: [Waits]) -> Text {
   section("Waits by arrival minute, until the bus left", table_lines(rows))
 }
 
-pub fn for_pen(pen: Pen) -> Text {
+pub fn for_pen(pen: Pen, threshold: Threshold) -> Text {
   queue = Queue.of(pen)
   estimate = waits.estimate(queue)
   [
     summary(pen, queue, estimate.overall),
+    long_buildups(queue, threshold),
     corrections(queue),
     by_minute(queue),
     waits_by_minute(queue, estimate.by_minute),

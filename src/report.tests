@@ -1,4 +1,24 @@
+import ./records { Bus }
 import ./samples { bus, pen }
+
+const usual = Threshold { people: 20, minutes: 5 }
+
+fn usual_report(recorded: Pen) -> Text { for_pen(recorded, usual) }
+
+test "a buildup shows what stood at the pen, and for how much of the delay" {
+  recorded = pen([1200], [Bus { arrived: 300, loading: 360, departed: 480, boarded: 120 }])
+  expect long_buildups(Queue.of(recorded), usual) == """
+    Buildups of at least 20 people for at least 5 minutes
+      00:00:00 to 00:08:00, up to 1,200 people: mostly missing buses
+        At the pen       Time  Person-minutes  Share  Blamed on
+        No bus           5:00            5410    61%  missing buses
+        Bus not loading  1:00            1200    13%  slow boarding
+        Bus loading      2:00            2279    26%  slow boarding
+        People arrived at 150 a minute, and boarded at 60 a minute while a bus was loading.
+        The records end before it cleared.
+
+    """
+}
 
 test "people who are moved or added are listed, and unchecked counts are pointed out" {
   recorded = pen([0, 0, 10], [bus(0, 30, 1), bus(120, 180, 25)], [60])
@@ -14,7 +34,7 @@ test "people who are moved or added are listed, and unchecked counts are pointed
 }
 
 test "people who never got a bus are shown beside the waits" {
-  expect for_pen(pen([60, 60, 5], [bus(120, 180, 61)])).ends_with("""
+  expect usual_report(pen([60, 60, 5], [bus(120, 180, 61)])).ends_with("""
       00:00        60  2:30     2:59
       00:01        60  1:59     1:59  59 still waiting
       00:02         5     -        -  5 still waiting
@@ -23,11 +43,11 @@ test "people who never got a bus are shown beside the waits" {
 }
 
 test "a pen that nobody used has a report" {
-  report = for_pen(pen([0]))
+  report = usual_report(pen([0]))
   expect report.contains("Arrived 0 = 0 boarded on 0 buses + 0 still waiting.")
   expect report.contains("Corrections\n  None.\n")
 }
 
 test "a pen's name can't control the terminal" {
-  expect not for_pen(Pen { ..pen([1]), name: "a\u{1b}[2J" }).contains("\u{1b}")
+  expect not usual_report(Pen { ..pen([1]), name: "a\u{1b}[2J" }).contains("\u{1b}")
 }
