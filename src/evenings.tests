@@ -1,0 +1,142 @@
+// Tries whole generated evenings against slow, plain models.
+import ./buildups { Buildup, Threshold }
+import ./queue { Queue }
+import ./records { Bus, Count, Pen }
+import ./report
+import ./samples
+import ./waits { Waits }
+
+// Records fall on a few half minutes, so that they often coincide.
+type Slot = Int where 0 <= it <= 12
+type Crowd = Int where 0 <= it <= 40
+type Entry = count(Slot, Crowd) | bus(Slot, Slot, Slot, Crowd) | seen_empty(Slot)
+type Entries = List<Entry> where it.size <= 12
+
+// These records come in any order, and may contradict each other.
+fn pen_of(entries: [Entry]) -> Pen {
+  var pen = Pen { name: "North" }
+  for entry in entries {
+    match entry {
+      :count(slot, people) => pen.counts.push(Count { minute: slot / 2 * 60, people })
+      :bus(a, b, c, boarded) => {
+        times = [a * 30, b * 30, c * 30].sorted()
+        pen.buses.push(Bus { arrived: times[0], loading: times[1], departed: times[2], boarded })
+      }
+      :seen_empty(slot) => pen.seen_empty.push(slot * 30)
+    }
+  }
+
+  pen
+}
+
+const small = Threshold { people: 5, minutes: 1 }
+
+test "any records give a report, whatever their order" (entries: Entries) {
+  expect report.for_pen(pen_of(entries), small) == report.for_pen(pen_of(entries.reversed()), small)
+}
+
+test "the corrections that are listed account for every change to the count" (entries: Entries) {
+  pen = pen_of(entries)
+  queue = Queue.of(pen)
+  scaled = queue.stretches.sum(stretch => stretch.corrected - stretch.counted)
+  added = queue.top_ups.filter(top_up => top_up.is_added).sum(top_up => top_up.people)
+  expect pen.counts.sum(count => count.people) + scaled + added == queue.last().arrived
+
+  // Within a stretch, people only arrive when some were counted, or when a correction is listed.
+  for i in 1..queue.states.size {
+    at = queue.start + i
+    if queue.states[i].arrived > queue.states[i - 1].arrived {
+      expect queue.states[i].counted > queue.states[i - 1].counted
+        or queue.top_ups.any(top_up => top_up.at == at)
+        or queue.stretches.any(stretch => stretch.to == at and stretch.counted == 0)
+    }
+  }
+}
+
+test "waits are those of a line of single people" (entries: Entries) {
+  pen = pen_of(entries)
+  queue = Queue.of(pen)
+  var line = Deque<Int>()
+  for i, state in queue.states {
+    while line.size < state.arrived { line.push_back(queue.start + i) }
+  }
+
+  var expected = List.filled(queue.minutes().size, Waits {})
+  for bus in pen.buses.sorted_by(each_bus => each_bus.departed) {
+    for _ in 0..bus.boarded {
+      entered = line.pop_front() else panic("a bus took someone who never came")
+      expect entered <= bus.departed
+      edit minute = expected[(entered - 1 - queue.start) / 60]
+      minute.people += 1
+      minute.total += bus.departed - entered
+      minute.longest = max(minute.longest, bus.departed - entered)
+    }
+  }
+
+  expect waits.estimate(queue).by_minute == expected
+  expect line.size == queue.last().waiting()
+}
+
+test "a second is in a buildup just if it's in a whole minute of long queue" (entries: Entries) {
+  queue = Queue.of(pen_of(entries))
+  var expected = List.filled(queue.states.size, false)
+  for first in 0..queue.states.size - 59 {
+    if queue.states[first..first + 60].all(state => state.arrived - state.boarded >= 5) {
+      for i in first..first + 60 { expected[i] = true }
+    }
+  }
+
+  found = buildups.find(queue, small)
+  expect List.filled_by(expected.size, i => found.any(each => each.first <= i <= each.last))
+    == expected
+  for i in 1..found.size { expect found[i - 1].last + 1 < found[i].first }
+}
+
+// A minute of a real evening: some people come, and a bus may stand from then for a few minutes.
+type Stay = Int where 1 <= it <= 4
+data TrueMinute { people: Crowd, bus: Stay? }
+type Evening = List<TrueMinute> where 1 <= it.size <= 12
+
+// Returns faultless records of an evening, and the true queue at the end of each minute. Buses have
+// 30 seats and fill in the order that they came, and the steward notes every empty pen.
+fn play(evening: [TrueMinute]) -> (Pen, List<Int>) {
+  var pen = Pen { name: "North" }, waiting = 0, lengths = List<Int>()
+  for i, minute in evening {
+    now = i * 60
+    pen.counts.push(Count { minute: now, people: minute.people })
+    waiting += minute.people
+    if minute.bus is some(stay) {
+      pen.buses.push(samples.bus(now, min(i + stay, evening.size) * 60, 0))
+    }
+
+    for edit bus in pen.buses {
+      boarding = if bus.departed > now { min(waiting, 30 - bus.boarded) } else { 0 }
+      bus.boarded += boarding
+      waiting -= boarding
+    }
+
+    if waiting == 0 { pen.seen_empty.push(now + 60) }
+    lengths.push(waiting)
+  }
+
+  (pen, lengths)
+}
+
+test "a faultless counter is never corrected, and gives the true queue" (evening: Evening) {
+  (pen, lengths) = play(evening)
+  queue = Queue.of(pen)
+  expect queue.states.all(state => state.arrived == state.counted)
+  for i, minute in queue.minutes() {
+    is_loading =
+      pen.buses.any(bus => bus.arrived <= minute.start and minute.start + 60 < bus.departed)
+    if not is_loading { expect minute.waiting == lengths[i] }
+  }
+}
+
+test "a counter that misses a steady fifth of the people gives the true queue" {
+  buses = List.filled_by(6, i => samples.bus(i * 180 + 120, i * 180 + 240, 50))
+  faultless = Queue.of(samples.pen([20, 85, 110, 60, 0, 25], buses, [1200]))
+  faulty = Queue.of(samples.pen([16, 68, 88, 48, 0, 20], buses, [1200]))
+  expect faulty.minutes().map(minute => minute.waiting)
+    == faultless.minutes().map(minute => minute.waiting)
+}
