@@ -17,3 +17,20 @@
 4. Every correction is shown: the count plus the corrections shown is the arrivals.
 5. People leave in the order they arrived, and nobody leaves before arriving.
 6. A delay is blamed on missing buses only when no bus stood ready to load.
+
+## Other rules
+- A pen is taken to be empty when its records start. Its report ends with its last record, and anyone
+  left then is shown as still waiting, and isn't in the mean or longest wait.
+- A minute's count is spread evenly over that minute. Rows for the same pen and minute add up, as
+  for two gates, and a minute with no row counts nobody.
+- Every row of the buses is a visit, even if it repeats another. A visit of no length takes its
+  people, but never stands at the pen.
+- A bus or a sighting at a pen that has no counts is refused, as a likely misspelling. For a dead
+  counter, give one row with a count of 0. Pens' names have to match exactly.
+- One row may have up to 1,000,000 people. Fractions of a second are dropped.
+- If nobody was counted between two sightings, people arrive as their bus leaves, or at the sighting
+  if it's still loading. Their waits are then too short, and the report says that nobody was counted.
+- If a pen is seen empty while a bus is loading, the count decides how much of the load was already
+  aboard, after it's raised by the share that the counter must have missed by the time the bus left.
+- A buildup ends as soon as the queue drops below the threshold, even for a second.
+- Shares and person-minutes are rounded one by one, so shares may not add up to exactly 100%.

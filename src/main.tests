@@ -87,3 +87,24 @@ test "a reader that goes away ends the tool with 141" with scenarios {
     expect process.wait_for_exit(1m) == 141
   })
 }
+
+const example_counts: [u8] = embed "../example/counts.csv"
+const example_buses: [u8] = embed "../example/buses.csv"
+const example_empty: [u8] = embed "../example/empty.csv"
+
+// The example was simulated person by person, with a counter that missed 9% of them at random. The
+// true longest queues were 462 and 183, and the true mean waits were 12:01 and 6:33.
+test "the example match is reconstructed closely, and its two causes are told apart"
+    with scenarios {
+  files = [("counts", example_counts), ("buses", example_buses), ("empty", example_empty)]
+  scenarios.run(main, autostart: false, files: files, () => {
+    (north, some(south)) = run_command("counts buses empty").stdout.cut_text("Pen South")
+      else panic("there are two pens")
+    expect north.contains("Arrived 742 = 742 boarded on 11 buses + 0 still waiting.")
+    expect north.contains("waited 11:58 (min:sec) on average")
+    expect north.contains("23:33:11 to 00:06:35, up to 463 people: mostly missing buses")
+    expect south.contains("Arrived 567 = 567 boarded on 9 buses + 0 still waiting.")
+    expect south.contains("waited 6:29 (min:sec) on average")
+    expect south.contains("23:33:43 to 23:58:18, up to 180 people: mostly slow boarding")
+  })
+}

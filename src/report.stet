@@ -13,9 +13,11 @@ const chart_width = 24
 
 fn people(count: Int) -> Text { count.with_noun("person", "people") }
 
-fn signed(change: Int) -> Text {
-  if change > 0 { "+{change}" } else { "{change}" }
+fn plus_sign(change: Int) -> Str {
+  if change > 0 { "+" } else { "" }
 }
+
+fn signed(change: Int) -> Text { "{plus_sign(change)}{change}" }
 
 fn minutes_and_seconds(seconds: Int) -> Text { "{seconds / 60}:{(seconds % 60).zero_pad(2)}" }
 
@@ -32,9 +34,10 @@ fn section(title: Str, lines: [Text]) -> Text {
 
 fn summary(pen: Pen, queue: Queue, overall: Waits) -> Text {
   last = queue.last()
+  change = last.arrived - last.counted
   buses = pen.buses.size.with_noun("bus", "buses")
   var lines: List<Text> = [
-    "Counted {last.counted.with_commas()}, corrected by {signed(last.arrived - last.counted)}.",
+    "Counted {last.counted.with_commas()}, corrected by {plus_sign(change)}{change.with_commas()}.",
     "Arrived {last.arrived.with_commas()} = {last.boarded.with_commas()} boarded on {buses} "
       + "+ {last.waiting().with_commas()} still waiting.",
   ]

@@ -1,0 +1,28 @@
+#!/bin/sh
+# Runs the longest day that the records can cover, with the largest counts and a bus every minute.
+set -eu
+
+awk 'function at(minute) { return sprintf("%02d:%02d", (4 + int(minute / 60)) % 24, minute % 60) }
+BEGIN {
+  print "pen,time,count" > "counts"
+  print "pen,arrived,departed,boarded" > "buses"
+  print "pen,time" > "empty"
+  for (minute = 0; minute < 1440; minute++) {
+    print "North," at(minute) ",1000000" > "counts"
+    print "North," at(minute) "," at(minute) ":59,999999" > "buses"
+    if (minute == 719) print "North," at(minute) ":59" > "empty"
+  }
+}'
+
+"$PROGRAM" counts buses empty > out
+
+# At the sighting, the count is corrected to what the buses took. That leaves the 16,667 people of
+# that minute's last second, and one more for each of the 720 minutes after it.
+grep -qF 'Counted 1,440,000,000, corrected by +15,947.' out
+grep -qF 'Arrived 1,440,015,947 = 1,439,998,560 boarded on 1,440 buses + 17,387 still waiting.' out
+
+# Each row of the table by minute has to balance.
+awk '/^By minute/ { inside = 1; getline; next }
+  /^$/ { inside = 0 }
+  inside { rows++; waiting += $4 - $5; if ($2 + $3 != $4 || waiting != $7 || $7 < 0) wrong++ }
+  END { exit !(rows == 1440 && wrong == 0) }' out
