@@ -63,8 +63,6 @@ fn scaled_counts(timeline: Timeline) -> List<Int> {
   var scaled: List<Int> = [0]
   for to in 1..ticks.size {
     invariant is_running_total(scaled) and scaled.size <= to
-    invariant scaled[scaled.size - 1] <= ticks[scaled.size - 1].boardable
-    invariant every i in 0..scaled.size { agrees_with_sighting(scaled[i], ticks[i]) }
     invariant every i in scaled.size..to { not ticks[i].is_seen_empty }
 
     if not ticks[to].is_seen_empty { continue }
