@@ -55,14 +55,16 @@ These are proved for any records, once they've been read:
 - Arrivals equal people boarded plus people waiting, in whole people, at the end of every minute. Each
   minute's count plus its correction is its arrivals.
 - The queue is never negative, and it's zero at every second when a steward saw the pen empty.
-- The people who have left are exactly those on the buses that have left. No more have boarded than
-  the loads of the buses that have begun loading, and no count or load is left out of the totals.
+- The number who have left is exactly the loads of the buses that have left. No more have boarded
+  than the loads of the buses that have begun loading, and no count or load is left out of the totals.
 - Everyone who left is matched once, in order of arrival, and nobody leaves before arriving.
 - A second is marked "no bus" exactly when no bus had arrived and not yet left, and only such a second
   is blamed on missing buses. A buildup's cause is "missing buses" only if all its seconds are like
   that, and "mostly missing buses" only if they have more than half of its delay.
 
 These are only tested: reading the files, how a correction is shared among the minutes, that the
-listed corrections add up, the mean and longest waits, finding the buildups, and printing the report.
+listed corrections add up, the mean and longest waits, finding the buildups, the figures shown for
+each, and printing the report.
+
 The tests compare generated evenings with plain models, and a script runs a full day of records,
 which takes about a second. A pen's time grows with its rows times the length of its evening.

@@ -114,6 +114,11 @@ pub data Minute {
 
 pub fn Queue.minutes(self) -> List<Minute> {
   claim result.size * 60 + 1 == @states.size
+  claim every i, minute in result {
+    minute.start == @start + i * 60
+      and minute.waiting == @states[i * 60 + 60].arrived - @states[i * 60 + 60].boarded
+  }
+
   claim every minute in result {
     minute.counted + minute.correction == minute.arrived
       and minute.arrived >= 0
