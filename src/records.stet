@@ -24,6 +24,7 @@ pub data Pen {
 pub data BadRow { line: Int, problem: Problem }
 
 pub table Problem | message: Str {
+  no_header       | "expected a header that has the column 'pen'"
   blank_pen       | "the pen has no name"
   unknown_pen     | "the counts don't name this pen"
   partial_minute  | "a count's time has to be the start of a minute"
@@ -52,13 +53,23 @@ SightingRow is csv.Csv
 
 const cells = csv.RecordOptions { trim_cells: true, allow_missing: ["loading"] }
 
+// Without this check, a failed export of the buses would read as an evening when none came.
+fn open_rows(text: Str) -> csv.Reader {
+  reader = csv.named_reader(text, ',')
+  if not reader.names.any(name => name.trim() == "pen") {
+    fail BadRow { line: 1, problem: :no_header }
+  }
+
+  reader
+}
+
 pub type Records { day_start: time.TimeOfDay, pub readonly pens: Map<Text, Pen> }
 
 pub fn Records.new(day_start: time.TimeOfDay) -> Records { Records { day_start, pens: Map() } }
 
 // The counts come first, since they say which pens there are.
 pub fn Records.add_counts(edit self, text: Str) {
-  var reader = csv.named_reader(text, ',')
+  var reader = open_rows(text)
   while reader.next() {
     row = reader.decode<CountRow>(cells)
     minute = clock.place(row.time, @day_start)
@@ -71,7 +82,7 @@ pub fn Records.add_counts(edit self, text: Str) {
 }
 
 pub fn Records.add_buses(edit self, text: Str) {
-  var reader = csv.named_reader(text, ',')
+  var reader = open_rows(text)
   while reader.next() {
     row = reader.decode<BusRow>(cells)
     arrived = clock.place(row.arrived, @day_start)
@@ -87,7 +98,7 @@ pub fn Records.add_buses(edit self, text: Str) {
 }
 
 pub fn Records.add_sightings(edit self, text: Str) {
-  var reader = csv.named_reader(text, ',')
+  var reader = open_rows(text)
   while reader.next() {
     row = reader.decode<SightingRow>(cells)
     at = clock.place(row.time, @day_start)
