@@ -1,33 +1,10 @@
 // Tries whole generated evenings against slow, plain models.
 import ./buildups { Buildup, Threshold }
 import ./queue { Queue }
-import ./records { Bus, Count, Pen }
+import ./records { Count, Pen }
 import ./report
-import ./samples
+import ./samples { Crowd, Drawn, Entries, pen_of }
 import ./waits { Waits }
-
-// Records fall on a few half minutes, so that they often coincide.
-type Slot = Int where 0 <= it <= 12
-type Crowd = Int where 0 <= it <= 40
-type Entry = count(Slot, Crowd) | bus(Slot, Slot, Slot, Crowd) | seen_empty(Slot)
-type Entries = List<Entry> where it.size <= 12
-
-// These records come in any order, and may contradict each other.
-fn pen_of(entries: [Entry]) -> Pen {
-  var pen = Pen { name: "North" }
-  for entry in entries {
-    match entry {
-      :count(slot, people) => pen.counts.push(Count { minute: slot / 2 * 60, people })
-      :bus(a, b, c, boarded) => {
-        times = [a * 30, b * 30, c * 30].sorted()
-        pen.buses.push(Bus { arrived: times[0], loading: times[1], departed: times[2], boarded })
-      }
-      :seen_empty(slot) => pen.seen_empty.push(slot * 30)
-    }
-  }
-
-  pen
-}
 
 const small = Threshold { people: 5, minutes: 1 }
 
@@ -35,8 +12,8 @@ test "any records give a report, whatever their order" (entries: Entries) {
   expect report.for_pen(pen_of(entries), small) == report.for_pen(pen_of(entries.reversed()), small)
 }
 
-test "the corrections that are listed account for every change to the count" (entries: Entries) {
-  pen = pen_of(entries)
+test "the corrections that are listed account for every change to the count" (drawn: Drawn) {
+  pen = drawn.pen()
   queue = Queue.of(pen)
   scaled = queue.stretches.sum(stretch => stretch.corrected - stretch.counted)
   added = queue.top_ups.filter(top_up => top_up.is_added).sum(top_up => top_up.people)
@@ -53,8 +30,8 @@ test "the corrections that are listed account for every change to the count" (en
   }
 }
 
-test "waits are those of a line of single people" (entries: Entries) {
-  pen = pen_of(entries)
+test "waits are those of a line of single people" (drawn: Drawn) {
+  pen = drawn.pen()
   queue = Queue.of(pen)
   var line = Deque<Int>()
   for i, state in queue.states {
@@ -77,8 +54,8 @@ test "waits are those of a line of single people" (entries: Entries) {
   expect line.size == queue.last().waiting()
 }
 
-test "a second is in a buildup just if it's in a whole minute of long queue" (entries: Entries) {
-  queue = Queue.of(pen_of(entries))
+test "a second is in a buildup just if it's in a whole minute of long queue" (drawn: Drawn) {
+  queue = Queue.of(drawn.pen())
   var expected = List.filled(queue.states.size, false)
   for first in 0..queue.states.size - 59 {
     if queue.states[first..first + 60].all(state => state.arrived - state.boarded >= 5) {

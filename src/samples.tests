@@ -1,4 +1,5 @@
 // Short ways to write a pen's records in a test. Times are in seconds.
+import random
 import ./clock { Time }
 import ./records { Bus, Count, Headcount, Pen }
 
@@ -16,3 +17,50 @@ pub fn pen(counts: [Headcount], buses: [Bus] = [], seen_empty: [Time] = []) -> P
 pub fn bus(arrived: Time, departed: Time, boarded: Headcount) -> Bus {
   Bus { arrived, loading: arrived, departed, boarded }
 }
+
+// Records fall on a few half minutes, so that they often coincide.
+pub type Slot = Int where 0 <= it <= 12
+pub type Crowd = Int where 0 <= it <= 40
+pub type Entry = count(Slot, Crowd) | bus(Slot, Slot, Slot, Crowd) | seen_empty(Slot)
+pub type Entries = List<Entry> where it.size <= 12
+
+// These records come in any order, and may contradict each other.
+pub fn pen_of(entries: [Entry]) -> Pen {
+  var recorded = Pen { name: "North" }
+  for entry in entries {
+    match entry {
+      :count(slot, people) => recorded.counts.push(Count { minute: slot / 2 * 60, people })
+      :bus(a, b, c, boarded) => {
+        [arrived, loading, departed] = [a * 30, b * 30, c * 30].sorted() else panic("three times")
+        recorded.buses.push(Bus { arrived, loading, departed, boarded })
+      }
+      :seen_empty(slot) => recorded.seen_empty.push(slot * 30)
+    }
+  }
+
+  recorded
+}
+
+// A busier quarter of an hour, timed to the second, which often has several buildups.
+pub fn busy_pen(seed: u64) -> Pen {
+  var rng = random.new(seed), recorded = Pen { name: "North" }
+  for _ in 0..1 + rng.below(14) {
+    recorded.counts.push(Count { minute: rng.below(14) * 60, people: rng.below(41) })
+  }
+
+  for _ in 0..rng.below(9) {
+    arrived = rng.below(720)
+    loading = arrived + rng.below(2) * rng.below(60)
+    departed = loading + rng.below(120)
+    recorded.buses.push(Bus { arrived, loading, departed, boarded: rng.below(41) })
+    if rng.below(4) == 0 { recorded.seen_empty.push(departed) }
+  }
+
+  for _ in 0..rng.below(3) { recorded.seen_empty.push(rng.below(900)) }
+  recorded
+}
+
+// A test that takes one of these runs on both kinds of evening.
+pub data Drawn { entries: Entries, seed: u64 }
+
+pub fn Drawn.pen(self) -> Pen { each(pen_of(@entries), busy_pen(@seed)) }
