@@ -1,5 +1,8 @@
 // These tests run the real main on a simulated machine.
+import random
 import server/scenarios { CommandResult, run_command, start_command, write_file }
+import ./records { Bus, Count, Pen }
+import ./samples
 
 const counts = "pen,time,count\nNorth,22:00,60\nNorth,22:01,30\n"
 const buses = "pen,arrived,loading,departed,boarded\nNorth,22:02,22:02:30,22:04,100\n"
@@ -85,6 +88,91 @@ test "a reader that goes away ends the tool with 141" with scenarios {
     process = start_command("counts buses")
     process.close_output()
     expect process.wait_for_exit(1m) == 141
+  })
+}
+
+test "two pens whose rows are mixed together each get their own report" with scenarios {
+  with_tool(() => {
+    write_file(
+      "counts",
+      """
+        pen,time,count
+        North,22:01,30
+        South,22:00,500
+        North,22:00,60
+        South,22:09,7
+        """,
+    )
+    write_file(
+      "buses",
+      """
+        pen,arrived,loading,departed,boarded
+        South,21:58,21:59,22:02,40
+        North,22:02,22:02:30,22:04,100
+        South,22:02,22:02:30,22:04,100
+        """,
+    )
+    write_file("empty", "pen,time\nSouth,22:02\nNorth,22:04\n")
+
+    printed = run_command("counts buses empty").stdout
+    expect printed.starts_with("{short_report}\n\nPen South, 21:58 to 22:10\n")
+    expect printed.contains("Arrived 147 = 140 boarded on 2 buses + 7 still waiting.")
+  })
+}
+
+// Moves a generated evening to start at 23:53, so that it runs past midnight.
+fn late_pen(name: Str, seed: u64) -> Pen {
+  pen = samples.busy_pen(seed)
+  start = 85_980
+  Pen {
+    name,
+    counts: pen.counts.map(count => Count { ..count, minute: start + count.minute }),
+    buses: pen.buses.map(bus => Bus {
+      arrived: start + bus.arrived,
+      loading: start + bus.loading,
+      departed: start + bus.departed,
+      boarded: bus.boarded,
+    }),
+    seen_empty: pen.seen_empty.map(at => start + at),
+  }
+}
+
+fn clock_text(at: Int) -> Text {
+  [at / 3600 % 24, at / 60 % 60, at % 60].map(part => part.zero_pad(2)).join(":")
+}
+
+fn count_rows(pen: Pen) -> List<Text> {
+  pen.counts.map(count => "{pen.name},{clock_text(count.minute)},{count.people}")
+}
+
+fn bus_rows(pen: Pen) -> List<Text> {
+  pen.buses.map(bus => {
+    times = [bus.arrived, bus.loading, bus.departed].map(at => clock_text(at)).join(",")
+    "{pen.name},{times},{bus.boarded}"
+  })
+}
+
+fn sighting_rows(pen: Pen) -> List<Text> { pen.seen_empty.map(at => "{pen.name},{clock_text(at)}") }
+
+fn write_shuffled(file: Str, header: Str, take rows: List<Text>, seed: u64) {
+  var rng = random.new(seed)
+  rng.shuffle(edit rows)
+  write_file(file, "{header}\n{rows.join("\n")}")
+}
+
+test "one pen's rows never change another's report" (seeds: [u64; 3], order: u64) with scenarios {
+  // The names are nearly the same, and the evenings overlap.
+  pens = [late_pen("North", seeds[0]), late_pen("north", seeds[1]), late_pen("North 2", seeds[2])]
+  alone = pens.map(pen => report.for_pen(pen, Threshold { people: 5, minutes: 1 }))
+  with_tool(() => {
+    write_shuffled("counts", "pen,time,count", pens.flat_map(count_rows), order)
+    write_shuffled("buses", "pen,arrived,loading,departed,boarded", pens.flat_map(bus_rows), order)
+    write_shuffled("empty", "pen,time", pens.flat_map(sighting_rows), order)
+
+    together = run_command("counts buses empty --long-queue 5 --long-minutes 1")
+    expect together.exit_code == 0 and together.stderr == ""
+    expect together.stdout.replace("\n\n\n", "\n|").split('|').map(part => Text(part)).sorted()
+      == alone.sorted()
   })
 }
 
