@@ -15,7 +15,7 @@ pub type Queue {
   pub readonly stretches: List<Stretch>,
   pub readonly top_ups: List<TopUp>,
 }
-  claim @states.size % 60 == 1
+  claim @start % 60 == 0 and @states.size % 60 == 1
   claim @states[0].counted == 0 and @states[0].arrived == 0
 
   // The queue is never negative, and nobody leaves without boarding.
@@ -30,9 +30,10 @@ pub spec fn precedes(early: State, late: State) -> Bool {
     and early.departed <= late.departed
 }
 
-// Says that a state agrees with all that the bus records and the stewards say of that instant.
+// Says that a state agrees with all that the records say of that instant.
 pub spec fn is_true_to(state: State, pen: Pen, at: Int) -> Bool {
-  state.departed == pen.buses.sum(bus => if bus.departed <= at { bus.boarded } else { 0 })
+  state.counted == timeline.counted_before(pen, at)
+    and state.departed == pen.buses.sum(bus => if bus.departed <= at { bus.boarded } else { 0 })
     and state.boarded
       <= pen.buses.sum(bus => if bus.loading < at or bus.departed <= at { bus.boarded } else { 0 })
     and (state.stand == :no_bus)
@@ -116,6 +117,10 @@ pub fn Queue.minutes(self) -> List<Minute> {
   claim result.size * 60 + 1 == @states.size
   claim every i, minute in result {
     minute.start == @start + i * 60
+      and minute.counted == @states[i * 60 + 60].counted - @states[i * 60].counted
+      and minute.arrived == @states[i * 60 + 60].arrived - @states[i * 60].arrived
+      and minute.seconds_without_bus
+        == @states[i * 60 + 1..i * 60 + 61].count(state => state.stand == :no_bus)
       and minute.waiting == @states[i * 60 + 60].arrived - @states[i * 60 + 60].boarded
   }
 
@@ -157,4 +162,17 @@ pub fn Queue.minutes(self) -> List<Minute> {
   }
 
   minutes
+}
+
+// A minute's "Counted" is the total of the rows that the counts file has for that minute.
+pub proof fn minutes_show_the_counts_given(pen: Pen) {
+  claim if Queue.of(pen) returns queue and queue.minutes() returns minutes {
+    every minute in minutes { minute.counted == timeline.given_for(pen, minute.start) }
+  }
+
+  if Queue.of(pen) returns queue and queue.minutes() returns minutes {
+    prove every minute in minutes { minute.counted == timeline.given_for(pen, minute.start) } by {
+      timeline.minutes_keep_their_counts(pen, minute.start)
+    }
+  }
 }

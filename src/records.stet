@@ -7,7 +7,7 @@ import ./clock { Time }
 pub type Headcount = Int where 0 <= it <= 1_000_000
 
 // The people who were counted in during the minute that starts at `minute`.
-pub data Count { minute: Time, people: Headcount }
+pub data Count { minute: Time, people: Headcount } where minute % 60 == 0
 
 // One visit of a bus to a pen.
 pub data Bus { arrived: Time, loading: Time, departed: Time, boarded: Headcount }

@@ -18,7 +18,7 @@ pub data Tick {
 
 // There's a tick for each second from `start`, for a whole number of minutes, and at both ends.
 pub type Timeline { pub readonly start: Int, pub readonly ticks: List<Tick> }
-  claim @ticks.size % 60 == 1
+  claim @start % 60 == 0 and @ticks.size % 60 == 1
   claim @ticks[0].counted == 0 and @ticks[0].boardable == 0
   claim every tick in @ticks { 0 <= tick.departed <= tick.paced <= tick.boardable }
   claim every early in 0..@ticks.size {
@@ -31,8 +31,14 @@ pub spec fn precedes(early: Tick, late: Tick) -> Bool {
     and early.boardable <= late.boardable
 }
 
-// A minute's people are spread evenly over it.
+// A minute's people are spread evenly over it, to the nearest person.
+spec fn even_share(count: Count, at: Int) -> Int {
+  (2 * count.people * min(max(at - count.minute, 0), 60) + 60) / 120
+}
+
 fn counted_by(count: Count, at: Int) -> Int {
+  claim result == even_share(count, at)
+
   if at <= count.minute { return 0 }
   if at >= count.minute + 60 { return count.people }
   (count.people * (at - count.minute) + 30) / 60
@@ -64,7 +70,8 @@ fn stand_before(buses: [Bus], at: Int) -> Stand {
 
 // Says that a tick is true to the records.
 pub spec fn describes(tick: Tick, pen: Pen, at: Int) -> Bool {
-  tick.departed == pen.buses.sum(bus => if bus.departed <= at { bus.boarded } else { 0 })
+  tick.counted == counted_before(pen, at)
+    and tick.departed == pen.buses.sum(bus => if bus.departed <= at { bus.boarded } else { 0 })
     and tick.boardable
       == pen.buses.sum(bus => if bus.loading < at or bus.departed <= at { bus.boarded } else { 0 })
     and (tick.stand == :no_bus)
@@ -72,18 +79,28 @@ pub spec fn describes(tick: Tick, pen: Pen, at: Int) -> Bool {
     and tick.is_seen_empty == pen.seen_empty.any(seen => seen == at)
 }
 
-spec fn counted_before(pen: Pen, at: Int) -> Int { pen.counts.sum(count => counted_by(count, at)) }
+pub spec fn counted_before(pen: Pen, at: Int) -> Int {
+  pen.counts.sum(count => even_share(count, at))
+}
+
+// The total of the rows that the counts file has for one minute.
+pub spec fn given_for(pen: Pen, minute: Int) -> Int {
+  pen.counts.sum(count => if count.minute == minute { count.people } else { 0 })
+}
+
+// Spreading a minute's people over it never moves one to another minute.
+pub proof fn minutes_keep_their_counts(pen: Pen, minute: Int) {
+  require minute % 60 == 0
+  claim counted_before(pen, minute + 60) - counted_before(pen, minute) == given_for(pen, minute)
+}
 
 proof fn totals_only_grow(pen: Pen, early: Tick, early_at: Int, late: Tick, late_at: Int) {
   require early_at <= late_at, describes(early, pen, early_at), describes(late, pen, late_at)
-  require early.counted == counted_before(pen, early_at)
-  require late.counted == counted_before(pen, late_at)
   claim precedes(early, late)
 }
 
 fn tick_at(pen: Pen, at: Int) -> Tick {
   claim describes(result, pen, at)
-  claim result.counted == counted_before(pen, at)
   claim 0 <= result.departed <= result.paced <= result.boardable
 
   Tick {
