@@ -23,11 +23,19 @@ spec fn agrees_with_sighting(entered: Int, tick: Tick) -> Bool {
   not tick.is_seen_empty or tick.departed <= entered <= tick.boardable
 }
 
+// Says that the counter, as it stands, contradicts no bus and no steward.
+pub spec fn count_fits(ticks: [Tick]) -> Bool {
+  every tick in ticks {
+    tick.departed <= tick.counted and agrees_with_sighting(tick.counted, tick)
+  }
+}
+
 // Returns `part / whole` of `people`, to the nearest person, or nobody if `whole` is 0.
 fn share(people: Int, part: Int, whole: Int) -> Int {
   require 0 <= people, 0 <= part <= whole
   claim 0 <= result <= people
   claim if whole > 0 and people == whole { result == part }
+  claim if people <= whole { result <= part }
 
   if whole == 0 { return 0 }
   people.mul_div(part, whole, :half_up) else panic("a share is no more than the whole")
@@ -43,6 +51,9 @@ fn entered_by_sighting(timeline: Timeline, from: Int, to: Int, entered_before: I
   require 0 <= entered_before <= timeline.ticks[from].boardable
   claim entered_before <= result
   claim timeline.ticks[to].departed <= result <= timeline.ticks[to].boardable
+  claim if count_fits(timeline.ticks) and entered_before == timeline.ticks[from].counted {
+    result == timeline.ticks[to].counted or not timeline.ticks[to].is_seen_empty
+  }
 
   first = timeline.ticks[from]
   sighting = timeline.ticks[to]
@@ -58,12 +69,18 @@ fn entered_by_sighting(timeline: Timeline, from: Int, to: Int, entered_before: I
 fn scaled_counts(timeline: Timeline) -> List<Int> {
   claim result.size == timeline.ticks.size and is_running_total(result)
   claim every i, tick in timeline.ticks { agrees_with_sighting(result[i], tick) }
+  claim if count_fits(timeline.ticks) {
+    every i, tick in timeline.ticks { result[i] == tick.counted }
+  }
 
   ticks = timeline.ticks
   var scaled: List<Int> = [0]
   for to in 1..ticks.size {
     invariant is_running_total(scaled) and scaled.size <= to
     invariant every i in scaled.size..to { not ticks[i].is_seen_empty }
+    invariant if count_fits(ticks) {
+      every i, total in scaled { total == ticks[i].counted }
+    }
 
     if not ticks[to].is_seen_empty { continue }
     from = scaled.size - 1
@@ -88,6 +105,10 @@ fn scaled_stretch(ticks: [Tick], before: Int, after: Int) -> List<Int> {
   claim every total in result { before <= total <= after }
   claim every early in 0..result.size {
     every late in early..result.size { result[early] <= result[late] }
+  }
+
+  claim if before == ticks[0].counted and after == ticks[ticks.size - 1].counted {
+    every i, total in result { total == ticks[i + 1].counted }
   }
 
   counted = ticks[ticks.size - 1].counted - ticks[0].counted
@@ -120,6 +141,11 @@ pub fn correct(timeline: Timeline) -> Correction {
     tick.departed <= result.arrived[i] and agrees_with_sighting(result.arrived[i], tick)
   }
 
+  claim if count_fits(timeline.ticks) {
+    result.top_ups.is_empty()
+      and every i, tick in timeline.ticks { result.arrived[i] == tick.counted }
+  }
+
   ticks = timeline.ticks
   scaled = scaled_counts(timeline)
   last_sighting = ticks.find_last_where(tick => tick.is_seen_empty) else 0
@@ -129,6 +155,10 @@ pub fn correct(timeline: Timeline) -> Correction {
     invariant every j in 0..i { ticks[j].departed <= arrived[j] }
     invariant every j in 0..i {
       if j <= last_sighting { arrived[j] == max(scaled[j], ticks[j].departed) }
+    }
+
+    invariant if count_fits(ticks) {
+      top_ups.is_empty() and every j in 0..i { arrived[j] == ticks[j].counted }
     }
 
     is_added = i > last_sighting

@@ -41,6 +41,15 @@ pub spec fn is_true_to(state: State, pen: Pen, at: Int) -> Bool {
     and (state.arrived == state.boarded or not pen.seen_empty.any(seen => seen == at))
 }
 
+// Says that the counter contradicts no bus and no steward at this instant. It has counted everyone
+// who has left, and if the pen was seen empty, no more than the buses could have taken in.
+pub spec fn count_fits_at(pen: Pen, at: Int) -> Bool {
+  counted = timeline.counted_before(pen, at)
+  left = pen.buses.sum(bus => if bus.departed <= at { bus.boarded } else { 0 })
+  room = pen.buses.sum(bus => if bus.loading < at or bus.departed <= at { bus.boarded } else { 0 })
+  left <= counted and (counted <= room or not pen.seen_empty.any(seen => seen == at))
+}
+
 // A bus loads at a steady pace, unless it runs out of people, or a steward saw that they were all
 // aboard sooner.
 fn boarded_by(tick: Tick, arrived: Int, boarded_before: Int) -> Int {
@@ -63,6 +72,11 @@ pub fn Queue.of(pen: Pen) -> Queue {
   claim result.last().counted == pen.counts.sum(count => count.people)
   claim result.last().boarded == pen.buses.sum(bus => bus.boarded)
   claim every at in pen.seen_empty { 0 <= at - result.start < result.states.size }
+
+  // A count that already fits is left alone.
+  claim if every i in 0..result.states.size { count_fits_at(pen, result.start + i) } {
+    result.top_ups.is_empty() and every state in result.states { state.arrived == state.counted }
+  }
 
   recorded = Timeline.of(pen)
   corrected = correction.correct(recorded)
