@@ -30,6 +30,18 @@ pub spec fn count_fits(ticks: [Tick]) -> Bool {
   }
 }
 
+// The change to the count that the listed corrections come to. People who were only moved earlier
+// are already in their stretch's total.
+pub spec fn listed_change(stretches: [Stretch], top_ups: [TopUp]) -> Int {
+  stretches.sum(stretch => stretch.corrected - stretch.counted)
+    + top_ups.sum(top_up => if top_up.is_added { top_up.people } else { 0 })
+}
+
+// When the last stretch ends. The counts after that are unchecked.
+pub spec fn checked_until(start: Int, stretches: [Stretch]) -> Int {
+  if stretches.size == 0 { start } else { stretches[stretches.size - 1].to }
+}
+
 // Returns `part / whole` of `people`, to the nearest person, or nobody if `whole` is 0.
 fn share(people: Int, part: Int, whole: Int) -> Int {
   require 0 <= people, 0 <= part <= whole
@@ -64,17 +76,31 @@ fn entered_by_sighting(timeline: Timeline, from: Int, to: Int, entered_before: I
   (entered_before + max(counted, raised)).clamp(sighting.departed, sighting.boardable)
 }
 
+// `totals` has a running total for each tick. `last_sighting` is 0 if there was none.
+data Scaled { totals: List<Int>, stretches: List<Stretch>, last_sighting: Int }
+
 // Scales the count in each stretch to the people who must have entered, since a counter misses more
 // people when more are passing. After the last sighting, the count stands as it is.
-fn scaled_counts(timeline: Timeline) -> List<Int> {
-  claim result.size == timeline.ticks.size and is_running_total(result)
-  claim every i, tick in timeline.ticks { agrees_with_sighting(result[i], tick) }
+fn scaled_counts(timeline: Timeline) -> Scaled {
+  claim result.totals.size == timeline.ticks.size and is_running_total(result.totals)
+  claim every i, tick in timeline.ticks { agrees_with_sighting(result.totals[i], tick) }
   claim if count_fits(timeline.ticks) {
-    every i, tick in timeline.ticks { result[i] == tick.counted }
+    every i, tick in timeline.ticks { result.totals[i] == tick.counted }
+  }
+
+  claim 0 <= result.last_sighting < timeline.ticks.size
+  claim result.last_sighting == 0 or timeline.ticks[result.last_sighting].is_seen_empty
+  claim timeline.start + result.last_sighting == checked_until(timeline.start, result.stretches)
+  claim every i in result.last_sighting + 1..timeline.ticks.size {
+    not timeline.ticks[i].is_seen_empty
+  }
+
+  claim every i in result.last_sighting..timeline.ticks.size {
+    result.totals[i] == timeline.ticks[i].counted + listed_change(result.stretches, [])
   }
 
   ticks = timeline.ticks
-  var scaled: List<Int> = [0]
+  var scaled: List<Int> = [0], stretches = List<Stretch>()
   for to in 1..ticks.size {
     invariant is_running_total(scaled) and scaled.size <= to
     invariant every i in scaled.size..to { not ticks[i].is_seen_empty }
@@ -82,15 +108,28 @@ fn scaled_counts(timeline: Timeline) -> List<Int> {
       every i, total in scaled { total == ticks[i].counted }
     }
 
+    invariant scaled.size == 1 or ticks[scaled.size - 1].is_seen_empty
+    invariant timeline.start + scaled.size - 1 == checked_until(timeline.start, stretches)
+    invariant scaled[scaled.size - 1]
+      == ticks[scaled.size - 1].counted + listed_change(stretches, [])
+
     if not ticks[to].is_seen_empty { continue }
     from = scaled.size - 1
     entered = entered_by_sighting(timeline, from, to, scaled[from])
+    stretches.push(Stretch {
+      from: timeline.start + from,
+      to: timeline.start + to,
+      counted: ticks[to].counted - ticks[from].counted,
+      corrected: entered - scaled[from],
+    })
+
     scaled.append(scaled_stretch(ticks[from..to + 1], scaled[from], entered))
   }
 
   last = scaled.size - 1
   uncounted = scaled[last] - ticks[last].counted
-  scaled + ticks[last + 1..].map(tick => tick.counted + uncounted)
+  totals = scaled + ticks[last + 1..].map(tick => tick.counted + uncounted)
+  Scaled { totals, stretches, last_sighting: last }
 }
 
 // Returns the running totals for all but the first of a stretch's ticks. They rise from `before` to
@@ -118,43 +157,36 @@ fn scaled_stretch(ticks: [Tick], before: Int, after: Int) -> List<Int> {
   within + [after]
 }
 
-fn stretches(timeline: Timeline, arrived: [Int]) -> List<Stretch> {
-  var found = List<Stretch>(), from = 0
-  for to in 1..timeline.ticks.size {
-    if not timeline.ticks[to].is_seen_empty { continue }
-    found.push(Stretch {
-      from: timeline.start + from,
-      to: timeline.start + to,
-      counted: timeline.ticks[to].counted - timeline.ticks[from].counted,
-      corrected: arrived[to] - arrived[from],
-    })
-
-    from = to
-  }
-
-  found
-}
-
 pub fn correct(timeline: Timeline) -> Correction {
   claim result.arrived.size == timeline.ticks.size and is_running_total(result.arrived)
   claim every i, tick in timeline.ticks {
     tick.departed <= result.arrived[i] and agrees_with_sighting(result.arrived[i], tick)
   }
 
+  claim result.arrived[timeline.ticks.size - 1]
+    == timeline.ticks[timeline.ticks.size - 1].counted
+      + listed_change(result.stretches, result.top_ups)
   claim if count_fits(timeline.ticks) {
     result.top_ups.is_empty()
       and every i, tick in timeline.ticks { result.arrived[i] == tick.counted }
   }
 
   ticks = timeline.ticks
-  scaled = scaled_counts(timeline)
-  last_sighting = ticks.find_last_where(tick => tick.is_seen_empty) else 0
+  Scaled { totals: scaled, stretches, last_sighting } = scaled_counts(timeline)
   var arrived: List<Int> = [0], top_ups = List<TopUp>()
   for i in 1..ticks.size {
     invariant arrived.size == i and is_running_total(arrived)
     invariant every j in 0..i { ticks[j].departed <= arrived[j] }
     invariant every j in 0..i {
       if j <= last_sighting { arrived[j] == max(scaled[j], ticks[j].departed) }
+    }
+
+    spec added = top_ups.sum(top_up => if top_up.is_added { top_up.people } else { 0 })
+
+    invariant if i - 1 < last_sighting {
+      added == 0
+    } else {
+      arrived[i - 1] == scaled[i - 1] + added
     }
 
     invariant if count_fits(ticks) {
@@ -176,5 +208,5 @@ pub fn correct(timeline: Timeline) -> Correction {
     arrived.push(max(expected, ticks[i].departed))
   }
 
-  Correction { stretches: stretches(timeline, arrived), arrived, top_ups }
+  Correction { arrived, stretches, top_ups }
 }

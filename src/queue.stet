@@ -24,6 +24,10 @@ pub type Queue {
     every late in early..@states.size { precedes(@states[early], @states[late]) }
   }
 
+  // The count plus the corrections that are listed is the arrivals.
+  claim @states[@states.size - 1].counted + correction.listed_change(@stretches, @top_ups)
+    == @states[@states.size - 1].arrived
+
 pub spec fn precedes(early: State, late: State) -> Bool {
   early.arrived <= late.arrived
     and early.boarded <= late.boarded
