@@ -42,12 +42,64 @@ pub spec fn checked_until(start: Int, stretches: [Stretch]) -> Int {
   if stretches.size == 0 { start } else { stretches[stretches.size - 1].to }
 }
 
+// `part / whole` of `people`, to the nearest person.
+spec fn fair_share(people: Int, part: Int, whole: Int) -> Int {
+  opaque
+  if whole <= 0 { 0 } else { (2 * people * part + whole) / (2 * whole) }
+}
+
+spec fn topped_up(top_ups: [TopUp], at: Int) -> Int {
+  top_ups.sum(top_up => if top_up.at == at { top_up.people } else { 0 })
+}
+
+// Says that the stretches follow one another from the start.
+spec fn are_consecutive(start: Int, stretches: [Stretch]) -> Bool {
+  every i, stretch in stretches {
+    stretch.from == if i == 0 { start } else { stretches[i - 1].to }
+  }
+}
+
+// Running totals for each second from `start`, before and after they're corrected.
+pub spec data Totals { start: Int, counted: List<Int>, arrived: List<Int> }
+
+// Says that a stretch's figures are true, and that its people arrive in proportion to the count,
+// apart from those who are listed as moved earlier.
+spec fn explains_stretch(stretch: Stretch, top_ups: [TopUp], totals: Totals) -> Bool {
+  Totals { start, counted, arrived } = totals
+  from = stretch.from - start
+  to = stretch.to - start
+  0 <= from < to < arrived.size == counted.size
+    and stretch.counted == counted[to] - counted[from]
+    and stretch.corrected == arrived[to] - arrived[from]
+    and every i in from + 1..to {
+      due = fair_share(stretch.corrected, counted[i] - counted[from], stretch.counted)
+      arrived[i] == max(arrived[i - 1], arrived[from] + due) + topped_up(top_ups, start + i)
+    }
+}
+
+// Says that the arrivals at every second follow from the counts and the listed corrections alone,
+// so that there's no change which isn't shown.
+pub spec fn explains(stretches: [Stretch], top_ups: [TopUp], totals: Totals) -> Bool {
+  Totals { start, counted, arrived } = totals
+  unchecked = checked_until(start, stretches)
+  0 <= unchecked - start < arrived.size == counted.size
+    and are_consecutive(start, stretches)
+    and (every stretch in stretches { explains_stretch(stretch, top_ups, totals) })
+    and (every top_up in top_ups {
+      top_up.people > 0 and top_up.is_added == (top_up.at > unchecked)
+    })
+    and every i in unchecked - start + 1..arrived.size {
+      arrived[i] == arrived[i - 1] + counted[i] - counted[i - 1] + topped_up(top_ups, start + i)
+    }
+}
+
 // Returns `part / whole` of `people`, to the nearest person, or nobody if `whole` is 0.
 fn share(people: Int, part: Int, whole: Int) -> Int {
   require 0 <= people, 0 <= part <= whole
   claim 0 <= result <= people
   claim if whole > 0 and people == whole { result == part }
   claim if people <= whole { result <= part }
+  claim result == fair_share(people, part, whole)
 
   if whole == 0 { return 0 }
   people.mul_div(part, whole, :half_up) else panic("a share is no more than the whole")
@@ -79,6 +131,23 @@ fn entered_by_sighting(timeline: Timeline, from: Int, to: Int, entered_before: I
 // `totals` has a running total for each tick. `last_sighting` is 0 if there was none.
 data Scaled { totals: List<Int>, stretches: List<Stretch>, last_sighting: Int }
 
+// Says that a stretch runs from one sighting to the next, and that its people are shared out in
+// proportion to the count.
+spec fn is_scaled(stretch: Stretch, timeline: Timeline, totals: [Int]) -> Bool {
+  ticks = timeline.ticks
+  from = stretch.from - timeline.start
+  to = stretch.to - timeline.start
+  0 <= from < to < totals.size <= ticks.size
+    and (from == 0 or ticks[from].is_seen_empty)
+    and ticks[to].is_seen_empty
+    and stretch.counted == ticks[to].counted - ticks[from].counted
+    and stretch.corrected == totals[to] - totals[from]
+    and every i in from + 1..to {
+      due = fair_share(stretch.corrected, ticks[i].counted - ticks[from].counted, stretch.counted)
+      totals[i] == totals[from] + due and not ticks[i].is_seen_empty
+    }
+}
+
 // Scales the count in each stretch to the people who must have entered, since a counter misses more
 // people when more are passing. After the last sighting, the count stands as it is.
 fn scaled_counts(timeline: Timeline) -> Scaled {
@@ -86,6 +155,12 @@ fn scaled_counts(timeline: Timeline) -> Scaled {
   claim every i, tick in timeline.ticks { agrees_with_sighting(result.totals[i], tick) }
   claim if count_fits(timeline.ticks) {
     every i, tick in timeline.ticks { result.totals[i] == tick.counted }
+  }
+
+  claim are_consecutive(timeline.start, result.stretches)
+  claim every stretch in result.stretches {
+    is_scaled(stretch, timeline, result.totals)
+      and stretch.to <= timeline.start + result.last_sighting
   }
 
   claim 0 <= result.last_sighting < timeline.ticks.size
@@ -108,6 +183,8 @@ fn scaled_counts(timeline: Timeline) -> Scaled {
       every i, total in scaled { total == ticks[i].counted }
     }
 
+    invariant are_consecutive(timeline.start, stretches)
+    invariant every stretch in stretches { is_scaled(stretch, timeline, scaled) }
     invariant scaled.size == 1 or ticks[scaled.size - 1].is_seen_empty
     invariant timeline.start + scaled.size - 1 == checked_until(timeline.start, stretches)
     invariant scaled[scaled.size - 1]
@@ -146,6 +223,12 @@ fn scaled_stretch(ticks: [Tick], before: Int, after: Int) -> List<Int> {
     every late in early..result.size { result[early] <= result[late] }
   }
 
+  claim every i in 1..ticks.size - 1 {
+    part = ticks[i].counted - ticks[0].counted
+    whole = ticks[ticks.size - 1].counted - ticks[0].counted
+    result[i - 1] == before + fair_share(after - before, part, whole)
+  }
+
   claim if before == ticks[0].counted and after == ticks[ticks.size - 1].counted {
     every i, total in result { total == ticks[i + 1].counted }
   }
@@ -163,6 +246,12 @@ pub fn correct(timeline: Timeline) -> Correction {
     tick.departed <= result.arrived[i] and agrees_with_sighting(result.arrived[i], tick)
   }
 
+  claim explains(result.stretches, result.top_ups, Totals {
+    start: timeline.start,
+    counted: timeline.ticks.map(tick => tick.counted),
+    arrived: result.arrived,
+  })
+
   claim result.arrived[timeline.ticks.size - 1]
     == timeline.ticks[timeline.ticks.size - 1].counted
       + listed_change(result.stretches, result.top_ups)
@@ -179,6 +268,21 @@ pub fn correct(timeline: Timeline) -> Correction {
     invariant every j in 0..i { ticks[j].departed <= arrived[j] }
     invariant every j in 0..i {
       if j <= last_sighting { arrived[j] == max(scaled[j], ticks[j].departed) }
+    }
+
+    invariant every top_up in top_ups {
+      top_up.people > 0
+        and 0 < top_up.at - timeline.start < i
+        and top_up.is_added == (top_up.at - timeline.start > last_sighting)
+    }
+
+    invariant every j in 1..i {
+      arrived[j] - topped_up(top_ups, timeline.start + j)
+        == if j > last_sighting {
+          arrived[j - 1] + scaled[j] - scaled[j - 1]
+        } else {
+          max(arrived[j - 1], scaled[j])
+        }
     }
 
     spec added = top_ups.sum(top_up => if top_up.is_added { top_up.people } else { 0 })

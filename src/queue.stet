@@ -28,6 +28,13 @@ pub type Queue {
   claim @states[@states.size - 1].counted + correction.listed_change(@stretches, @top_ups)
     == @states[@states.size - 1].arrived
 
+  // Nor is the count changed in any other way, at any second.
+  claim correction.explains(@stretches, @top_ups, correction.Totals {
+    start: @start,
+    counted: @states.map(state => state.counted),
+    arrived: @states.map(state => state.arrived),
+  })
+
 pub spec fn precedes(early: State, late: State) -> Bool {
   early.arrived <= late.arrived
     and early.boarded <= late.boarded
