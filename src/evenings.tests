@@ -50,7 +50,7 @@ test "waits are those of a line of single people" (drawn: Drawn) {
     }
   }
 
-  expect waits.estimate(queue).by_minute == expected
+  expect waits.estimate(queue).by_minute.map(minute => minute.served) == expected
   expect line.size == queue.last().waiting()
 }
 

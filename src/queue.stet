@@ -82,6 +82,7 @@ pub fn Queue.of(pen: Pen) -> Queue {
   // No record is left out.
   claim result.last().counted == pen.counts.sum(count => count.people)
   claim result.last().boarded == pen.buses.sum(bus => bus.boarded)
+  claim result.last().departed == result.last().boarded
   claim every at in pen.seen_empty { 0 <= at - result.start < result.states.size }
 
   // A count that already fits is left alone.

@@ -7,7 +7,7 @@ import ./correction { TopUp }
 import ./queue { Queue, State }
 import ./records { Pen }
 import ./timeline { Stand }
-import ./waits { Waits }
+import ./waits { MinuteWaits, Waits }
 
 const chart_width = 24
 
@@ -168,18 +168,17 @@ fn by_minute(queue: Queue) -> Text {
   section("By minute, with the queue at the end of each", table_lines(rows))
 }
 
-fn waits_by_minute(queue: Queue, estimates: [Waits]) -> Text {
+fn waits_by_minute(minutes: [MinuteWaits]) -> Text {
   var rows: List<List<Text>> = [["Minute", "Arrived", "Mean", "Longest", ""]]
-  for i, minute in queue.minutes() {
+  for minute in minutes {
     if minute.arrived == 0 { continue }
-    served = estimates[i]
-    stranded = minute.arrived - served.people
+    served = minute.served
     rows.push([
       clock.minute_text(minute.start),
       "{minute.arrived}",
       served.mean().map(mean => minutes_and_seconds(mean)) else "-",
       if served.people > 0 { minutes_and_seconds(served.longest) } else { "-" },
-      if stranded > 0 { "{stranded} still waiting" } else { "" },
+      if minute.still_waiting > 0 { "{minute.still_waiting} still waiting" } else { "" },
     ])
   }
 
@@ -194,6 +193,6 @@ pub fn for_pen(pen: Pen, threshold: Threshold) -> Text {
     long_buildups(queue, threshold),
     corrections(queue),
     by_minute(queue),
-    waits_by_minute(queue, estimate.by_minute),
+    waits_by_minute(estimate.by_minute),
   ].join("\n")
 }
