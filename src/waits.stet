@@ -53,6 +53,25 @@ fn match_in_order(queue: Queue) -> List<Group> {
 // The waits of some people who have left, in seconds.
 pub data Waits { people: Int = 0, total: Int = 0, longest: Int = 0 }
 
+// The wait of the person who has `ahead` people before them in line: the seconds from when they've
+// entered until a bus has left with them.
+spec fn wait_of(states: [State], ahead: Int) -> Int {
+  states.count(state => state.departed <= ahead < state.arrived)
+}
+
+// Says that these are the waits of the people from place `first` in line up to place `end`.
+spec fn are_waits_of(waits: Waits, states: [State], first: Int, end: Int) -> Bool {
+  opaque
+  waits.people == end - first
+    and waits.total == range_list(first, end).sum(ahead => wait_of(states, ahead))
+    and (every ahead in first..end { wait_of(states, ahead) <= waits.longest })
+    and if first == end {
+      waits.longest == 0
+    } else {
+      any ahead in first..end { wait_of(states, ahead) == waits.longest }
+    }
+}
+
 fn Waits.add(edit self, group: Group) {
   seconds = group.left - group.entered
   @people += group.people
@@ -61,25 +80,39 @@ fn Waits.add(edit self, group: Group) {
 }
 
 // To the nearest second, or none if nobody left.
-pub fn Waits.mean(self) -> Int? { @total.mul_div(1, @people, :half_up) }
+pub fn Waits.mean(self) -> Int? {
+  claim if @people == 0 { result is none }
+  claim if @people > 0 and @total >= 0 {
+    result is some(mean) and -@people < 2 * (mean * @people - @total) <= @people
+  }
+
+  @total.mul_div(1, @people, :half_up)
+}
 
 // What became of the people who arrived in the minute from `start`.
 pub data MinuteWaits { start: Int, arrived: Int, served: Waits, still_waiting: Int }
 
 pub data Estimate { overall: Waits, by_minute: List<MinuteWaits> }
 
-// How many of the people from place `first` in line up to place `end` are among the first `gone`.
-spec fn gone_between(first: Int, end: Int, gone: Int) -> Int { min(end, gone) - min(first, gone) }
+// Says that these are the waits of those who arrived in minute `i`, once `gone` people have left.
+spec fn are_waits_of_minute(waits: Waits, states: [State], i: Int, gone: Int) -> Bool {
+  0 <= i
+    and i * 60 + 60 < states.size
+    and are_waits_of(
+      waits,
+      states,
+      min(states[i * 60].arrived, gone),
+      min(states[i * 60 + 60].arrived, gone),
+    )
+}
 
 pub fn estimate(queue: Queue) -> Estimate {
   spec gone = queue.last().departed
   claim result.by_minute.size * 60 + 1 == queue.states.size
   claim every i, minute in result.by_minute {
-    first = queue.states[i * 60].arrived
-    end = queue.states[i * 60 + 60].arrived
     minute.start == queue.start + i * 60
-      and minute.arrived == end - first
-      and minute.served.people == gone_between(first, end, gone)
+      and minute.arrived == queue.states[i * 60 + 60].arrived - queue.states[i * 60].arrived
+      and are_waits_of_minute(minute.served, queue.states, i, gone)
   }
 
   // Each person either has a wait or is still waiting.
@@ -89,7 +122,7 @@ pub fn estimate(queue: Queue) -> Estimate {
       and minute.still_waiting >= 0
   }
 
-  claim result.overall.people == gone
+  claim are_waits_of(result.overall, queue.states, 0, gone)
   claim result.by_minute.sum(minute => minute.served.people) == gone
   claim result.by_minute.sum(minute => minute.still_waiting) == queue.last().arrived - gone
 
@@ -99,13 +132,16 @@ pub fn estimate(queue: Queue) -> Estimate {
   for at, group in groups {
     invariant served.size == states.size / 60
     invariant overall.people == groups[..at].sum(earlier => earlier.people)
-    invariant every i, waits in served {
-      waits.people
-        == gone_between(states[i * 60].arrived, states[i * 60 + 60].arrived, overall.people)
-    }
+    invariant are_waits_of(overall, states, 0, overall.people)
+    invariant every j, waits in served { are_waits_of_minute(waits, states, j, overall.people) }
 
+    i = (group.entered - 1) / 60
+    spec overall_before = overall
+    spec minute_before = served[i]
     overall.add(group)
-    served[(group.entered - 1) / 60].add(group)
+    served[i].add(group)
+    proof adding_the_next_group(queue, group, 0, overall_before, overall)
+    proof adding_the_next_group(queue, group, states[i * 60].arrived, minute_before, served[i])
   }
 
   var by_minute = List<MinuteWaits>()
@@ -123,4 +159,41 @@ pub fn estimate(queue: Queue) -> Estimate {
   }
 
   Estimate { overall, by_minute }
+}
+
+proof fn a_group_waits_together(queue: Queue, group: Group, ahead: Int) {
+  require keeps_its_place(group, queue.states), group.entered <= group.left
+  require group.ahead <= ahead < group.ahead + group.people
+  claim wait_of(queue.states, ahead) == group.left - group.entered
+
+  states = queue.states
+  prove wait_of(states[..group.entered], ahead) == 0
+  prove wait_of(states[group.entered..group.left], ahead) == group.left - group.entered
+  prove wait_of(states[group.left..], ahead) == 0
+}
+
+proof fn adding_the_next_group(
+  queue: Queue,
+  group: Group,
+  first: Int,
+  before: Waits,
+  after: Waits,
+) {
+  require keeps_its_place(group, queue.states), group.entered <= group.left, first <= group.ahead
+  require are_waits_of(before, queue.states, first, group.ahead)
+  require after.people == before.people + group.people
+  require after.total == before.total + group.people * (group.left - group.entered)
+  require after.longest == max(before.longest, group.left - group.entered)
+  claim are_waits_of(after, queue.states, first, group.ahead + group.people)
+
+  end = group.ahead + group.people
+  prove every ahead in group.ahead..end {
+    wait_of(queue.states, ahead) == group.left - group.entered
+  } by {
+    a_group_waits_together(queue, group, ahead)
+  }
+
+  prove wait_of(queue.states, group.ahead) == group.left - group.entered
+  prove range_list(group.ahead, end).sum(ahead => wait_of(queue.states, ahead))
+    == group.people * (group.left - group.entered)
 }
