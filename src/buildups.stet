@@ -7,16 +7,85 @@ pub type Positive = Int where it >= 1
 // A buildup is long if at least this many people were waiting, for at least this long.
 pub data Threshold { people: Positive, minutes: Positive }
 
-// The seconds that end at the queue's states `first` to `last`.
-pub data Buildup { first: Int, last: Int }
+// `from` and `to` are the times that the report prints. `longest` is its longest queue.
+pub data Buildup { from: Int, to: Int, longest: Int, cause: Cause }
 
-pub fn Buildup.seconds(self, queue: Queue) -> [State] { queue.states[@first..@last + 1] }
+// Says that the queue was long for each second from `from` to `to`, and for none next to those, and
+// that this lasted long enough.
+spec fn is_long_buildup(queue: Queue, threshold: Threshold, from: Int, to: Int) -> Bool {
+  states = queue.states
+  before = from - queue.start
+  last = to - queue.start
+  0 <= before
+    and last < states.size
+    and to - from >= threshold.minutes * 60
+    and (every i in before + 1..last + 1 { in_pen(states[i]) >= threshold.people })
+    and in_pen(states[before]) < threshold.people
+    and (last + 1 == states.size or in_pen(states[last + 1]) < threshold.people)
+}
+
+spec fn in_pen(state: State) -> Int { state.arrived - state.boarded }
+
+// Says that a buildup's cause and its longest queue come from just the seconds between its times.
+spec fn is_judged_fairly(buildup: Buildup, queue: Queue) -> Bool {
+  first = buildup.from - queue.start + 1
+  end = buildup.to - queue.start + 1
+  0 < first < end <= queue.states.size
+    and is_cause_of(buildup.cause, queue.states[first..end])
+    and (every state in queue.states[first..end] { in_pen(state) <= buildup.longest })
+    and any state in queue.states[first..end] { in_pen(state) == buildup.longest }
+}
+
+fn judge(queue: Queue, from: Int, to: Int) -> Buildup {
+  require queue.start <= from < to
+  claim result.from == from and result.to == to and is_judged_fairly(result, queue)
+
+  seconds = queue.between(from, to)
+  longest = seconds.map(state => state.waiting()).max() else panic("a buildup isn't empty")
+  Buildup { from, to, longest, cause: cause(seconds) }
+}
 
 pub fn find(queue: Queue, threshold: Threshold) -> List<Buildup> {
+  claim every buildup in result {
+    is_long_buildup(queue, threshold, buildup.from, buildup.to) and is_judged_fairly(buildup, queue)
+  }
+
+  // None is left out, and none is listed twice.
+  claim every from in queue.start..queue.start + queue.states.size {
+    every to in from..queue.start + queue.states.size {
+      if is_long_buildup(queue, threshold, from, to) {
+        any buildup in result { buildup.from == from and buildup.to == to }
+      }
+    }
+  }
+
+  claim every i in 1..result.size { result[i - 1].to < result[i].from }
+
   var found = List<Buildup>(), first = 0
-  for i in 0..=queue.states.size {
+  for i in 0..queue.states.size + 1 {
+    invariant 0 <= first <= i and (first == 0) == (i == 0)
+    invariant every j in first..i {
+      j < queue.states.size and in_pen(queue.states[j]) >= threshold.people
+    }
+
+    invariant if 0 < first <= queue.states.size {
+      in_pen(queue.states[first - 1]) < threshold.people
+    }
+
+    invariant every buildup in found { buildup.to < queue.start + first - 1 }
+    invariant every from in queue.start..queue.start + first - 1 {
+      every to in from..queue.start + queue.states.size {
+        if is_long_buildup(queue, threshold, from, to) {
+          any buildup in found { buildup.from == from and buildup.to == to }
+        }
+      }
+    }
+
     if i < queue.states.size and queue.states[i].waiting() >= threshold.people { continue }
-    if (i - first) / 60 >= threshold.minutes { found.push(Buildup { first, last: i - 1 }) }
+    if (i - first) / 60 >= threshold.minutes {
+      found.push(judge(queue, queue.start + first - 1, queue.start + i - 1))
+    }
+
     first = i + 1
   }
 
@@ -44,17 +113,26 @@ pub table blame(stand: Stand) -> Cause {
 
 claim every stand: Stand { (blame(stand) == :missing_buses) == (stand == :no_bus) }
 
-// A buildup's cause is whichever is blamed for more of its delay.
+// A buildup's cause is whichever is blamed for more of its delay. A bus that stood for even a
+// second rules out blaming it all on missing buses. Just one cause fits any seconds.
+spec fn is_cause_of(cause: Cause, seconds: [State]) -> Bool {
+  never_a_bus = every state in seconds { state.stand == :no_bus }
+  always_a_bus = every state in seconds { state.stand != :no_bus }
+  is_mixed = not never_a_bus and not always_a_bus
+  without_bus = seconds.sum(state => if state.stand == :no_bus { in_pen(state) } else { 0 })
+  with_bus = seconds.sum(state => if state.stand == :no_bus { 0 } else { in_pen(state) })
+  match cause {
+    :missing_buses => never_a_bus
+    :mostly_missing_buses => is_mixed and without_bus > with_bus
+    :both_equally => is_mixed and without_bus == with_bus
+    :mostly_slow_boarding => is_mixed and without_bus < with_bus
+    :slow_boarding => always_a_bus
+  }
+}
+
 pub fn cause(seconds: [State]) -> Cause {
   require seconds.size > 0
-
-  // A bus that stood for even a second rules out blaming it all on missing buses.
-  claim (result == :missing_buses) == every state in seconds { state.stand == :no_bus }
-  claim (result == :slow_boarding) == every state in seconds { state.stand != :no_bus }
-  claim if result == :mostly_missing_buses {
-    seconds.sum(state => if state.stand == :no_bus { state.waiting() } else { 0 })
-      > seconds.sum(state => if state.stand == :no_bus { 0 } else { state.waiting() })
-  }
+  claim is_cause_of(result, seconds)
 
   if seconds.all(state => state.stand == :no_bus) { return :missing_buses }
   if seconds.all(state => state.stand != :no_bus) { return :slow_boarding }
@@ -66,16 +144,16 @@ pub fn cause(seconds: [State]) -> Cause {
 }
 
 pub fn Buildup.arrivals_per_minute(self, queue: Queue) -> Int {
-  arrived = queue.states[@last].arrived - queue.states[@first - 1].arrived
-  arrived.mul_div(60, @last - @first + 1, :half_up) else panic("a buildup lasts a minute or more")
+  arrived = queue.at(@to).arrived - queue.at(@from).arrived
+  arrived.mul_div(60, @to - @from, :half_up) else panic("a buildup lasts a minute or more")
 }
 
 // Counts only the time when a bus was loading, and is none if there was no such time.
 pub fn Buildup.boardings_per_minute(self, queue: Queue) -> Int? {
   var boarded = 0, seconds = 0
-  for i in @first..=@last {
-    if queue.states[i].stand != :bus_loading { continue }
-    boarded += queue.states[i].boarded - queue.states[i - 1].boarded
+  for time in @from + 1..=@to {
+    if queue.at(time).stand != :bus_loading { continue }
+    boarded += queue.at(time).boarded - queue.at(time - 1).boarded
     seconds += 1
   }
 

@@ -4,19 +4,20 @@ import ./samples { bus, pen }
 const usual = Threshold { people: 20, minutes: 5 }
 
 fn causes(recorded: Pen) -> List<Cause> {
-  queue = Queue.of(recorded)
-  find(queue, usual).map(buildup => cause(buildup.seconds(queue)))
+  find(Queue.of(recorded), usual).map(buildup => buildup.cause)
 }
 
 test "a buildup has to be both large and long" {
   // The twentieth person has entered by second 59.
-  expect find(Queue.of(pen([20], [bus(359, 359, 20)])), usual) == [Buildup { first: 59, last: 358 }]
+  expect find(Queue.of(pen([20], [bus(359, 359, 20)])), usual)
+    == [Buildup { from: 58, to: 358, longest: 20, cause: :missing_buses }]
   expect find(Queue.of(pen([20], [bus(358, 358, 20)])), usual) == []
   expect find(Queue.of(pen([19], [bus(900, 900, 19)])), usual) == []
 }
 
 test "a buildup that never clears lasts until the records end" {
-  expect find(Queue.of(pen([20, 0, 0, 0, 0, 0])), usual) == [Buildup { first: 59, last: 360 }]
+  expect find(Queue.of(pen([20, 0, 0, 0, 0, 0])), usual)
+    == [Buildup { from: 58, to: 360, longest: 20, cause: :missing_buses }]
 }
 
 test "each buildup has its own cause" {

@@ -64,9 +64,11 @@ test "a second is in a buildup just if it's in a whole minute of long queue" (dr
   }
 
   found = buildups.find(queue, small)
-  expect List.filled_by(expected.size, i => found.any(each => each.first <= i <= each.last))
-    == expected
-  for i in 1..found.size { expect found[i - 1].last + 1 < found[i].first }
+  expect List.filled_by(
+    expected.size,
+    i => found.any(each => each.from < queue.start + i <= each.to),
+  ) == expected
+  for i in 1..found.size { expect found[i - 1].to < found[i].from }
 }
 
 // A minute of a real evening: some people come, and a bus may stand from then for a few minutes.

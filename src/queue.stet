@@ -123,6 +123,13 @@ pub fn Queue.last(self) -> State { @states[@states.size - 1] }
 
 pub fn Queue.end(self) -> Int { @start + @states.size - 1 }
 
+pub fn Queue.at(self, time: Int) -> State { @states[time - @start] }
+
+// Returns a state for each second from one time to another, as it was at that second's end.
+pub fn Queue.between(self, from: Int, to: Int) -> [State] {
+  @states[from - @start + 1..to - @start + 1]
+}
+
 // Returns the position of the first state with the longest queue.
 pub fn Queue.peak(self) -> Int {
   @states.find_min_by(state => -state.waiting()) else panic("a queue has a first state")

@@ -88,21 +88,19 @@ fn blame_lines(seconds: [State]) -> List<Text> {
 }
 
 fn buildup_lines(queue: Queue, buildup: Buildup) -> List<Text> {
-  seconds = buildup.seconds(queue)
-  from = clock.second_text(queue.start + buildup.first - 1)
-  to = clock.second_text(queue.start + buildup.last)
-  longest = seconds.map(state => state.waiting()).max() else panic("a buildup isn't empty")
+  from = clock.second_text(buildup.from)
+  to = clock.second_text(buildup.to)
   boarding = if buildup.boardings_per_minute(queue) is some(pace) {
     ", and boarded at {pace} a minute while a bus was loading"
   } else {
     ""
   }
 
-  var details = blame_lines(seconds)
+  var details = blame_lines(queue.between(buildup.from, buildup.to))
   details.push("People arrived at {buildup.arrivals_per_minute(queue)} a minute{boarding}.")
-  if buildup.last == queue.states.size - 1 { details.push("The records end before it cleared.") }
+  if buildup.to == queue.end() { details.push("The records end before it cleared.") }
 
-  heading = "{from} to {to}, up to {people(longest)}: {buildups.cause(seconds).words}"
+  heading = "{from} to {to}, up to {people(buildup.longest)}: {buildup.cause.words}"
   [heading] + details.map(line => "  {line}")
 }
 
@@ -137,7 +135,7 @@ fn corrections(queue: Queue) -> Text {
   lines.append(queue.top_ups.map(top_up => top_up_line(top_up)))
 
   checked_until = queue.stretches.last()?.to else queue.start
-  if queue.last().arrived > queue.states[checked_until - queue.start].arrived {
+  if queue.last().arrived > queue.at(checked_until).arrived {
     since = clock.second_text(checked_until)
     lines.push("Nobody saw the pen empty after {since}, so the counts from then on are unchecked.")
   }
