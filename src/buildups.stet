@@ -1,5 +1,6 @@
 // Finds the long buildups in a queue, and says what caused each.
 import ./queue { Queue, State }
+import ./records { Pen }
 import ./timeline { Stand }
 
 pub type Positive = Int where it >= 1
@@ -158,4 +159,39 @@ pub fn Buildup.boardings_per_minute(self, queue: Queue) -> Int? {
   }
 
   boarded.mul_div(60, seconds, :half_up)
+}
+
+spec fn no_bus_stood(pen: Pen, from: Int, to: Int) -> Bool {
+  every bus in pen.buses { min(bus.departed, to) <= max(bus.arrived, from) }
+}
+
+// Nobody is told that buses were missing, and nothing else, if the bus records have one at the pen
+// between the printed times. Nor is boarding blamed at all if they have none.
+pub proof fn blame_agrees_with_the_bus_records(pen: Pen, threshold: Threshold) {
+  claim if Queue.of(pen) returns queue and find(queue, threshold) returns found {
+    every buildup in found {
+      (buildup.cause == :missing_buses) == no_bus_stood(pen, buildup.from, buildup.to)
+    }
+  }
+
+  if Queue.of(pen) returns queue and find(queue, threshold) returns found {
+    prove every buildup in found {
+      (buildup.cause == :missing_buses) == no_bus_stood(pen, buildup.from, buildup.to)
+    } by {
+      blame_agrees(pen, queue, buildup)
+    }
+  }
+}
+
+proof fn blame_agrees(pen: Pen, rebuilt: Queue, buildup: Buildup) {
+  require every i, state in rebuilt.states { queue.is_true_to(state, pen, rebuilt.start + i) }
+  require is_judged_fairly(buildup, rebuilt)
+  claim (buildup.cause == :missing_buses) == no_bus_stood(pen, buildup.from, buildup.to)
+
+  seconds = rebuilt.states[buildup.from - rebuilt.start + 1..buildup.to - rebuilt.start + 1]
+  prove every i, state in seconds { queue.is_true_to(state, pen, buildup.from + 1 + i) }
+  prove every bus in pen.buses {
+    arrival = max(bus.arrived, buildup.from)
+    if arrival < min(bus.departed, buildup.to) { seconds[arrival - buildup.from].stand != :no_bus }
+  }
 }

@@ -49,6 +49,7 @@ pub spec fn is_true_to(state: State, pen: Pen, at: Int) -> Bool {
       <= pen.buses.sum(bus => if bus.loading < at or bus.departed <= at { bus.boarded } else { 0 })
     and (state.stand == :no_bus)
       == (every bus in pen.buses { at <= bus.arrived or bus.departed < at })
+    and (state.stand == :bus_loading) == (any bus in pen.buses { bus.loading < at <= bus.departed })
     and (state.arrived == state.boarded or not pen.seen_empty.any(seen => seen == at))
 }
 

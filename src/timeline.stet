@@ -76,6 +76,7 @@ pub spec fn describes(tick: Tick, pen: Pen, at: Int) -> Bool {
       == pen.buses.sum(bus => if bus.loading < at or bus.departed <= at { bus.boarded } else { 0 })
     and (tick.stand == :no_bus)
       == (every bus in pen.buses { at <= bus.arrived or bus.departed < at })
+    and (tick.stand == :bus_loading) == (any bus in pen.buses { bus.loading < at <= bus.departed })
     and tick.is_seen_empty == pen.seen_empty.any(seen => seen == at)
 }
 
