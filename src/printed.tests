@@ -1,10 +1,14 @@
 // Reads the printed report back, as a planner would, and checks it against generated records.
 import ./buildups { Threshold }
+import ./queue { Queue }
 import ./records { Pen }
 import ./report
 import ./samples { Drawn }
+import ./waits { Waits }
 
-fn printed(pen: Pen) -> Text { report.for_pen(pen, Threshold { people: 5, minutes: 1 }) }
+const small = Threshold { people: 5, minutes: 1 }
+
+fn printed(pen: Pen) -> Text { report.for_pen(pen, small) }
 
 // Returns the words of each line below a section's title.
 fn section(text: Str, title: Str) -> List<List<Str>> {
@@ -101,4 +105,145 @@ test "the printed minutes are the counts that were given, and they balance" (dra
 
   expect sum == totals(text)
   expect sum.boarded == pen.buses.sum(bus => bus.boarded)
+}
+
+fn duration(seconds: Int) -> Text { "{seconds / 60}:{(seconds % 60).zero_pad(2)}" }
+
+fn rounded(amount: Int, divisor: Int) -> Int { (2 * amount + divisor) / (2 * divisor) }
+
+// What the bus records say of the second that starts at `at`, in the report's words.
+fn at_the_pen(pen: Pen, at: Int) -> Str {
+  present = pen.buses.filter(bus => bus.arrived <= at < bus.departed)
+  if present.is_empty() { return "No bus" }
+  if present.any(bus => bus.loading <= at) { "Bus loading" } else { "Bus not loading" }
+}
+
+data Second { stood: Text, waiting: Int, arrived: Int, boarded: Int }
+
+fn seconds_between(pen: Pen, queue: Queue, from: Int, to: Int) -> List<Second> {
+  List.filled_by(to - from, i => {
+    before = queue.states[from + i - queue.start]
+    after = queue.states[from + i + 1 - queue.start]
+    Second {
+      stood: at_the_pen(pen, from + i),
+      waiting: after.arrived - after.boarded,
+      arrived: after.arrived - before.arrived,
+      boarded: after.boarded - before.boarded,
+    }
+  })
+}
+
+fn expected_cause(seconds: [Second]) -> Str {
+  delay = seconds.sum(second => second.waiting)
+  without_bus = seconds.filter(second => second.stood == "No bus").sum(second => second.waiting)
+  if without_bus == delay { return "missing buses" }
+  if without_bus == 0 { return "slow boarding" }
+  if 2 * without_bus == delay { return "missing buses and slow boarding equally" }
+  if 2 * without_bus > delay { "mostly missing buses" } else { "mostly slow boarding" }
+}
+
+// The lines about one buildup, with single spaces, and without the times that they start with.
+fn expected_buildup(seconds: [Second]) -> List<Text> {
+  longest = seconds.map(second => second.waiting).max() else panic("a buildup isn't empty")
+  var lines: List<Text> = [
+    "up to {longest} people: {expected_cause(seconds)}",
+    "At the pen Time Person-minutes Share Blamed on",
+  ]
+
+  for stood in ["No bus", "Bus not loading", "Bus loading"] {
+    part = seconds.filter(second => second.stood == stood)
+    if part.is_empty() { continue }
+    delay = part.sum(second => second.waiting)
+    share = rounded(100 * delay, seconds.sum(second => second.waiting))
+    blame = if stood == "No bus" { "missing buses" } else { "slow boarding" }
+    lines.push("{stood} {duration(part.size)} {rounded(delay, 60)} {share}% {blame}")
+  }
+
+  arrivals = rounded(60 * seconds.sum(second => second.arrived), seconds.size)
+  loading = seconds.filter(second => second.stood == "Bus loading")
+  lines + [
+    if loading.is_empty() {
+      "People arrived at {arrivals} a minute."
+    } else {
+      pace = rounded(60 * loading.sum(second => second.boarded), loading.size)
+      "People arrived at {arrivals} a minute, and boarded at {pace} a minute while a bus was loading."
+    },
+  ]
+}
+
+test "all that's printed of a buildup comes from the buses between its times" (drawn: Drawn) {
+  pen = drawn.pen()
+  queue = Queue.of(pen)
+  lines = section(printed(pen), "Buildups")
+  var expected = List<Text>(), spans = List<(Int, Int)>()
+  for words in lines {
+    [from, "to", to, "up", ..] = words else continue
+    spans.push((time(from), time(to)))
+    details = expected_buildup(seconds_between(pen, queue, time(from), time(to)))
+    expected.push("{from} to {to} {details[0]}")
+    expected.extend(details[1..])
+    if time(to) == queue.end() { expected.push("The records end before it cleared.") }
+  }
+
+  if expected.is_empty() { expected.push("None.") }
+  expect lines.map(words => words.join(" ")) == expected
+  expect spans == buildups.find(queue, small).map(buildup => (buildup.from, buildup.to))
+}
+
+test "each minute's printed time without a bus is what the bus records say" (drawn: Drawn) {
+  pen = drawn.pen()
+  for words in section(printed(pen), "By minute")[1..] {
+    stood = List.filled_by(60, second => at_the_pen(pen, time(words[0]) + second))
+    expect words[5] == duration(stood.count(each => each == "No bus"))
+  }
+}
+
+fn mean_text(served: Waits) -> Text { duration(rounded(served.total, served.people)) }
+
+test "the printed waits cover everyone who arrived" (drawn: Drawn) {
+  pen = drawn.pen()
+  text = printed(pen)
+  estimate = waits.estimate(Queue.of(pen))
+  rows = section(text, "Waits")[1..]
+  busy = section(text, "By minute")[1..].filter(words => words[3] != "0")
+  expect rows.map(words => (words[0], words[1])) == busy.map(words => (words[0], words[3]))
+
+  var still_waiting = 0
+  for words in rows {
+    minute = estimate.by_minute.first_where(each => each.start == time(words[0]))
+      else panic("expected a minute of the evening")
+    served = minute.served
+    stranded = number(words[1]) - served.people
+    figures = if served.people > 0 {
+      "{mean_text(served)} {duration(served.longest)}"
+    } else {
+      "- -"
+    }
+
+    expect words[2..].join(" ")
+      == if stranded > 0 { "{figures} {stranded} still waiting" } else { figures }
+    still_waiting += stranded
+  }
+
+  expect still_waiting == totals(text).waiting
+}
+
+test "the summary has the longest queue and the waits of the whole evening" (drawn: Drawn) {
+  pen = drawn.pen()
+  queue = Queue.of(pen)
+  lines = section(printed(pen), "Pen ")
+  lengths = queue.states.map(state => state.arrived - state.boarded)
+  if lines.get(2) is some(["The", "longest", "queue", "was", people, _, "at", at]) {
+    expect number(people) == lengths.max()
+    expect time(at.trim_suffix(".")) - queue.start == lengths.find(number(people))
+  } else {
+    expect lengths.max() == 0
+  }
+
+  overall = waits.estimate(queue).overall
+  if lines.last() is some(["Those", "who", "left", "waited", mean, _, _, _, _, longest, ..]) {
+    expect mean == mean_text(overall) and longest == duration(overall.longest)
+  } else {
+    expect pen.buses.all(bus => bus.boarded == 0)
+  }
 }
