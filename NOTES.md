@@ -9,14 +9,22 @@
 - **What is a long buildup?** We say at least 20 people for at least 5 minutes. Both are options.
 - **What if the counter counted more people than the buses took?** The spec only speaks of missed
   people. We trust the steward and the buses, and correct the count downward.
+- **Should a count be raised if it would fit with its people bunched early in their minute?** We say
+  yes, since a minute's people are spread evenly. But then even a faultless counter can be corrected.
+  If 60 are counted at 22:00 and a bus leaves with 60 at 22:00:30, then 30 are added, and they're
+  shown as still waiting unless a steward sees the pen empty after that minute.
 
 ## Rules that must always hold
 1. Everyone who arrived has either boarded or is still waiting, in whole people.
 2. The queue is never negative, and it's zero whenever a steward saw the pen empty.
 3. Only the counter is corrected. The buses carry the people that their records say, when they say.
-4. Every correction is shown: the count plus the corrections shown is the arrivals.
-5. People leave in the order they arrived, and nobody leaves before arriving.
-6. A delay is blamed on missing buses only when no bus stood ready to load.
+4. Every correction is shown: the count plus the corrections shown is the arrivals. A minute's
+   count is the one in the file, and a count that fits the buses and the sightings is left alone.
+5. People leave in the order they arrived, and nobody leaves before arriving. Everyone who arrived
+   has a wait or is shown as still waiting.
+6. A delay is blamed on missing buses only when no bus stood ready to load. A buildup is judged
+   on just the seconds between its printed times.
+7. One pen's records never change another's report.
 
 ## Other rules
 - A pen is taken to be empty when its records start. Its report ends with its last record, and anyone
@@ -28,8 +36,8 @@
 - A bus or a sighting at a pen that has no counts is refused, as a likely misspelling. For a dead
   counter, give one row with a count of 0. Pens' names have to match exactly.
 - One row may have up to 1,000,000 people. Fractions of a second are dropped.
-- If nobody was counted between two sightings, people arrive as their bus leaves, or at the sighting
-  if it's still loading. Their waits are then too short, and the report says that nobody was counted.
+- If nobody was counted between two sightings, people arrive as their bus leaves, and their waits are
+  too short. The report says that nobody was counted, unless the bus left after the second sighting.
 - If a pen is seen empty while a bus is loading, the count decides how much of the load was already
   aboard, after it's raised by the share that the counter must have missed by the time the bus left.
 - A buildup ends as soon as the queue drops below the threshold, even for a second.

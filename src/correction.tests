@@ -51,3 +51,22 @@ test "a sighting while the last bus stands puts its load before the sighting" {
   expect by_minute(correction) == [100, 0, 0, 0, 0]
   expect correction.top_ups == []
 }
+
+test "a dead counter's people arrive as their bus leaves, even after a sighting while it loads" {
+  correction = corrected(pen([0], [bus(0, 180, 50)], [120]))
+  expect correction.stretches == [Stretch { from: 0, to: 120, counted: 0, corrected: 0 }]
+  expect correction.top_ups == [TopUp { at: 180, people: 50, is_added: true }]
+}
+
+// This is an open question in NOTES.md. All 60 might really have entered before the bus left.
+test "a count is raised if it would only fit with its people early in their minute" {
+  correction = corrected(pen([60], [bus(0, 30, 60)]))
+  expect by_minute(correction) == [90]
+  expect correction.top_ups == [TopUp { at: 30, people: 30, is_added: true }]
+}
+
+test "a sighting while a bus loads raises the count by the share that the counter missed" {
+  // The counter saw 40 of the 50 on the bus, so the 24 before the sighting were really 30.
+  correction = corrected(pen([24, 0, 16], [bus(0, 180, 50)], [120, 180]))
+  expect by_minute(correction) == [30, 0, 20]
+}

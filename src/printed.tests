@@ -247,3 +247,16 @@ test "the summary has the longest queue and the waits of the whole evening" (dra
     expect pen.buses.all(bus => bus.boarded == 0)
   }
 }
+
+test "a report runs from the minute of its first record to that of its last" (drawn: Drawn) {
+  pen = drawn.pen()
+  var seconds = pen.seen_empty.map(at => Int(at))
+  for count in pen.counts { seconds.extend([count.minute, count.minute + 60]) }
+  for bus in pen.buses {
+    seconds.extend([bus.arrived, bus.departed - 1, bus.departed])
+  }
+
+  ["Pen", "North,", from, "to", to, ..] = printed(pen).words().list() else panic("expected a title")
+  expect 0 <= (seconds.min() else 0) - time(from) < 60
+  expect 0 <= time(to) - (seconds.max() else 0) < 60
+}

@@ -57,3 +57,21 @@ test "a file may have no rows, but it has to have a header" {
     problem: :no_header,
   }
 }
+
+test "a row that repeats another is kept" {
+  var records = with_buses("North,22:00,,22:05,5\nNorth,22:00,,22:05,5")
+  records.add_counts("pen,time,count\nNorth,22:00,5")
+  pen = records.pens.get("North") else panic("it has a count")
+  expect pen.counts.size == 2 and pen.buses.size == 2
+}
+
+test "fractions of a second are dropped" {
+  expect with_buses("North,22:00:00.9,22:00:01.5,22:00:02.999,5").pens.get("North")?.buses
+    == [Bus { arrived: 79_200, loading: 79_201, departed: 79_202, boarded: 5 }]
+}
+
+test "a spreadsheet's export is read, with its byte-order mark and its line endings" {
+  var records = with_counts("North,22:00,5")
+  records.add_sightings("\u{feff}pen, time\r\nNorth,22:04\r\n\r\n")
+  expect records.pens.get("North")?.seen_empty == [79_440]
+}

@@ -27,5 +27,11 @@ expect_text out 'Pen North'
 expect_exit 2 "$PROGRAM" counts missing
 expect_text err 'no such file or folder'
 
+# A report that couldn't be written mustn't look like a success.
+if [ -w /dev/full ]; then
+  expect_exit 3 sh -c '"$PROGRAM" counts buses empty > /dev/full'
+  expect_text err 'the report is incomplete'
+fi
+
 expect_exit 0 "$PROGRAM" --help
 expect_text out usage
