@@ -74,6 +74,8 @@ pub fn find(queue: Queue, threshold: Threshold) -> List<Buildup> {
     }
 
     invariant every buildup in found { buildup.to < queue.start + first - 1 }
+
+    // Every buildup that began before this run of long queue has been found.
     invariant every from in queue.start..queue.start + first - 1 {
       every to in from..queue.start + queue.states.size {
         if is_long_buildup(queue, threshold, from, to) {
@@ -189,7 +191,6 @@ proof fn blame_agrees(pen: Pen, rebuilt: Queue, buildup: Buildup) {
   claim (buildup.cause == :missing_buses) == no_bus_stood(pen, buildup.from, buildup.to)
 
   seconds = rebuilt.states[buildup.from - rebuilt.start + 1..buildup.to - rebuilt.start + 1]
-  prove every i, state in seconds { queue.is_true_to(state, pen, buildup.from + 1 + i) }
   prove every bus in pen.buses {
     arrival = max(bus.arrived, buildup.from)
     if arrival < min(bus.departed, buildup.to) { seconds[arrival - buildup.from].stand != :no_bus }

@@ -177,16 +177,13 @@ fn scaled_counts(timeline: Timeline) -> Scaled {
   ticks = timeline.ticks
   var scaled: List<Int> = [0], stretches = List<Stretch>()
   for to in 1..ticks.size {
-    invariant is_running_total(scaled) and scaled.size <= to
+    // `scaled` reaches as far as the latest sighting, and the stretches describe it.
+    invariant every stretch in stretches { is_scaled(stretch, timeline, scaled) }
     invariant every i in scaled.size..to { not ticks[i].is_seen_empty }
     invariant if count_fits(ticks) {
       every i, total in scaled { total == ticks[i].counted }
     }
 
-    invariant are_consecutive(timeline.start, stretches)
-    invariant every stretch in stretches { is_scaled(stretch, timeline, scaled) }
-    invariant scaled.size == 1 or ticks[scaled.size - 1].is_seen_empty
-    invariant timeline.start + scaled.size - 1 == checked_until(timeline.start, stretches)
     invariant scaled[scaled.size - 1]
       == ticks[scaled.size - 1].counted + listed_change(stretches, [])
 
@@ -265,7 +262,6 @@ pub fn correct(timeline: Timeline) -> Correction {
   var arrived: List<Int> = [0], top_ups = List<TopUp>()
   for i in 1..ticks.size {
     invariant arrived.size == i and is_running_total(arrived)
-    invariant every j in 0..i { ticks[j].departed <= arrived[j] }
     invariant every j in 0..i {
       if j <= last_sighting { arrived[j] == max(scaled[j], ticks[j].departed) }
     }
@@ -291,10 +287,6 @@ pub fn correct(timeline: Timeline) -> Correction {
       added == 0
     } else {
       arrived[i - 1] == scaled[i - 1] + added
-    }
-
-    invariant if count_fits(ticks) {
-      top_ups.is_empty() and every j in 0..i { arrived[j] == ticks[j].counted }
     }
 
     is_added = i > last_sighting

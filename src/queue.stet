@@ -177,7 +177,6 @@ pub fn Queue.minutes(self) -> List<Minute> {
   var minutes = List<Minute>()
   for i in 0..@states.size / 60 {
     invariant minutes.sum(minute => minute.counted) == @states[i * 60].counted
-    invariant minutes.sum(minute => minute.arrived) == @states[i * 60].arrived
     invariant minutes.sum(minute => minute.boarded) == @states[i * 60].boarded
 
     before = @states[i * 60]

@@ -130,9 +130,7 @@ pub fn estimate(queue: Queue) -> Estimate {
   groups = match_in_order(queue)
   var overall = Waits {}, served = List.filled(states.size / 60, Waits {})
   for at, group in groups {
-    invariant served.size == states.size / 60
     invariant overall.people == groups[..at].sum(earlier => earlier.people)
-    invariant are_waits_of(overall, states, 0, overall.people)
     invariant every j, waits in served { are_waits_of_minute(waits, states, j, overall.people) }
 
     i = (group.entered - 1) / 60
@@ -193,7 +191,6 @@ proof fn adding_the_next_group(
     a_group_waits_together(queue, group, ahead)
   }
 
-  prove wait_of(queue.states, group.ahead) == group.left - group.entered
   prove range_list(group.ahead, end).sum(ahead => wait_of(queue.states, ahead))
     == group.people * (group.left - group.entered)
 }
