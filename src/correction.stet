@@ -257,6 +257,11 @@ pub fn correct(timeline: Timeline) -> Correction {
       and every i, tick in timeline.ticks { result.arrived[i] == tick.counted }
   }
 
+  claim every top_up in result.top_ups {
+    i = top_up.at - timeline.start
+    0 < i < timeline.ticks.size and result.arrived[i] == timeline.ticks[i].departed
+  }
+
   ticks = timeline.ticks
   Scaled { totals: scaled, stretches, last_sighting } = scaled_counts(timeline)
   var arrived: List<Int> = [0], top_ups = List<TopUp>()
@@ -270,6 +275,7 @@ pub fn correct(timeline: Timeline) -> Correction {
       top_up.people > 0
         and 0 < top_up.at - timeline.start < i
         and top_up.is_added == (top_up.at - timeline.start > last_sighting)
+        and arrived[top_up.at - timeline.start] == ticks[top_up.at - timeline.start].departed
     }
 
     invariant every j in 1..i {

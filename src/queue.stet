@@ -91,6 +91,12 @@ pub fn Queue.of(pen: Pen) -> Queue {
     result.top_ups.is_empty() and every state in result.states { state.arrived == state.counted }
   }
 
+  // No more people are added or moved earlier than a bus needs, so it leaves none of them behind.
+  claim every top_up in result.top_ups {
+    i = top_up.at - result.start
+    0 < i < result.states.size and result.states[i].arrived == result.states[i].departed
+  }
+
   recorded = Timeline.of(pen)
   corrected = correction.correct(recorded)
   var states = List<State>(), boarded = 0
