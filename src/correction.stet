@@ -237,6 +237,14 @@ fn scaled_stretch(ticks: [Tick], before: Int, after: Int) -> List<Int> {
   within + [after]
 }
 
+spec fn ends_at_next_sighting(stretch: Stretch, timeline: Timeline) -> Bool {
+  from = stretch.from - timeline.start
+  to = stretch.to - timeline.start
+  0 <= from < to < timeline.ticks.size
+    and timeline.ticks[to].is_seen_empty
+    and every i in from + 1..to { not timeline.ticks[i].is_seen_empty }
+}
+
 pub fn correct(timeline: Timeline) -> Correction {
   claim result.arrived.size == timeline.ticks.size and is_running_total(result.arrived)
   claim every i, tick in timeline.ticks {
@@ -255,6 +263,13 @@ pub fn correct(timeline: Timeline) -> Correction {
   claim if count_fits(timeline.ticks) {
     result.top_ups.is_empty()
       and every i, tick in timeline.ticks { result.arrived[i] == tick.counted }
+  }
+
+  claim every stretch in result.stretches { ends_at_next_sighting(stretch, timeline) }
+  claim every i, tick in timeline.ticks {
+    if tick.is_seen_empty {
+      timeline.start + i <= checked_until(timeline.start, result.stretches)
+    }
   }
 
   claim every top_up in result.top_ups {

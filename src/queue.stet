@@ -91,6 +91,16 @@ pub fn Queue.of(pen: Pen) -> Queue {
     result.top_ups.is_empty() and every state in result.states { state.arrived == state.counted }
   }
 
+  // Each stretch ends at the next sighting, and they go on until the last.
+  claim every stretch in result.stretches {
+    pen.seen_empty.any(seen => seen == stretch.to)
+      and every seen in pen.seen_empty { seen <= stretch.from or stretch.to <= seen }
+  }
+
+  claim every seen in pen.seen_empty {
+    seen <= correction.checked_until(result.start, result.stretches)
+  }
+
   // No more people are added or moved earlier than a bus needs, so it leaves none of them behind.
   claim every top_up in result.top_ups {
     i = top_up.at - result.start
@@ -98,6 +108,8 @@ pub fn Queue.of(pen: Pen) -> Queue {
   }
 
   recorded = Timeline.of(pen)
+  prove every seen in pen.seen_empty { recorded.ticks[seen - recorded.start].is_seen_empty }
+
   corrected = correction.correct(recorded)
   var states = List<State>(), boarded = 0
   for i, tick in recorded.ticks {
