@@ -28,6 +28,10 @@ fn time(word: Str) -> Int {
   if parts[0] == 23 { seconds - 86_400 } else { seconds }
 }
 
+fn first_minute(text: Str) -> Int {
+  time(text.words().get(2) else panic("expected the report's first minute"))
+}
+
 data Totals { counted: Int, correction: Int, arrived: Int, boarded: Int, waiting: Int }
 
 fn totals(text: Str) -> Totals {
@@ -51,7 +55,7 @@ test "the printed corrections add up to the printed total" (drawn: Drawn) {
   expect total.counted == pen.counts.sum(count => count.people)
   expect total.counted + total.correction == total.arrived
 
-  start = time(text.words().get(2) else panic("expected the report's first minute"))
+  start = first_minute(text)
   var listed = 0, checked_until = start, sightings = List<Int>()
   for words in section(text, "Corrections") {
     match words {
@@ -81,6 +85,53 @@ test "the printed corrections add up to the printed total" (drawn: Drawn) {
   var expected = pen.seen_empty.map(at => Int(at)).filter(at => at > start).sorted()
   expected.dedup()
   expect sightings == expected
+}
+
+// The people who were counted by a time, with each minute's spread evenly over it.
+fn counted_by(pen: Pen, at: Int) -> Int {
+  pen.counts.sum(count => rounded(count.people * (at - count.minute).clamp(0, 60), 60))
+}
+
+// The people whom the corrections list as added or moved earlier, for a bus that left at this time.
+fn listed_for_bus(corrections: [List<Str>], at: Int) -> Int {
+  corrections.sum(words => match words {
+    [left, people, _, "added," | "moved", ..] if time(left) == at => number(people)
+    else => 0
+  })
+}
+
+test "the counts and the printed corrections give each minute's arrivals" (drawn: Drawn) {
+  pen = drawn.pen()
+  text = printed(pen)
+  corrections = section(text, "Corrections")
+  minutes = section(text, "By minute")[1..]
+  start = first_minute(text)
+
+  // This is a running total for each second from the start.
+  var arrived: List<Int> = [0]
+  for words in corrections {
+    [from, to, counted, _, corrected, ..] = words else continue
+    if not to.contains(":") { continue }
+    before = arrived[time(from) - start]
+    expect number(counted) == counted_by(pen, time(to)) - counted_by(pen, time(from))
+    for at in time(from) + 1..time(to) {
+      part = counted_by(pen, at) - counted_by(pen, time(from))
+      due = if part == 0 { 0 } else { rounded(number(corrected) * part, number(counted)) }
+      arrived.push(max(arrived[at - 1 - start], before + due) + listed_for_bus(corrections, at))
+    }
+
+    arrived.push(before + number(corrected))
+  }
+
+  for at in start + arrived.size..=start + minutes.size * 60 {
+    counted = counted_by(pen, at) - counted_by(pen, at - 1)
+    arrived.push(arrived[at - 1 - start] + counted + listed_for_bus(corrections, at))
+  }
+
+  expect arrived == Queue.of(pen).states.map(state => state.arrived)
+  for i, words in minutes {
+    expect number(words[3]) == arrived[i * 60 + 60] - arrived[i * 60]
+  }
 }
 
 test "the printed minutes are the counts that were given, and they balance" (drawn: Drawn) {
