@@ -70,3 +70,8 @@ test "a sighting while a bus loads raises the count by the share that the counte
   correction = corrected(pen([24, 0, 16], [bus(0, 180, 50)], [120, 180]))
   expect by_minute(correction) == [30, 0, 20]
 }
+
+test "with two buses loading at a sighting, the missed share is taken once both have left" {
+  correction = corrected(pen([24, 0, 16], [bus(0, 150, 20), bus(0, 180, 30)], [120, 180]))
+  expect by_minute(correction) == [30, 0, 20]
+}

@@ -134,6 +134,21 @@ test "the counts and the printed corrections give each minute's arrivals" (drawn
   }
 }
 
+test "the report warns of a dead counter, and of arrivals after the last sighting" (drawn: Drawn) {
+  pen = drawn.pen()
+  text = printed(pen)
+  var checked = 0
+  for words in section(text, "Corrections") {
+    [_, to, counted, _, arrived, ..] = words else continue
+    if not to.contains(":") { continue }
+    expect words[5..].join(" ")
+      == if counted == "0" and arrived != "0" { "nobody was counted" } else { "" }
+    checked += number(arrived)
+  }
+
+  expect text.contains("are unchecked.") == (totals(text).arrived > checked)
+}
+
 test "the printed minutes are the counts that were given, and they balance" (drawn: Drawn) {
   pen = drawn.pen()
   text = printed(pen)
@@ -279,10 +294,12 @@ test "the printed waits cover everyone who arrived" (drawn: Drawn) {
   expect still_waiting == totals(text).waiting
 }
 
-test "the summary has the longest queue and the waits of the whole evening" (drawn: Drawn) {
+test "the summary has the buses, the longest queue and the whole evening's waits" (drawn: Drawn) {
   pen = drawn.pen()
   queue = Queue.of(pen)
   lines = section(printed(pen), "Pen ")
+  expect number(lines[1][6]) == pen.buses.size
+
   lengths = queue.states.map(state => state.arrived - state.boarded)
   if lines.get(2) is some(["The", "longest", "queue", "was", people, _, "at", at]) {
     expect number(people) == lengths.max()
