@@ -51,20 +51,49 @@ move that line with `--day-start HH:MM`.
   Compare the two paces in the report to tell a slow door from a sudden crowd.
 
 ## What's proved, and what's tested
-These are proved for any records, once they've been read:
-- Arrivals equal people boarded plus people waiting, in whole people, at the end of every minute. Each
-  minute's count plus its correction is its arrivals.
+The proofs start from one pen's records, once they've been read, and stop at the figures that are
+handed to the report. These are proved for any records.
+
+**The queue**
+- Arrivals equal people boarded plus people waiting, in whole people, at the end of every minute.
 - The queue is never negative, and it's zero at every second when a steward saw the pen empty.
 - The number who have left is exactly the loads of the buses that have left. No more have boarded
   than the loads of the buses that have begun loading, and no count or load is left out of the totals.
+
+**Corrections**
+- A minute's count is the total of its rows, and that count plus its correction is its arrivals.
+- Every correction is listed. The list adds up to the whole change in the count, and the arrivals at
+  every second follow from the counts and that list alone.
+- The count is scaled from each sighting to the next, in proportion. Beyond that, no more people are
+  added or moved earlier than the buses need.
+- If the count fits the buses and the sightings all evening, with each minute's people spread evenly
+  over it, then it's left alone. One that only fits if they came early in their minute is corrected.
+
+**Waits**
 - Everyone who left is matched once, in order of arrival, and nobody leaves before arriving.
+- Each minute's people with a wait, plus those still waiting, are its arrivals.
+- The mean and longest waits, for each minute and for the evening, are those of its people who left.
+
+**Causes**
 - A second is marked "no bus" exactly when no bus had arrived and not yet left, and only such a second
-  is blamed on missing buses. A buildup's cause is "missing buses" only if all its seconds are like
-  that, and "mostly missing buses" only if they have more than half of its delay.
+  is blamed on missing buses.
+- Every long buildup is found, once, and nothing else is. Its cause and its longest queue come from
+  just the seconds between its two times.
+- The cause is "missing buses" exactly when no bus stood at the pen between those times, and "slow
+  boarding" exactly when there was always one. Otherwise it's "mostly" whichever has more of the
+  delay, or "equally" for a tie.
 
-These are only tested: reading the files, how a correction is shared among the minutes, that the
-listed corrections add up, the mean and longest waits, finding the buildups, the figures shown for
-each, and printing the report.
+**Only tested**
+- Reading the files and the options, and keeping each pen's rows apart from the others'.
+- How fast a bus takes people while it loads, and how much of its load was aboard at a sighting. The
+  proofs only keep these within the limits above, and the queue's length and the waits depend on them.
+- Finding the evening's longest queue, and each buildup's table and paces.
+- Printing the report. The tests read its text back on generated evenings, add it up, and compare it
+  with the records and with plain models.
 
-The tests compare generated evenings with plain models, and a script runs a full day of records,
-which takes about a second. A pen's time grows with its rows times the length of its evening.
+**Checked as it runs.** It isn't proved that the command always finishes. Overflow, indexes and what a
+function requires of its caller are checked wherever the compiler can't prove them, so a slip there
+stops the command before it prints a report.
+
+A script runs a full day of records, which takes about a second. A pen's time grows with its rows
+times the length of its evening.
