@@ -22,3 +22,9 @@ test "the timeline takes whole minutes, and starts before the first departure" {
   expect timeline.ticks[59].departed == 0 and timeline.ticks[60].departed == 3
   expect timeline.ticks.find_where(tick => tick.is_seen_empty) == 121
 }
+
+test "rows for the same minute add up before they're spread over it" {
+  turnstiles = Pen { name: "North", counts: List.filled(60, Count { minute: 0, people: 1 }) }
+  ticks = Timeline.of(turnstiles).ticks
+  expect [1, 20, 30, 60].map(i => ticks[i].counted) == [1, 20, 30, 60]
+}
