@@ -12,6 +12,15 @@ test "any records give a report, whatever their order" (entries: Entries) {
   expect report.for_pen(pen_of(entries), small) == report.for_pen(pen_of(entries.reversed()), small)
 }
 
+test "the report is the same if each person has a row of their own" (drawn: Drawn) {
+  pen = drawn.pen()
+  counts = pen.counts.flat_map(
+    count => List.filled(count.people, Count { ..count, people: 1 })
+      + [Count { ..count, people: 0 }]
+  )
+  expect report.for_pen(Pen { ..pen, counts }, small) == report.for_pen(pen, small)
+}
+
 test "the corrections that are listed account for every change to the count" (drawn: Drawn) {
   pen = drawn.pen()
   queue = Queue.of(pen)

@@ -89,7 +89,7 @@ test "the printed corrections add up to the printed total" (drawn: Drawn) {
 
 // The people who were counted by a time, with each minute's spread evenly over it.
 fn counted_by(pen: Pen, at: Int) -> Int {
-  pen.counts.sum(count => rounded(count.people * (at - count.minute).clamp(0, 60), 60))
+  rounded(pen.counts.sum(count => count.people * (at - count.minute).clamp(0, 60)), 60)
 }
 
 // The people whom the corrections list as added or moved earlier, for a bus that left at this time.

@@ -31,14 +31,7 @@ pub spec fn precedes(early: Tick, late: Tick) -> Bool {
     and early.boardable <= late.boardable
 }
 
-// A minute's people are spread evenly over it, to the nearest person.
-spec fn even_share(count: Count, at: Int) -> Int {
-  (2 * count.people * min(max(at - count.minute, 0), 60) + 60) / 120
-}
-
 fn counted_by(count: Count, at: Int) -> Int {
-  claim result == even_share(count, at)
-
   if at <= count.minute { return 0 }
   if at >= count.minute + 60 { return count.people }
   (count.people * (at - count.minute) + 30) / 60
@@ -80,8 +73,14 @@ pub spec fn describes(tick: Tick, pen: Pen, at: Int) -> Bool {
     and tick.is_seen_empty == pen.seen_empty.any(seen => seen == at)
 }
 
+// A minute's people are spread evenly over it, to the nearest person, however many rows they're in.
 pub spec fn counted_before(pen: Pen, at: Int) -> Int {
-  pen.counts.sum(count => even_share(count, at))
+  minute = at.floor_div(60) * 60
+  given_before(pen, minute) + (2 * given_for(pen, minute) * (at - minute) + 60) / 120
+}
+
+spec fn given_before(pen: Pen, minute: Int) -> Int {
+  pen.counts.sum(count => if count.minute < minute { count.people } else { 0 })
 }
 
 // The total of the rows that the counts file has for one minute.
