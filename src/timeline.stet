@@ -1,5 +1,5 @@
 // What one pen's records say about each second of the evening, before any correction.
-import ./records { Bus, Count, Pen }
+import ./records { Bus, Pen }
 
 // What stood at the pen. `bus_waiting` means that a bus had arrived, but none was loading.
 pub type Stand = no_bus | bus_waiting | bus_loading
@@ -31,10 +31,28 @@ pub spec fn precedes(early: Tick, late: Tick) -> Bool {
     and early.boardable <= late.boardable
 }
 
-fn counted_by(count: Count, at: Int) -> Int {
-  if at <= count.minute { return 0 }
-  if at >= count.minute + 60 { return count.people }
-  (count.people * (at - count.minute) + 30) / 60
+// Returns the running total of the count, for each second from `start` to `end`.
+fn spread_counts(pen: Pen, start: Int, end: Int) -> List<Int> {
+  require start <= end, start % 60 == 0
+  claim result.size == end - start + 1
+  claim every i, counted in result { counted == counted_before(pen, start + i) }
+
+  var totals = List<Int>(), earlier = 0, this_minute = 0
+  for at in start..end + 1 {
+    invariant at % 60 == 0
+      or (earlier == given_before(pen, minute_of(at))
+        and this_minute == given_for(pen, minute_of(at)))
+
+    seconds = at.floor_mod(60)
+    if seconds == 0 {
+      earlier = pen.counts.sum(count => if count.minute < at { count.people } else { 0 })
+      this_minute = pen.counts.sum(count => if count.minute == at { count.people } else { 0 })
+    }
+
+    totals.push(earlier + (this_minute * seconds + 30) / 60)
+  }
+
+  totals
 }
 
 fn is_loading(bus: Bus, at: Int) -> Bool { bus.loading < at < bus.departed }
@@ -75,9 +93,11 @@ pub spec fn describes(tick: Tick, pen: Pen, at: Int) -> Bool {
 
 // A minute's people are spread evenly over it, to the nearest person, however many rows they're in.
 pub spec fn counted_before(pen: Pen, at: Int) -> Int {
-  minute = at.floor_div(60) * 60
+  minute = minute_of(at)
   given_before(pen, minute) + (2 * given_for(pen, minute) * (at - minute) + 60) / 120
 }
+
+spec fn minute_of(at: Int) -> Int { at - at.floor_mod(60) }
 
 spec fn given_before(pen: Pen, minute: Int) -> Int {
   pen.counts.sum(count => if count.minute < minute { count.people } else { 0 })
@@ -99,12 +119,13 @@ proof fn totals_only_grow(pen: Pen, early: Tick, early_at: Int, late: Tick, late
   claim precedes(early, late)
 }
 
-fn tick_at(pen: Pen, at: Int) -> Tick {
+fn tick_at(pen: Pen, at: Int, counted: Int) -> Tick {
+  proved require counted == counted_before(pen, at)
   claim describes(result, pen, at)
   claim 0 <= result.departed <= result.paced <= result.boardable
 
   Tick {
-    counted: pen.counts.sum(count => counted_by(count, at)),
+    counted,
     departed: pen.buses.sum(bus => departed_by(bus, at)),
     paced: pen.buses.sum(bus => paced_by(bus, at)),
     boardable: pen.buses.sum(bus => boardable_by(bus, at)),
@@ -145,7 +166,8 @@ pub fn Timeline.of(pen: Pen) -> Timeline {
   claim every at in pen.seen_empty { 0 <= at - result.start < result.ticks.size }
 
   (start, end) = span(pen)
-  ticks = List.filled_by(end - start + 1, i => tick_at(pen, start + i))
+  counted = spread_counts(pen, start, end)
+  ticks = List.filled_by(counted.size, i => tick_at(pen, start + i, counted[i]))
   prove every early in 0..ticks.size {
     every late in early..ticks.size { precedes(ticks[early], ticks[late]) }
   } by {

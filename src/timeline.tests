@@ -1,3 +1,4 @@
+import ./records { Count }
 import ./samples { bus, pen }
 
 test "a minute's count is spread over that minute" {
