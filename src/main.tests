@@ -196,3 +196,11 @@ test "the example match is reconstructed closely, and its two causes are told ap
     expect south.contains("23:33:43 to 23:58:18, up to 180 people: mostly slow boarding")
   })
 }
+
+test "a file of another kind isn't read as an evening with no buses" with scenarios {
+  with_tool(() => {
+    write_file("unseen", "pen,time\n")
+    expect run_command("counts unseen")
+      == refusal(1, "unseen: line 1: expected a header that has the column 'arrived'")
+  })
+}
