@@ -75,3 +75,27 @@ test "a spreadsheet's export is read, with its byte-order mark and its line endi
   records.add_sightings("\u{feff}pen, time\r\nNorth,22:04\r\n\r\n")
   expect records.pens.get("North")?.seen_empty == [79_440]
 }
+
+test "a header is accepted just if it has every column that's needed" {
+  file = each("counts", "buses", "empty")
+  columns = ["pen", "time", "count", "arrived", "loading", "departed", "boarded"]
+  header = columns.filter(_ => each(true, false))
+  needed: List<Str> = match file {
+    "counts" => ["pen", "time", "count"]
+    "buses" => ["pen", "arrived", "departed", "boarded"]
+    else => ["pen", "time"]
+  }
+
+  var records = with_counts("North,22:00,5"), is_accepted = true
+  {
+    match file {
+      "counts" => records.add_counts(header.join(","))
+      "buses" => records.add_buses(header.join(","))
+      else => records.add_sightings(header.join(","))
+    }
+  } catch _ {
+    is_accepted = false
+  }
+
+  expect is_accepted == needed.all(column => header.has(column))
+}
