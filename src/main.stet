@@ -39,7 +39,10 @@ table Trouble | exit_code: u8 {
 type Failure { trouble: Trouble, message: Text }
 
 // Passes a file's text to `add`, and names the file in any failure.
-fn load(file: cli.File, add: fn(Str) fails csv.ParseError | csv.RecordError | records.BadRow) {
+fn load(
+  file: cli.File,
+  add: fn(Str) fails csv.ParseError | csv.RecordError | records.MissingColumn | records.BadRow,
+) {
   text = io.read_text(file.path()) catch e { fail Failure { trouble: :unreadable, message: "{e}" } }
   add(text) catch e {
     fail Failure { trouble: :bad_records, message: "{file.path()}: {e}" }

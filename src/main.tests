@@ -61,10 +61,12 @@ test "a mistake is reported with its file and line, and nothing is printed" with
 
     write_file("bad", "pen,time,count\nNorth,22:00,-4\n")
     expect run_command("bad buses") == refusal(1, "bad: count: must be 0 to 1000000, on line 2")
-    expect run_command("buses counts").stderr.contains("buses: time: there's no column")
+    expect run_command("buses counts")
+      == refusal(1, "buses: line 1: expected a header that has the column 'time'")
 
     write_file("bad", "pen,time,count\n")
-    expect run_command("bad bad") == refusal(1, "bad: there are no counts")
+    write_file("none", "pen,arrived,departed,boarded\n")
+    expect run_command("bad none") == refusal(1, "bad: there are no counts")
   })
 }
 

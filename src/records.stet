@@ -24,7 +24,6 @@ pub data Pen {
 pub data BadRow { line: Int, problem: Problem }
 
 pub table Problem | message: Str {
-  no_header       | "expected a header that has the column 'pen'"
   blank_pen       | "the pen has no name"
   unknown_pen     | "the counts don't name this pen"
   partial_minute  | "a count's time has to be the start of a minute"
@@ -33,6 +32,12 @@ pub table Problem | message: Str {
 
 BadRow is Shown {
   fn text(self) -> Text { "line {@line}: {@problem.message}" }
+}
+
+pub data MissingColumn { name: Text }
+
+MissingColumn is Shown {
+  fn text(self) -> Text { "line 1: expected a header that has the column '{@name}'" }
 }
 
 data CountRow { pen: Text, time: time.TimeOfDay, count: Headcount }
@@ -54,10 +59,11 @@ SightingRow is csv.Csv
 const cells = csv.RecordOptions { trim_cells: true, allow_missing: ["loading"] }
 
 // Without this check, a failed export of the buses would read as an evening when none came.
-fn open_rows(text: Str) -> csv.Reader {
+fn open_rows<Row: csv.Csv>(text: Str) -> csv.Reader {
   reader = csv.named_reader(text, ',')
-  if not reader.names.any(name => name.trim() == "pen") {
-    fail BadRow { line: 1, problem: :no_header }
+  for column in csv.column_names<Row>() {
+    if cells.allow_missing.has(column) { continue }
+    if not reader.names.any(name => name.trim() == column) { fail MissingColumn { name: column } }
   }
 
   reader
@@ -69,7 +75,7 @@ pub fn Records.new(day_start: time.TimeOfDay) -> Records { Records { day_start, 
 
 // The counts come first, since they say which pens there are.
 pub fn Records.add_counts(edit self, text: Str) {
-  var reader = open_rows(text)
+  var reader = open_rows<CountRow>(text)
   while reader.next() {
     row = reader.decode<CountRow>(cells)
     minute = clock.place(row.time, @day_start)
@@ -82,7 +88,7 @@ pub fn Records.add_counts(edit self, text: Str) {
 }
 
 pub fn Records.add_buses(edit self, text: Str) {
-  var reader = open_rows(text)
+  var reader = open_rows<BusRow>(text)
   while reader.next() {
     row = reader.decode<BusRow>(cells)
     arrived = clock.place(row.arrived, @day_start)
@@ -98,7 +104,7 @@ pub fn Records.add_buses(edit self, text: Str) {
 }
 
 pub fn Records.add_sightings(edit self, text: Str) {
-  var reader = open_rows(text)
+  var reader = open_rows<SightingRow>(text)
   while reader.next() {
     row = reader.decode<SightingRow>(cells)
     at = clock.place(row.time, @day_start)

@@ -52,10 +52,7 @@ test "a row that can't be right is refused, with its line" {
 test "a file may have no rows, but it has to have a header" {
   var records = with_counts("North,22:00,5")
   expect records.add_buses("pen,arrived,departed,boarded\n") succeeds
-  expect records.add_buses(each("", "North,22:00,22:05,5\n")) fails BadRow {
-    line: 1,
-    problem: :no_header,
-  }
+  expect records.add_buses(each("", "North,22:00,22:05,5\n")) fails MissingColumn { name: "pen" }
 }
 
 test "a row that repeats another is kept" {
