@@ -51,3 +51,10 @@ test "a pen that nobody used has a report" {
 test "a pen's name can't control the terminal" {
   expect not usual_report(Pen { ..pen([1]), name: "a\u{1b}[2J" }).contains("\u{1b}")
 }
+
+test "a bus that leaves early in a minute takes that minute's people before any are added" {
+  report = usual_report(pen([60], [bus(0, 30, 60), bus(900, 960, 0)]))
+  expect report.contains("Arrived 60 = 60 boarded on 2 buses + 0 still waiting.")
+  expect report.contains("00:00:30: 30 people moved earlier, to match a bus that left then.")
+  expect not report.contains("missing buses")
+}
