@@ -12,6 +12,9 @@ pub data TopUp { at: Int, people: Int, is_added: Bool }
 // `arrived` has a running total for each tick.
 pub data Correction { arrived: List<Int>, stretches: List<Stretch>, top_ups: List<TopUp> }
 
+// The position of the first tick from `i` on that ends a minute.
+pub spec fn minute_end(i: Int) -> Int { i.ceil_div(60) * 60 }
+
 pub spec fn is_running_total(totals: [Int]) -> Bool {
   totals.size > 0 and totals[0] == 0 and every early in 0..totals.size {
     every late in early..totals.size { totals[early] <= totals[late] }

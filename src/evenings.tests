@@ -39,6 +39,18 @@ test "the corrections that are listed account for every change to the count" (dr
   }
 }
 
+test "with no sighting, a minute is only raised if its buses took more than had come" (
+  drawn: Drawn,
+) {
+  pen = Pen { ..drawn.pen(), seen_empty: [] }
+  var arrived = 0
+  for minute in Queue.of(pen).minutes() {
+    left = pen.buses.filter(bus => bus.departed <= minute.start + 60).sum(bus => bus.boarded)
+    expect minute.arrived == max(minute.counted, left - arrived)
+    arrived += minute.arrived
+  }
+}
+
 test "waits are those of a line of single people" (drawn: Drawn) {
   pen = drawn.pen()
   queue = Queue.of(pen)

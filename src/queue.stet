@@ -107,6 +107,12 @@ pub fn Queue.of(pen: Pen) -> Queue {
     0 < i < result.states.size and result.states[i].arrived == result.states[i].departed
   }
 
+  // Adding people never makes a queue: all who came by the end of that minute have left by then.
+  claim every top_up in result.top_ups {
+    end = correction.minute_end(top_up.at - result.start)
+    if top_up.is_added { result.states[end].arrived == result.states[end].departed }
+  }
+
   recorded = Timeline.of(pen)
   prove every seen in pen.seen_empty { recorded.ticks[seen - recorded.start].is_seen_empty }
 
