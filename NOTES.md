@@ -9,10 +9,11 @@
 - **What is a long buildup?** We say at least 20 people for at least 5 minutes. Both are options.
 - **What if the counter counted more people than the buses took?** The spec only speaks of missed
   people. We trust the steward and the buses, and correct the count downward.
-- **Should a count be raised if it would fit with its people bunched early in their minute?** We say
-  yes, since a minute's people are spread evenly. But then even a faultless counter can be corrected.
-  If 60 are counted at 22:00 and a bus leaves with 60 at 22:00:30, then 30 are added, and they're
-  shown as still waiting unless a steward sees the pen empty after that minute.
+- **How is a minute's count split at a sighting in the middle of it?** We say evenly. But then even a
+  faultless counter can be corrected. If 60 are counted at 22:00, and at 22:00:30 a bus leaves with 60
+  and the pen is seen empty, then the first half is raised by 30, and the other 30 are still waiting.
+  The alternative is the split that needs the least correction, which would hide latecomers whenever
+  the counter really had missed people.
 
 ## Rules that must always hold
 1. Everyone who arrived has either boarded or is still waiting, in whole people.

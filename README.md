@@ -43,7 +43,8 @@ move that line with `--day-start HH:MM`.
 ## How it works
 - **Corrections.** When a pen is seen empty, everyone who entered has boarded. So the counts since
   the last sighting are scaled to match the buses' loads. If a bus still leaves with more people
-  than have entered, the difference is moved earlier, or after the last sighting is added.
+  than have entered, the difference is moved earlier. After the last sighting, people are only moved
+  within their minute, and any who are still missing are added.
 - **The queue** is the people in the pen. A bus takes them at a steady pace while it loads.
 - **Waits** run from entering the pen until the bus leaves, first in first out.
 - **Causes.** Each second of waiting is blamed on missing buses if no bus was at the pen, and on slow
@@ -65,9 +66,10 @@ handed to the report. These are proved for any records.
 - Every correction is listed. The list adds up to the whole change in the count, and the arrivals at
   every second follow from the counts and that list alone.
 - The count is scaled from each sighting to the next, in proportion. Beyond that, no more people are
-  added or moved earlier than the buses need.
+  added or moved earlier than the buses need, and a minute in which some are added ends with no queue.
 - If the count fits the buses and the sightings all evening, with each minute's people spread evenly
-  over it, then it's left alone. One that only fits if they came early in their minute is corrected.
+  over it, then it's left alone. A sighting in the middle of a minute can change one that only fits
+  if they came unevenly.
 
 **Waits**
 - Everyone who left is matched once, in order of arrival, and nobody leaves before arriving.

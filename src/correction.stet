@@ -4,16 +4,16 @@ import ./timeline { Tick, Timeline }
 // The time up to a sighting of the empty pen, from the one before or from the start.
 pub data Stretch { from: Int, to: Int, counted: Int, corrected: Int }
 
-// A departure that took more people than had entered, and how many were missing. Before a sighting
-// they're moved up from later in the stretch. After the last one there's no total to keep to, so
-// they're added.
+// People whom a bus took before the count has them entering. Before a sighting they're moved up
+// from later in the stretch. After the last one they're moved up from later in the same minute, and
+// any who are still missing are added.
 pub data TopUp { at: Int, people: Int, is_added: Bool }
 
 // `arrived` has a running total for each tick.
 pub data Correction { arrived: List<Int>, stretches: List<Stretch>, top_ups: List<TopUp> }
 
 // The position of the first tick from `i` on that ends a minute.
-pub spec fn minute_end(i: Int) -> Int { i.ceil_div(60) * 60 }
+pub spec fn minute_end(i: Int) -> Int { (i + 59) / 60 * 60 }
 
 pub spec fn is_running_total(totals: [Int]) -> Bool {
   totals.size > 0 and totals[0] == 0 and every early in 0..totals.size {
@@ -55,6 +55,10 @@ spec fn topped_up(top_ups: [TopUp], at: Int) -> Int {
   top_ups.sum(top_up => if top_up.at == at { top_up.people } else { 0 })
 }
 
+spec fn added_before(top_ups: [TopUp], at: Int) -> Int {
+  top_ups.sum(top_up => if top_up.is_added and top_up.at < at { top_up.people } else { 0 })
+}
+
 // Says that the stretches follow one another from the start.
 spec fn are_consecutive(start: Int, stretches: [Stretch]) -> Bool {
   every i, stretch in stretches {
@@ -89,10 +93,11 @@ pub spec fn explains(stretches: [Stretch], top_ups: [TopUp], totals: Totals) -> 
     and are_consecutive(start, stretches)
     and (every stretch in stretches { explains_stretch(stretch, top_ups, totals) })
     and (every top_up in top_ups {
-      top_up.people > 0 and top_up.is_added == (top_up.at > unchecked)
+      top_up.people > 0 and (top_up.at > unchecked or not top_up.is_added)
     })
     and every i in unchecked - start + 1..arrived.size {
-      arrived[i] == arrived[i - 1] + counted[i] - counted[i - 1] + topped_up(top_ups, start + i)
+      due = counted[i] + listed_change(stretches, []) + added_before(top_ups, start + i)
+      arrived[i] == max(arrived[i - 1], due) + topped_up(top_ups, start + i)
     }
 }
 
@@ -280,52 +285,77 @@ pub fn correct(timeline: Timeline) -> Correction {
     0 < i < timeline.ticks.size and result.arrived[i] == timeline.ticks[i].departed
   }
 
+  claim every top_up in result.top_ups {
+    end = minute_end(top_up.at - timeline.start)
+    if top_up.is_added { result.arrived[end] == timeline.ticks[end].departed }
+  }
+
   ticks = timeline.ticks
   Scaled { totals: scaled, stretches, last_sighting } = scaled_counts(timeline)
-  var arrived: List<Int> = [0], top_ups = List<TopUp>()
+  var arrived: List<Int> = [0], top_ups = List<TopUp>(), added = 0
   for i in 1..ticks.size {
     invariant arrived.size == i and is_running_total(arrived)
+    invariant added == top_ups.sum(top_up => if top_up.is_added { top_up.people } else { 0 })
+    invariant added == 0 or i - 1 > last_sighting
+    invariant arrived[i - 1] == max(scaled[i - 1] + added, ticks[i - 1].departed)
+    invariant i - 1 <= last_sighting or arrived[i - 1] <= scaled[minute_end(i - 1)] + added
     invariant every j in 0..i {
-      if j <= last_sighting { arrived[j] == max(scaled[j], ticks[j].departed) }
+      ticks[j].departed <= arrived[j]
+        and (j > last_sighting or arrived[j] == max(scaled[j], ticks[j].departed))
     }
 
     invariant every top_up in top_ups {
       top_up.people > 0
         and 0 < top_up.at - timeline.start < i
-        and top_up.is_added == (top_up.at - timeline.start > last_sighting)
+        and (top_up.at - timeline.start > last_sighting or not top_up.is_added)
         and arrived[top_up.at - timeline.start] == ticks[top_up.at - timeline.start].departed
     }
 
-    invariant every j in 1..i {
-      arrived[j] - topped_up(top_ups, timeline.start + j)
-        == if j > last_sighting {
-          arrived[j - 1] + scaled[j] - scaled[j - 1]
+    // Once people are added, nobody is left to come in that minute.
+    invariant every top_up in top_ups {
+      end = minute_end(top_up.at - timeline.start)
+      not top_up.is_added
+        or if end < i {
+          arrived[end] == ticks[end].departed
         } else {
-          max(arrived[j - 1], scaled[j])
+          scaled[end] + added == ticks[i - 1].departed
         }
     }
 
-    spec added = top_ups.sum(top_up => if top_up.is_added { top_up.people } else { 0 })
-
-    invariant if i - 1 < last_sighting {
-      added == 0
-    } else {
-      arrived[i - 1] == scaled[i - 1] + added
+    invariant every j in 1..i {
+      due = scaled[j] + added_before(top_ups, timeline.start + j)
+      arrived[j] == max(arrived[j - 1], due) + topped_up(top_ups, timeline.start + j)
     }
 
-    is_added = i > last_sighting
-    expected = if is_added {
-      arrived[i - 1] + scaled[i] - scaled[i - 1]
-    } else {
-      max(arrived[i - 1], scaled[i])
+    at = timeline.start + i
+    departed = ticks[i].departed
+    expected = max(arrived[i - 1], scaled[i] + added)
+    by_minute_end = scaled[i.round_up(60)] + added
+    uncounted = if i > last_sighting { max(departed - by_minute_end, 0) } else { 0 }
+    moved = departed - expected - uncounted
+    spec earlier = top_ups
+    if moved > 0 { top_ups.push(TopUp { at, people: moved, is_added: false }) }
+    if uncounted > 0 {
+      top_ups.push(TopUp { at, people: uncounted, is_added: true })
     }
 
-    missing = ticks[i].departed - expected
-    if missing > 0 {
-      top_ups.push(TopUp { at: timeline.start + i, people: missing, is_added })
+    prove topped_up(earlier, at) == 0 and added_before(earlier, at) == added
+    prove topped_up(top_ups, at) == max(departed - expected, 0)
+    prove every j in 1..i + 1 {
+      added_before(top_ups, timeline.start + j) == added_before(earlier, timeline.start + j)
     }
 
-    arrived.push(max(expected, ticks[i].departed))
+    prove every j in 1..i {
+      topped_up(top_ups, timeline.start + j) == topped_up(earlier, timeline.start + j)
+    }
+
+    added += uncounted
+    arrived.push(max(expected, departed))
+  }
+
+  prove every j in 1..last_sighting + 1 { added_before(top_ups, timeline.start + j) == 0 }
+  prove every j in 1..last_sighting + 1 {
+    arrived[j] == max(arrived[j - 1], scaled[j]) + topped_up(top_ups, timeline.start + j)
   }
 
   Correction { arrived, stretches, top_ups }

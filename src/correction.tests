@@ -58,11 +58,18 @@ test "a dead counter's people arrive as their bus leaves, even after a sighting 
   expect correction.top_ups == [TopUp { at: 180, people: 50, is_added: true }]
 }
 
-// This is an open question in NOTES.md. All 60 might really have entered before the bus left.
-test "a count is raised if it would only fit with its people early in their minute" {
-  correction = corrected(pen([60], [bus(0, 30, 60)]))
+test "a bus takes the rest of its minute's people first, and only then are any added" {
+  correction = corrected(pen([60, 10], [bus(0, 30, 70)]))
+  expect by_minute(correction) == [70, 10]
+  expect correction.top_ups
+    == [TopUp { at: 30, people: 30, is_added: false }, TopUp { at: 30, people: 10, is_added: true }]
+}
+
+// This is an open question in NOTES.md. All 60 might really have entered before the sighting.
+test "a sighting in the middle of a minute splits that minute's count evenly" {
+  correction = corrected(pen([60], [bus(0, 30, 60)], [30]))
   expect by_minute(correction) == [90]
-  expect correction.top_ups == [TopUp { at: 30, people: 30, is_added: true }]
+  expect correction.stretches == [Stretch { from: 0, to: 30, counted: 30, corrected: 60 }]
 }
 
 test "a sighting while a bus loads raises the count by the share that the counter missed" {

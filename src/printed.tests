@@ -67,7 +67,9 @@ test "the printed corrections add up to the printed total" (drawn: Drawn) {
         listed += number(people)
       }
       [at, _, _, "moved", "earlier,", ..] =>
-        expect time(at) < checked_until and pen.buses.any(bus => bus.departed == time(at))
+        // After the last sighting, people are only moved within a minute.
+        expect (time(at) < checked_until or (time(at) > checked_until and time(at) % 60 != 0))
+          and pen.buses.any(bus => bus.departed == time(at))
       [from, to, counted, correction, arrived, ..] => {
         expect time(from) == checked_until
         expect number(counted) + number(correction) == number(arrived)
@@ -123,9 +125,15 @@ test "the counts and the printed corrections give each minute's arrivals" (drawn
     arrived.push(before + number(corrected))
   }
 
+  // People who were moved earlier don't arrive again when the count reaches them.
+  moves = corrections.filter(words => words.has("moved"))
+  var early = 0
   for at in start + arrived.size..=start + minutes.size * 60 {
     counted = counted_by(pen, at) - counted_by(pen, at - 1)
-    arrived.push(arrived[at - 1 - start] + counted + listed_for_bus(corrections, at))
+    newcomers = max(counted - early, 0) + listed_for_bus(corrections, at)
+    arrived.push(arrived[at - 1 - start] + newcomers)
+    early = max(early - counted, 0) + listed_for_bus(moves, at)
+    if at % 60 == 0 { expect early == 0 }
   }
 
   expect arrived == Queue.of(pen).states.map(state => state.arrived)
