@@ -28,3 +28,16 @@ test "a minute shows its count, its correction and its time without a bus" {
     seconds_without_bus: 45,
   }
 }
+
+test "people who are aboard at a sighting boarded steadily, and not in its last second" {
+  expect queue_lengths(pen([60], [bus(0, 1800, 60)], [360]))[..7] == [50, 40, 30, 20, 10, 0, 0]
+}
+
+test "a bus goes on loading after a sighting" {
+  expect queue_lengths(pen([60, 40], [bus(0, 300, 100)], [60])) == [0, 30, 20, 10, 0]
+}
+
+test "a bus takes its people from the pen, though another filled up early" {
+  recorded = pen([50, 0, 0, 0, 40], [bus(0, 1800, 50), bus(300, 360, 40)], [120])
+  expect queue_lengths(recorded)[3..7] == [0, 40, 0, 0]
+}
