@@ -140,3 +140,30 @@ test "a counter that misses a steady fifth of the people gives the true queue" {
   expect faulty.minutes().map(minute => minute.waiting)
     == faultless.minutes().map(minute => minute.waiting)
 }
+
+test "a bus's load boards while it's loading, unless the pen has nobody left" (drawn: Drawn) {
+  pen = drawn.pen()
+  queue = Queue.of(pen)
+  for bus in pen.buses {
+    before = queue.at(min(bus.loading, bus.departed - 1))
+    after = queue.at(bus.departed)
+    expect after.boarded - before.boarded >= bus.boarded or after.waiting() == 0
+  }
+}
+
+test "the pace of boarding is steady from one record to the next" (drawn: Drawn) {
+  pen = drawn.pen()
+  queue = Queue.of(pen)
+  for at in queue.start + 1..queue.end() {
+    [before, now, after] = [queue.at(at - 1), queue.at(at), queue.at(at + 1)]
+    if before.waiting() == 0 or now.waiting() == 0 { continue }
+    if pen.buses.any(bus => at == min(bus.loading, bus.departed - 1) or at == bus.departed) {
+      continue
+    }
+
+    // Whole people make each bus's pace vary by one, and it may drop as the pen empties.
+    rounding = pen.buses.count(bus => bus.loading < at < bus.departed)
+    change = (after.boarded - now.boarded) - (now.boarded - before.boarded)
+    expect change <= rounding and (change >= -rounding or after.waiting() == 0)
+  }
+}
