@@ -41,5 +41,6 @@
   too short. The report says that nobody was counted, unless the bus left after the second sighting.
 - If a pen is seen empty while a bus is loading, the count decides how much of the load was already
   aboard, after it's raised by the share that the counter must have missed by the time the bus left.
+  If several buses are loading then, the first to start fills first.
 - A buildup ends as soon as the queue drops below the threshold, even for a second.
 - Shares and person-minutes are rounded one by one, so shares may not add up to exactly 100%.

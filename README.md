@@ -16,11 +16,11 @@ The report begins like this, and goes on with the corrections and the tables by 
       Those who left waited 11:58 (min:sec) on average, and 17:39 at most.
 
     Buildups of at least 20 people for at least 5 minutes
-      23:33:11 to 00:06:35, up to 463 people: mostly missing buses
+      23:33:11 to 00:06:27, up to 463 people: mostly missing buses
         At the pen        Time  Person-minutes  Share  Blamed on
         No bus           20:06            5355    64%  missing buses
         Bus not loading   1:56             472     6%  slow boarding
-        Bus loading      11:22            2587    31%  slow boarding
+        Bus loading      11:14            2583    31%  slow boarding
         People arrived at 20 a minute, and boarded at 58 a minute while a bus was loading.
 
 `--long-queue PEOPLE` and `--long-minutes MINUTES` say what counts as a long buildup. The exit code
@@ -45,7 +45,8 @@ move that line with `--day-start HH:MM`.
   the last sighting are scaled to match the buses' loads. If a bus still leaves with more people
   than have entered, the difference is moved earlier. After the last sighting, people are only moved
   within their minute, and any who are still missing are added.
-- **The queue** is the people in the pen. A bus takes them at a steady pace while it loads.
+- **The queue** is the people in the pen. A bus takes them at a steady pace while it loads. If the pen
+  is seen empty meanwhile, it has one pace up to then, and another for the rest of its load.
 - **Waits** run from entering the pen until the bus leaves, first in first out.
 - **Causes.** Each second of waiting is blamed on missing buses if no bus was at the pen, and on slow
   boarding if one was. So slow boarding means that the buses there didn't take people fast enough.

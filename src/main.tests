@@ -192,7 +192,7 @@ test "the example match is reconstructed closely, and its two causes are told ap
       else panic("there are two pens")
     expect north.contains("Arrived 742 = 742 boarded on 11 buses + 0 still waiting.")
     expect north.contains("waited 11:58 (min:sec) on average")
-    expect north.contains("23:33:11 to 00:06:35, up to 463 people: mostly missing buses")
+    expect north.contains("23:33:11 to 00:06:27, up to 463 people: mostly missing buses")
     expect south.contains("Arrived 567 = 567 boarded on 9 buses + 0 still waiting.")
     expect south.contains("waited 6:29 (min:sec) on average")
     expect south.contains("23:33:43 to 23:58:18, up to 180 people: mostly slow boarding")

@@ -1,4 +1,5 @@
 // The reconstructed queue at one pen.
+import ./boarding
 import ./correction { Stretch, TopUp }
 import ./records { Pen }
 import ./timeline { Stand, Tick, Timeline }
@@ -62,10 +63,9 @@ pub spec fn count_fits_at(pen: Pen, at: Int) -> Bool {
   left <= counted and (counted <= room or not pen.seen_empty.any(seen => seen == at))
 }
 
-// A bus loads at a steady pace, unless it runs out of people, or a steward saw that they were all
-// aboard sooner.
-fn boarded_by(tick: Tick, arrived: Int, boarded_before: Int) -> Int {
-  if tick.is_seen_empty { arrived } else { max(boarded_before, min(tick.paced, arrived)) }
+// The buses keep to their pace, unless they run out of people.
+fn boarded_by(tick: Tick, paced: Int, arrived: Int, boarded_before: Int) -> Int {
+  if tick.is_seen_empty { arrived } else { max(boarded_before, min(paced, arrived)) }
 }
 
 spec fn follows(state: State, tick: Tick, arrived: Int) -> Bool {
@@ -117,6 +117,7 @@ pub fn Queue.of(pen: Pen) -> Queue {
   prove every seen in pen.seen_empty { recorded.ticks[seen - recorded.start].is_seen_empty }
 
   corrected = correction.correct(recorded)
+  paced = boarding.paced(pen, recorded, corrected.arrived)
   var states = List<State>(), boarded = 0
   for i, tick in recorded.ticks {
     invariant states.size == i and boarded == if i == 0 { 0 } else { states[i - 1].boarded }
@@ -126,7 +127,7 @@ pub fn Queue.of(pen: Pen) -> Queue {
     }
 
     arrived = corrected.arrived[i]
-    boarded = boarded_by(tick, arrived, boarded)
+    boarded = boarded_by(tick, paced[i], arrived, boarded)
     states.push(State {
       counted: tick.counted,
       arrived,

@@ -4,12 +4,11 @@ import ./records { Bus, Pen }
 // What stood at the pen. `bus_waiting` means that a bus had arrived, but none was loading.
 pub type Stand = no_bus | bus_waiting | bus_loading
 
-// The records at one instant. The numbers of people are running totals, and the last three say how
-// many had boarded: at least `departed`, at most `boardable`, and about `paced`.
+// The records at one instant. The numbers of people are running totals. At least `departed` had
+// boarded, and at most `boardable`.
 pub data Tick {
   counted: Int,
   departed: Int,      // people on the buses that have left
-  paced: Int,         // the same, and a steady share of each load that's being boarded
   boardable: Int,     // the same, and all of each load that's being boarded
   loading_ends: Int,  // when the buses that are loading will all have left, or now if there's none
   stand: Stand,       // during the second that ends at this instant
@@ -20,7 +19,7 @@ pub data Tick {
 pub type Timeline { pub readonly start: Int, pub readonly ticks: List<Tick> }
   claim @start % 60 == 0 and @ticks.size % 60 == 1
   claim @ticks[0].counted == 0 and @ticks[0].boardable == 0
-  claim every tick in @ticks { 0 <= tick.departed <= tick.paced <= tick.boardable }
+  claim every tick in @ticks { 0 <= tick.departed <= tick.boardable }
   claim every early in 0..@ticks.size {
     every late in early..@ticks.size { precedes(@ticks[early], @ticks[late]) }
   }
@@ -55,21 +54,14 @@ fn spread_counts(pen: Pen, start: Int, end: Int) -> List<Int> {
   totals
 }
 
-fn is_loading(bus: Bus, at: Int) -> Bool { bus.loading < at < bus.departed }
+pub fn is_loading(bus: Bus, at: Int) -> Bool { bus.loading < at < bus.departed }
 
-fn departed_by(bus: Bus, at: Int) -> Int {
+pub fn departed_by(bus: Bus, at: Int) -> Int {
   if bus.departed <= at { bus.boarded } else { 0 }
 }
 
-fn boardable_by(bus: Bus, at: Int) -> Int {
+pub fn boardable_by(bus: Bus, at: Int) -> Int {
   if is_loading(bus, at) { bus.boarded } else { departed_by(bus, at) }
-}
-
-fn paced_by(bus: Bus, at: Int) -> Int {
-  claim departed_by(bus, at) <= result <= boardable_by(bus, at)
-
-  if not is_loading(bus, at) { return departed_by(bus, at) }
-  bus.boarded * (at - bus.loading) / (bus.departed - bus.loading)
 }
 
 // Describes the second that ends at `at`.
@@ -122,12 +114,11 @@ proof fn totals_only_grow(pen: Pen, early: Tick, early_at: Int, late: Tick, late
 fn tick_at(pen: Pen, at: Int, counted: Int) -> Tick {
   proved require counted == counted_before(pen, at)
   claim describes(result, pen, at)
-  claim 0 <= result.departed <= result.paced <= result.boardable
+  claim 0 <= result.departed <= result.boardable
 
   Tick {
     counted,
     departed: pen.buses.sum(bus => departed_by(bus, at)),
-    paced: pen.buses.sum(bus => paced_by(bus, at)),
     boardable: pen.buses.sum(bus => boardable_by(bus, at)),
     loading_ends: pen.buses.filter(bus => is_loading(bus, at)).map(bus => bus.departed).max()
       else at,

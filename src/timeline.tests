@@ -8,12 +8,12 @@ test "a minute's count is spread over that minute" {
     == [0, 2, 60, 120, 120, 121, 121]
 }
 
-test "a bus waits, loads at a steady pace and leaves" {
+test "a bus waits, loads and leaves" {
   ticks = Timeline.of(pen([0], [Bus { arrived: 10, loading: 20, departed: 40, boarded: 60 }])).ticks
   expect [10, 11, 20, 21, 40, 41].map(i => ticks[i].stand)
     == [:no_bus, :bus_waiting, :bus_waiting, :bus_loading, :bus_loading, :no_bus]
-  expect [20, 25, 40].map(i => (ticks[i].departed, ticks[i].paced, ticks[i].boardable))
-    == [(0, 0, 0), (0, 15, 60), (60, 60, 60)]
+  expect [20, 25, 40].map(i => (ticks[i].departed, ticks[i].boardable))
+    == [(0, 0), (0, 60), (60, 60)]
   expect [20, 25, 50].map(i => ticks[i].loading_ends) == [20, 40, 50]
 }
 
