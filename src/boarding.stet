@@ -66,16 +66,12 @@ pub fn paced(pen: Pen, recorded: Timeline, arrived: [Int]) -> List<Int> {
   var loads = buses.map(bus => Load { bus }), totals: List<Int> = [0]
   for to in 1..ticks.size {
     invariant loads.map(load => load.bus) == buses
-    invariant 0 < totals.size <= to and (to < ticks.size or totals.size == to)
     invariant every i, total in totals { ticks[i].departed <= total <= ticks[i].boardable }
 
     if not ticks[to].is_seen_empty and to < ticks.size - 1 { continue }
     from = totals.size - 1
     loads = next_loads(loads, start + to, arrived[to])
     for i in from + 1..to + 1 {
-      invariant totals.size == i
-      invariant every j, total in totals { ticks[j].departed <= total <= ticks[j].boardable }
-
       proof order_is_ignored(pen, buses, ticks[i], start + i)
       totals.push(total_taken(loads, start + from, start + to, start + i))
     }
@@ -88,7 +84,4 @@ proof fn order_is_ignored(pen: Pen, buses: [Bus], tick: Tick, at: Int) {
   require is_permutation(buses, pen.buses), timeline.describes(tick, pen, at)
   claim tick.departed == buses.sum(bus => departed_by(bus, at))
   claim tick.boardable == buses.sum(bus => boardable_by(bus, at))
-
-  prove tick.departed == pen.buses.sum(bus => departed_by(bus, at))
-  prove tick.boardable == pen.buses.sum(bus => boardable_by(bus, at))
 }

@@ -164,6 +164,7 @@ proof fn a_group_waits_together(queue: Queue, group: Group, ahead: Int) {
   require group.ahead <= ahead < group.ahead + group.people
   claim wait_of(queue.states, ahead) == group.left - group.entered
 
+  // The evening has three parts: before the group entered, while it waited, and after it left.
   states = queue.states
   prove wait_of(states[..group.entered], ahead) == 0
   prove wait_of(states[group.entered..group.left], ahead) == group.left - group.entered
