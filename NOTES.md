@@ -14,11 +14,23 @@
   and the pen is seen empty, then the first half is raised by 30, and the other 30 are still waiting.
   The alternative is the split that needs the least correction, which would hide latecomers whenever
   the counter really had missed people.
+- **Should times without seconds be taken as exact?** We say yes. But then buses that each arrive and
+  depart in the same minute never stand at the pen, and the whole delay is blamed on missing buses.
+  And a sighting at 22:04:50 that's written as 22:04 removes the queue that boarded in those seconds.
+  The alternative is to refuse such times, or to give each visit a least length.
+- **Is a bus loading until it leaves?** We say yes, since the records don't say when it filled. So one
+  that fills quickly and then lingers shows too long a queue, which is blamed on slow boarding.
+- **Should each bus's people be tracked when several load at once?** We only keep to their total. So
+  if a bus comes and goes while another is loading, and the pen runs empty, its people may be shown
+  as boarding earlier or later, and any who were missed are only added when the other bus leaves.
+- **Should records that run across `--day-start` be refused?** We accept them, so a count at 03:58 is
+  put almost a day after a bus at 04:02, and only the report's times show it.
 
 ## Rules that must always hold
 1. Everyone who arrived has either boarded or is still waiting, in whole people.
 2. The queue is never negative, and it's zero whenever a steward saw the pen empty.
-3. Only the counter is corrected. The buses carry the people that their records say, when they say.
+3. Only the counter is corrected. The buses leave with the people that their records say, when they say.
+   A bus's load boards while it's loading, unless it leaves the pen empty.
 4. Every correction is shown: the count plus the corrections shown is the arrivals. A minute's
    count is the one in the file, and a count that fits the buses and the sightings is left alone.
 5. People leave in the order they arrived, and nobody leaves before arriving. Everyone who arrived

@@ -25,10 +25,11 @@ The report begins like this, and goes on with the corrections and the tables by 
 
 `--long-queue PEOPLE` and `--long-minutes MINUTES` say what counts as a long buildup. The exit code
 is 1 for a mistake in the records, 2 for a wrong option or an unreadable file, and 3 for lost output.
+A closed pipe, as with `| head`, ends it quietly with 141.
 
 ## The files
 They're CSV files with a header, for one match. Rows may come in any order, and other columns are
-ignored.
+ignored. Names have to match exactly, so a column called `Loading` is ignored too.
 
 | File | Columns | A row is |
 |-|-|-|
@@ -64,6 +65,7 @@ handed to the report. These are proved for any records.
 
 **Corrections**
 - A minute's count is the total of its rows, and that count plus its correction is its arrivals.
+  It's that total which is spread evenly over the minute, however many rows it came in.
 - Every correction is listed. The list adds up to the whole change in the count, and the arrivals at
   every second follow from the counts and that list alone.
 - The count is scaled from each sighting to the next, in proportion. Beyond that, no more people are
@@ -79,7 +81,7 @@ handed to the report. These are proved for any records.
 
 **Causes**
 - A second is marked "no bus" exactly when no bus had arrived and not yet left, and only such a second
-  is blamed on missing buses.
+  is blamed on missing buses. A bus that departs at the time that it arrived stands for no second.
 - Every long buildup is found, once, and nothing else is. Its cause and its longest queue come from
   just the seconds between its two times.
 - The cause is "missing buses" exactly when no bus stood at the pen between those times, and "slow
@@ -88,8 +90,9 @@ handed to the report. These are proved for any records.
 
 **Only tested**
 - Reading the files and the options, and keeping each pen's rows apart from the others'.
-- How fast a bus takes people while it loads, and how much of its load was aboard at a sighting. The
-  proofs only keep these within the limits above, and the queue's length and the waits depend on them.
+- That a bus takes its people steadily while it loads, and how much of its load was aboard at a
+  sighting. The proofs only keep these within the limits above, and the queue's length, the buildups
+  and the waits depend on them.
 - Finding the evening's longest queue, and each buildup's table and paces.
 - Printing the report. The tests read its text back on generated evenings, add it up, and compare it
   with the records and with plain models.
@@ -98,5 +101,5 @@ handed to the report. These are proved for any records.
 function requires of its caller are checked wherever the compiler can't prove them, so a slip there
 stops the command before it prints a report.
 
-A script runs a full day of records, which takes about a second. A pen's time grows with its rows
-times the length of its evening.
+A script runs a full day of records, which takes about a second. A pen's time grows with its buses
+and sightings times the length of its evening.

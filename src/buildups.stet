@@ -167,8 +167,8 @@ spec fn no_bus_stood(pen: Pen, from: Int, to: Int) -> Bool {
   every bus in pen.buses { min(bus.departed, to) <= max(bus.arrived, from) }
 }
 
-// Nobody is told that buses were missing, and nothing else, if the bus records have one at the pen
-// between the printed times. Nor is boarding blamed at all if they have none.
+// Nobody is told that buses were missing, and nothing else, if the bus records have one standing
+// for even a second between the printed times. Nor is boarding blamed at all if they have none.
 pub proof fn blame_agrees_with_the_bus_records(pen: Pen, threshold: Threshold) {
   claim if Queue.of(pen) returns queue and find(queue, threshold) returns found {
     every buildup in found {
