@@ -206,3 +206,39 @@ test "a file of another kind isn't read as an evening with no buses" with scenar
       == refusal(1, "unseen: line 1: expected a header that has the column 'arrived'")
   })
 }
+
+fn advice(pen: Str) -> Text {
+  "If the records of pen '{pen}' run across the start of the day, move it with --day-start HH:MM"
+}
+
+test "an evening that crosses 04:00 is refused, until --day-start is moved" with scenarios {
+  with_tool(() => {
+    write_file("counts", "pen,time,count\nA,03:58,60\n")
+    write_file("buses", "pen,arrived,loading,departed,boarded\nA,04:02,04:02,04:03,60\n")
+    expect run_command("counts buses")
+      == refusal(1, "there's a gap of over 16 hours, from 04:03:00 to 03:58:00. {advice("A")}")
+    expect run_command("counts buses --day-start 12:00").stdout
+      .contains("Arrived 60 = 60 boarded on 1 bus + 0 still waiting.")
+  })
+}
+
+test "a stray sighting at one pen means that no pen gets a report" with scenarios {
+  with_tool(() => {
+    write_file("counts", "pen,time,count\nNorth,22:00,10\nSouth,22:00,10\n")
+    write_file(
+      "buses",
+      "pen,arrived,loading,departed,boarded\nNorth,22:01,,22:02,10\nSouth,22:01,,22:02,10\n",
+    )
+    write_file("empty", "pen,time\nSouth,05:59:59\n")
+    expect run_command("counts buses empty")
+      == refusal(1, "there's a gap of over 16 hours, from 05:59:59 to 22:00:00. {advice("South")}")
+
+    // Another pen's records don't fill the gap.
+    write_file("empty", "pen,time\nSouth,05:59:59\nNorth,14:00\n")
+    expect run_command("counts buses empty").exit_code == 1
+
+    // Exactly 16 hours is accepted.
+    write_file("empty", "pen,time\nSouth,06:00\n")
+    expect run_command("counts buses empty").exit_code == 0
+  })
+}
