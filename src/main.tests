@@ -162,14 +162,18 @@ fn write_shuffled(file: Str, header: Str, take rows: List<Text>, seed: u64) {
   write_file(file, "{header}\n{rows.join("\n")}")
 }
 
+fn write_records(pens: [Pen], order: u64) {
+  write_shuffled("counts", "pen,time,count", pens.flat_map(count_rows), order)
+  write_shuffled("buses", "pen,arrived,loading,departed,boarded", pens.flat_map(bus_rows), order)
+  write_shuffled("empty", "pen,time", pens.flat_map(sighting_rows), order)
+}
+
 test "one pen's rows never change another's report" (seeds: [u64; 3], order: u64) with scenarios {
   // The names are nearly the same, and the evenings overlap.
   pens = [late_pen("North", seeds[0]), late_pen("north", seeds[1]), late_pen("North 2", seeds[2])]
   alone = pens.map(pen => report.for_pen(pen, Threshold { people: 5, minutes: 1 }))
   with_tool(() => {
-    write_shuffled("counts", "pen,time,count", pens.flat_map(count_rows), order)
-    write_shuffled("buses", "pen,arrived,loading,departed,boarded", pens.flat_map(bus_rows), order)
-    write_shuffled("empty", "pen,time", pens.flat_map(sighting_rows), order)
+    write_records(pens, order)
 
     together = run_command("counts buses empty --long-queue 5 --long-minutes 1")
     expect together.exit_code == 0 and together.stderr == ""
@@ -240,5 +244,29 @@ test "a stray sighting at one pen means that no pen gets a report" with scenario
     // Exactly 16 hours is accepted.
     write_file("empty", "pen,time\nSouth,06:00\n")
     expect run_command("counts buses empty").exit_code == 0
+  })
+}
+
+// A time from just before a late evening to just after it.
+type LateTime = Int where 85_900 <= it <= 87_000
+
+test "wherever the day starts, an evening is read in its true order or refused" (
+  seed: u64,
+  day_start: LateTime,
+) with scenarios {
+  pen = late_pen("North", seed)
+  times = pen.counts.map(count => count.minute)
+    + pen.buses.flat_map(bus => [bus.arrived, bus.departed])
+    + pen.seen_empty
+  with_tool(() => {
+    write_records([pen], seed)
+    outcome = run_command("counts buses empty --day-start {clock_text(day_start)}")
+    if times.any(at => at < day_start) and times.any(at => at >= day_start) {
+      expect outcome.exit_code == 1 and outcome.stdout == ""
+      expect outcome.stderr.contains(advice("North"))
+    } else {
+      expect outcome
+        == CommandResult { stdout: report.for_pen(pen, Threshold { people: 20, minutes: 5 }) }
+    }
   })
 }
