@@ -23,8 +23,6 @@
 - **Should each bus's people be tracked when several load at once?** We only keep to their total. So
   if a bus comes and goes while another is loading, and the pen runs empty, its people may be shown
   as boarding earlier or later, and any who were missed are only added when the other bus leaves.
-- **Should records that run across `--day-start` be refused?** We accept them, so a count at 03:58 is
-  put almost a day after a bus at 04:02, and only the report's times show it.
 
 ## Rules that must always hold
 1. Everyone who arrived has either boarded or is still waiting, in whole people.
@@ -37,7 +35,10 @@
    has a wait or is shown as still waiting.
 6. A delay is blamed on missing buses only when no bus stood ready to load. A buildup is judged
    on just the seconds between its printed times.
-7. One pen's records never change another's report.
+7. One pen's records never change another's report, though a mistake at any pen means that no report
+   is printed.
+8. Records that run across `--day-start` are refused: among all of a pen's times, no two neighbours
+   are more than 16 hours apart. The message names the pen and suggests `--day-start`.
 
 ## Other rules
 - A pen is taken to be empty when its records start. Its report ends with its last record, and anyone
@@ -48,6 +49,10 @@
   people, but never stands at the pen.
 - A bus or a sighting at a pen that has no counts is refused, as a likely misspelling. For a dead
   counter, give one row with a count of 0. Pens' names have to match exactly.
+- In looking for a gap of over 16 hours, a count's time is the start of its minute, and a bus has all
+  three of its times. Only the first pen with a gap is named, and a mistake in a row is reported first.
+- A bus that stands across `--day-start` is refused at its line, as out of order. If its own times have
+  such a gap, that message also names the pen and suggests `--day-start`.
 - One row may have up to 1,000,000 people. Fractions of a second are dropped.
 - If nobody was counted between two sightings, people arrive as their bus leaves, and their waits are
   too short. The report says that nobody was counted, unless the bus left after the second sighting.

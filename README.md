@@ -39,7 +39,8 @@ ignored. Names have to match exactly, so a column called `Loading` is ignored to
 
 Times are HH:MM or HH:MM:SS. Give the buses' times in seconds if you have them, since the blame
 depends on them. A time before 04:00 belongs to the next morning. If your records run across 04:00,
-move that line with `--day-start HH:MM`.
+move that line with `--day-start HH:MM`. Records that it cuts in two come out most of a day apart, so
+they're refused if any pen's times have a gap of more than 16 hours.
 
 ## How it works
 - **Corrections.** When a pen is seen empty, everyone who entered has boarded. So the counts since

@@ -12,6 +12,38 @@ pub fn place(time_of_day: time.TimeOfDay, day_start: time.TimeOfDay) -> Time {
   if seconds < day_start.ms_since_midnight() / 1000 { seconds + seconds_per_day } else { seconds }
 }
 
+// If the start of the day cuts an evening in two, its parts are placed most of a day apart.
+pub const max_gap_hours = 16
+
+pub data Gap { from: Time, to: Time }
+
+// Says that two of the times are more than 16 hours apart, with none of the others between them.
+pub spec fn is_long_gap(times: [Time], from: Time, to: Time) -> Bool {
+  times.has(from)
+    and times.has(to)
+    and to - from > 16 * 60 * 60
+    and every at in times { at <= from or to <= at }
+}
+
+// The times may come in any order.
+pub fn long_gap(times: [Time]) -> Gap? {
+  claim if result is some(gap) { is_long_gap(times, gap.from, gap.to) }
+  claim if result is none {
+    every from in times {
+      every to in times { not is_long_gap(times, from, to) }
+    }
+  }
+
+  sorted = times.sorted()
+  for i in 1..sorted.size {
+    if sorted[i] - sorted[i - 1] > max_gap_hours * 3600 {
+      return Gap { from: sorted[i - 1], to: sorted[i] }
+    }
+  }
+
+  none
+}
+
 // Writes a time as HH:MM.
 pub fn minute_text(at: Int) -> Text {
   minutes = at.floor_mod(seconds_per_day) / 60

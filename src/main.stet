@@ -41,7 +41,9 @@ type Failure { trouble: Trouble, message: Text }
 // Passes a file's text to `add`, and names the file in any failure.
 fn load(
   file: cli.File,
-  add: fn(Str) fails csv.ParseError | csv.RecordError | records.MissingColumn | records.BadRow,
+  add: fn(
+    Str,
+  ) fails csv.ParseError | csv.RecordError | records.MissingColumn | records.BadRow | records.SplitVisit,
 ) {
   text = io.read_text(file.path()) catch e { fail Failure { trouble: :unreadable, message: "{e}" } }
   add(text) catch e {
@@ -57,6 +59,8 @@ fn run(options: Options) {
   if recorded.pens.is_empty() {
     fail Failure { trouble: :bad_records, message: "{options.counts.path()}: there are no counts" }
   }
+
+  recorded.check_gaps() catch e { fail Failure { trouble: :bad_records, message: "{e}" } }
 
   threshold = Threshold { people: options.long_queue, minutes: options.long_minutes }
   text = recorded.pens.map((_, pen) => report.for_pen(pen, threshold)).join("\n\n")

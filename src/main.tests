@@ -80,8 +80,13 @@ test "options say what a long buildup is" with scenarios {
 
 test "--day-start says which times are on the next morning" with scenarios {
   with_tool(() => {
+    out_of_order = "buses: line 2: a bus has to arrive, start loading and depart in that order"
     expect run_command("counts buses --day-start 22:03")
-      == refusal(1, "buses: line 2: a bus has to arrive, start loading and depart in that order")
+      == refusal(1, "{out_of_order}. {advice("North")}")
+
+    // A plain slip in a bus's times isn't put down to the start of the day.
+    write_file("buses", "pen,arrived,departed,boarded\nNorth,22:04,22:02,100\n")
+    expect run_command("counts buses") == refusal(1, out_of_order)
   })
 }
 

@@ -1,7 +1,7 @@
 // Reads the three CSV files, checks each row, and sorts the rows into pens.
 import csv
 import time
-import ./clock { Time }
+import ./clock { Gap, Time }
 
 // No counter or bus comes near this limit, so a larger number is a mistake in the file.
 pub type Headcount = Int where 0 <= it <= 1_000_000
@@ -21,6 +21,12 @@ pub data Pen {
   seen_empty: List<Time> = [],
 }
 
+fn Pen.times(self) -> List<Time> {
+  @counts.map(count => count.minute)
+    + @buses.flat_map(bus => [bus.arrived, bus.loading, bus.departed])
+    + @seen_empty
+}
+
 pub data BadRow { line: Int, problem: Problem }
 
 pub table Problem | message: Str {
@@ -38,6 +44,29 @@ pub data MissingColumn { name: Text }
 
 MissingColumn is Shown {
   fn text(self) -> Text { "line 1: expected a header that has the column '{@name}'" }
+}
+
+fn day_start_advice(pen: Str) -> Text {
+  "If the records of pen '{pen}' run across the start of the day, move it with --day-start HH:MM"
+}
+
+// A pen whose times seem to lie on both sides of the start of the day.
+pub data SplitEvening { pen: Text, gap: Gap }
+
+SplitEvening is Shown {
+  fn text(self) -> Text {
+    "there's a gap of over {clock.max_gap_hours} hours, from {clock.second_text(@gap.from)} "
+      + "to {clock.second_text(@gap.to)}. {day_start_advice(@pen)}"
+  }
+}
+
+// The same for one bus's own times, which then come out of order.
+pub data SplitVisit { pen: Text, line: Int }
+
+SplitVisit is Shown {
+  fn text(self) -> Text {
+    "line {@line}: {Problem.out_of_order.message}. {day_start_advice(@pen)}"
+  }
 }
 
 data CountRow { pen: Text, time: time.TimeOfDay, count: Headcount }
@@ -95,6 +124,10 @@ pub fn Records.add_buses(edit self, text: Str) {
     loading = clock.place(row.loading else row.arrived, @day_start)
     departed = clock.place(row.departed, @day_start)
     if not (arrived <= loading <= departed) {
+      if clock.long_gap([arrived, loading, departed]) is not none {
+        fail SplitVisit { pen: row.pen, line: reader.line }
+      }
+
       fail BadRow { line: reader.line, problem: :out_of_order }
     }
 
@@ -110,5 +143,12 @@ pub fn Records.add_sightings(edit self, text: Str) {
     at = clock.place(row.time, @day_start)
     edit pen = @pens.get(row.pen) else fail BadRow { line: reader.line, problem: :unknown_pen }
     pen.seen_empty.push(at)
+  }
+}
+
+// This comes last, since a time from any of the files can fill a gap.
+pub fn Records.check_gaps(self) {
+  for _, pen in @pens {
+    if clock.long_gap(pen.times()) is some(gap) { fail SplitEvening { pen: pen.name, gap } }
   }
 }

@@ -96,3 +96,25 @@ test "a header is accepted just if it has every column that's needed" {
 
   expect is_accepted == needed.all(column => header.has(column))
 }
+
+test "any of a pen's times can fill a gap" {
+  var records = with_counts("North,04:00,1\nNorth,03:00,1")
+  expect records.check_gaps() fails SplitEvening { pen: "North", .. }
+
+  buses = "pen,arrived,loading,departed,boarded"
+  match each("count", "arrived", "loading", "departed", "sighting") {
+    "count" => records.add_counts("pen,time,count\nNorth,20:00,0")
+    "arrived" => records.add_buses("{buses}\nNorth,20:00,03:00,03:00,0")
+    "loading" => records.add_buses("{buses}\nNorth,04:00,20:00,03:00,0")
+    "departed" => records.add_buses("{buses}\nNorth,04:00,04:00,20:00,0")
+    else => records.add_sightings("pen,time\nNorth,20:00")
+  }
+
+  expect records.check_gaps() succeeds
+}
+
+test "a gap is measured from the start of a count's minute" {
+  var records = with_counts("North,04:00,1")
+  records.add_sightings("pen,time\nNorth,20:00:01")
+  expect records.check_gaps() fails SplitEvening { gap: Gap { from: 14_400, to: 72_001 }, .. }
+}
