@@ -275,3 +275,98 @@ test "wherever the day starts, an evening is read in its true order or refused" 
     }
   })
 }
+
+test "a column headed Loading says when the bus began to load" with scenarios {
+  with_tool(() => {
+    write_file("counts", "Pen,Time,Count\nA,22:00,60\n")
+    write_file("buses", "pen,arrived,Loading,departed,boarded\nA,22:00,22:08,22:09,60\n")
+    write_file("empty", "PEN,TIME\nA,22:09\n")
+    expect run_command("counts buses empty") == CommandResult {
+      stdout: """
+        Pen A, 22:00 to 22:09
+          Counted 60, corrected by 0.
+          Arrived 60 = 60 boarded on 1 bus + 0 still waiting.
+          The longest queue was 60 people, at 22:01:00.
+          Those who left waited 8:30 (min:sec) on average, and 8:59 at most.
+
+        Buildups of at least 20 people for at least 5 minutes
+          22:00:19 to 22:08:40, up to 60 people: slow boarding
+            At the pen       Time  Person-minutes  Share  Blamed on
+            Bus not loading  7:41             447    94%  slow boarding
+            Bus loading      0:40              26     6%  slow boarding
+            People arrived at 5 a minute, and boarded at 60 a minute while a bus was loading.
+
+        Corrections
+          From      Seen empty  Counted  Correction  Arrived
+          22:00:00    22:09:00       60           0       60
+
+        By minute, with the queue at the end of each
+          Minute  Counted  Correction  Arrived  Boarded  No bus  Queue
+          22:00        60           0       60        0    0:00     60  ########################
+          22:01         0           0        0        0    0:00     60  ########################
+          22:02         0           0        0        0    0:00     60  ########################
+          22:03         0           0        0        0    0:00     60  ########################
+          22:04         0           0        0        0    0:00     60  ########################
+          22:05         0           0        0        0    0:00     60  ########################
+          22:06         0           0        0        0    0:00     60  ########################
+          22:07         0           0        0        0    0:00     60  ########################
+          22:08         0           0        0       60    0:00      0
+
+        Waits by arrival minute, until the bus left
+          Minute  Arrived  Mean  Longest
+          22:00        60  8:30     8:59
+
+        """,
+    }
+  })
+}
+
+test "a file with both loading and Loading is refused" with scenarios {
+  with_tool(() => {
+    write_file(
+      "buses",
+      "pen,arrived,loading,departed,boarded,Loading\nA,22:00,22:08,22:09,60,22:01\n",
+    )
+    write_file("counts", "pen,time,count\nA,22:00,60\n")
+    expect run_command("counts buses")
+      == refusal(1, "buses: two columns have the same name, on line 1")
+  })
+}
+
+test "an hour may have one digit in each of the files" with scenarios {
+  with_tool(() => {
+    write_file("counts", "pen,time,count\nA,3:58,60\n")
+    write_file("buses", "pen,arrived,loading,departed,boarded\nA,4:02,4:02:00,4:03,60\n")
+    write_file("empty", "pen,time\nA,4:03:30\n")
+    expect run_command("counts buses empty --day-start 12:00") == CommandResult {
+      stdout: """
+        Pen A, 03:58 to 04:04
+          Counted 60, corrected by 0.
+          Arrived 60 = 60 boarded on 1 bus + 0 still waiting.
+          The longest queue was 60 people, at 03:59:00.
+          Those who left waited 4:30 (min:sec) on average, and 4:59 at most.
+
+        Buildups of at least 20 people for at least 5 minutes
+          None.
+
+        Corrections
+          From      Seen empty  Counted  Correction  Arrived
+          03:58:00    04:03:30       60           0       60
+
+        By minute, with the queue at the end of each
+          Minute  Counted  Correction  Arrived  Boarded  No bus  Queue
+          03:58        60           0       60        0    1:00     60  ########################
+          03:59         0           0        0        0    1:00     60  ########################
+          04:00         0           0        0        0    1:00     60  ########################
+          04:01         0           0        0        0    1:00     60  ########################
+          04:02         0           0        0       60    0:00      0
+          04:03         0           0        0        0    1:00      0
+
+        Waits by arrival minute, until the bus left
+          Minute  Arrived  Mean  Longest
+          03:58        60  4:30     4:59
+
+        """,
+    }
+  })
+}
