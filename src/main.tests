@@ -4,6 +4,8 @@ import server/scenarios { CommandResult, run_command, start_command, write_file 
 import ./records { Bus, Count, Pen }
 import ./samples
 
+const usual = Threshold { people: 20, minutes: 5 }
+
 const counts = "pen,time,count\nNorth,22:00,60\nNorth,22:01,30\n"
 const buses = "pen,arrived,loading,departed,boarded\nNorth,22:02,22:02:30,22:04,100\n"
 const empty = "pen,time\nNorth,22:04\n"
@@ -270,8 +272,7 @@ test "wherever the day starts, an evening is read in its true order or refused" 
       expect outcome.exit_code == 1 and outcome.stdout == ""
       expect outcome.stderr.contains(advice("North"))
     } else {
-      expect outcome
-        == CommandResult { stdout: report.for_pen(pen, Threshold { people: 20, minutes: 5 }) }
+      expect outcome == CommandResult { stdout: report.for_pen(pen, usual) }
     }
   })
 }
@@ -368,5 +369,39 @@ test "an hour may have one digit in each of the files" with scenarios {
 
         """,
     }
+  })
+}
+
+// Writes a file as a spreadsheet might, with any capitals in its header, and some hours of one
+// digit. It also gets two columns of notes, whose names may or may not come out the same.
+fn write_export(file: Str, header: Str, rows: [Text], seed: u64) {
+  var rng = random.new(seed), text = ""
+  for letter in "{header},n,n".chars {
+    text.add(if rng.below(2) == 0 { "{letter}".upper_ascii() } else { "{letter}" })
+  }
+
+  for row in rows {
+    text.add("\n")
+    for cell in row.split(',') {
+      is_short = cell.contains(":") and rng.below(2) == 0
+      text.add("{if is_short { cell.trim_prefix("0") } else { cell }},")
+    }
+
+    text.add("wet,late")
+  }
+
+  write_file(file, text)
+}
+
+test "capitals in a header, or an hour's leading zero, never change a report" (
+  seed: u64,
+  spelling: u64,
+) with scenarios {
+  pen = late_pen("North", seed)
+  with_tool(() => {
+    write_export("counts", "pen,time,count", count_rows(pen), spelling)
+    write_export("buses", "pen,arrived,loading,departed,boarded", bus_rows(pen), spelling)
+    write_export("empty", "pen,time", sighting_rows(pen), spelling)
+    expect run_command("counts buses empty") == CommandResult { stdout: report.for_pen(pen, usual) }
   })
 }
