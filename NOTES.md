@@ -39,6 +39,8 @@
    is printed.
 8. Records that run across `--day-start` are refused: among all of a pen's times, no two neighbours
    are more than 16 hours apart. The message names the pen and suggests `--day-start`.
+9. Capitals in a header, or an hour's leading zero, never change a report. A file in which two names
+   match the same column that we read is refused.
 
 ## Other rules
 - A pen is taken to be empty when its records start. Its report ends with its last record, and anyone
@@ -53,6 +55,8 @@
   three of its times. Only the first pen with a gap is named, and a mistake in a row is reported first.
 - A bus that stands across `--day-start` is refused at its line, as out of order. If its own times have
   such a gap, that message also names the pen and suggests `--day-start`.
+- Columns that we don't read may share a name, since `note,Note` and `note,note` have to read alike.
+- An hour of one digit is only accepted in the files. `--day-start` needs two.
 - One row may have up to 1,000,000 people. Fractions of a second are dropped.
 - If nobody was counted between two sightings, people arrive as their bus leaves, and their waits are
   too short. The report says that nobody was counted, unless the bus left after the second sighting.

@@ -29,7 +29,8 @@ A closed pipe, as with `| head`, ends it quietly with 141.
 
 ## The files
 They're CSV files with a header, for one match. Rows may come in any order, and other columns are
-ignored. Names have to match exactly, so a column called `Loading` is ignored too.
+ignored. A column's name may have any capitals, but a file that has one of these columns twice, as
+`loading` and `Loading`, is refused. Pens' names have to match exactly.
 
 | File | Columns | A row is |
 |-|-|-|
@@ -37,10 +38,11 @@ ignored. Names have to match exactly, so a column called `Loading` is ignored to
 | Buses | `pen,arrived,loading,departed,boarded` | one visit of a bus. `loading` is when it began to load, and is `arrived` if left out |
 | Empty (optional) | `pen,time` | a moment when a steward saw the pen empty |
 
-Times are HH:MM or HH:MM:SS. Give the buses' times in seconds if you have them, since the blame
-depends on them. A time before 04:00 belongs to the next morning. If your records run across 04:00,
-move that line with `--day-start HH:MM`. Records that it cuts in two come out most of a day apart, so
-they're refused if any pen's times have a gap of more than 16 hours.
+Times are HH:MM or HH:MM:SS, and the hour may have one digit, as in `9:05`. Give the buses' times in
+seconds if you have them, since the blame depends on them. A time before 04:00 belongs to the next
+morning. If your records run across 04:00, move that line with `--day-start HH:MM`. Records that it
+cuts in two come out most of a day apart, so they're refused if any pen's times have a gap of more
+than 16 hours.
 
 ## How it works
 - **Corrections.** When a pen is seen empty, everyone who entered has boarded. So the counts since

@@ -63,6 +63,10 @@ test "a mistake is reported with its file and line, and nothing is printed" with
 
     write_file("bad", "pen,time,count\nNorth,22:00,-4\n")
     expect run_command("bad buses") == refusal(1, "bad: count: must be 0 to 1000000, on line 2")
+
+    write_file("bad", "pen,time,count\nNorth,22:0,4\n")
+    expect run_command("bad buses")
+      == refusal(1, "bad: time: must be a time of day, such as 09:30, on line 2")
     expect run_command("buses counts")
       == refusal(1, "buses: line 1: expected a header that has the column 'time'")
 

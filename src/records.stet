@@ -69,33 +69,62 @@ SplitVisit is Shown {
   }
 }
 
-data CountRow { pen: Text, time: time.TimeOfDay, count: Headcount }
+// A time in one of the files, where a spreadsheet may have dropped the hour's leading zero.
+data TimeCell { value: time.TimeOfDay }
+
+TimeCell is Shown {
+  fn text(self) -> Text { "{@value}" }
+}
+
+TimeCell is FromText {
+  misfit = "must be a time of day, such as 09:30"
+
+  fn read(text: Str) -> TimeCell? {
+    padding = if text.find(':') == 1 { "0" } else { "" }
+    TimeCell { value: try time.TimeOfDay.parse("{padding}{text}") }
+  }
+}
+
+data CountRow { pen: Text, time: TimeCell, count: Headcount }
 CountRow is csv.Csv
 
 data BusRow {
   pen: Text,
-  arrived: time.TimeOfDay,
-  loading: time.TimeOfDay?,
-  departed: time.TimeOfDay,
+  arrived: TimeCell,
+  loading: TimeCell?,
+  departed: TimeCell,
   boarded: Headcount,
 }
 
 BusRow is csv.Csv
 
-data SightingRow { pen: Text, time: time.TimeOfDay }
+data SightingRow { pen: Text, time: TimeCell }
 SightingRow is csv.Csv
 
 const cells = csv.RecordOptions { trim_cells: true, allow_missing: ["loading"] }
 
-// Without this check, a failed export of the buses would read as an evening when none came.
-fn open_rows<Row: csv.Csv>(text: Str) -> csv.Reader {
-  reader = csv.named_reader(text, ',')
-  for column in csv.column_names<Row>() {
+// Returns the file with the columns that `Row` reads under their own names, whatever capitals they
+// had. The others are numbered, so that a reader only refuses a repeated name if it's one we read.
+fn with_plain_header<Row: csv.Csv>(text: Str) -> Text {
+  var header = csv.reader(text, ',')
+  _ = header.next()  // An empty file has no names.
+  names = header.row.map(heading => heading.trim().lower_ascii())
+  columns = csv.column_names<Row>()
+
+  // Without this check, a failed export of the buses would read as an evening when none came.
+  for column in columns {
     if cells.allow_missing.has(column) { continue }
-    if not reader.names.any(name => name.trim() == column) { fail MissingColumn { name: column } }
+    if not names.has(column) { fail MissingColumn { name: column } }
   }
 
-  reader
+  changes = List.filled_by(names.size, i => {
+    name = if columns.has(names[i]) { names[i] } else { "{i} {header.row[i]}" }
+    csv.Change.set(header.row_number, i, name)
+  })
+
+  csv.with_changes(text, csv.Writer.for_programs(','), changes) catch csv.MissingRow(_) {
+    panic("the header was just read from that row")
+  }
 }
 
 pub type Records { day_start: time.TimeOfDay, pub readonly pens: Map<Text, Pen> }
@@ -104,10 +133,11 @@ pub fn Records.new(day_start: time.TimeOfDay) -> Records { Records { day_start, 
 
 // The counts come first, since they say which pens there are.
 pub fn Records.add_counts(edit self, text: Str) {
-  var reader = open_rows<CountRow>(text)
+  plain = with_plain_header<CountRow>(text)
+  var reader = csv.named_reader(plain, ',')
   while reader.next() {
     row = reader.decode<CountRow>(cells)
-    minute = clock.place(row.time, @day_start)
+    minute = clock.place(row.time.value, @day_start)
     if row.pen.is_empty() { fail BadRow { line: reader.line, problem: :blank_pen } }
     if minute % 60 != 0 { fail BadRow { line: reader.line, problem: :partial_minute } }
 
@@ -117,12 +147,13 @@ pub fn Records.add_counts(edit self, text: Str) {
 }
 
 pub fn Records.add_buses(edit self, text: Str) {
-  var reader = open_rows<BusRow>(text)
+  plain = with_plain_header<BusRow>(text)
+  var reader = csv.named_reader(plain, ',')
   while reader.next() {
     row = reader.decode<BusRow>(cells)
-    arrived = clock.place(row.arrived, @day_start)
-    loading = clock.place(row.loading else row.arrived, @day_start)
-    departed = clock.place(row.departed, @day_start)
+    arrived = clock.place(row.arrived.value, @day_start)
+    loading = clock.place((row.loading else row.arrived).value, @day_start)
+    departed = clock.place(row.departed.value, @day_start)
     if not (arrived <= loading <= departed) {
       if clock.long_gap([arrived, loading, departed]) is not none {
         fail SplitVisit { pen: row.pen, line: reader.line }
@@ -137,10 +168,11 @@ pub fn Records.add_buses(edit self, text: Str) {
 }
 
 pub fn Records.add_sightings(edit self, text: Str) {
-  var reader = open_rows<SightingRow>(text)
+  plain = with_plain_header<SightingRow>(text)
+  var reader = csv.named_reader(plain, ',')
   while reader.next() {
     row = reader.decode<SightingRow>(cells)
-    at = clock.place(row.time, @day_start)
+    at = clock.place(row.time.value, @day_start)
     edit pen = @pens.get(row.pen) else fail BadRow { line: reader.line, problem: :unknown_pen }
     pen.seen_empty.push(at)
   }

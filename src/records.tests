@@ -118,3 +118,40 @@ test "a gap is measured from the start of a count's minute" {
   records.add_sightings("pen,time\nNorth,20:00:01")
   expect records.check_gaps() fails SplitEvening { gap: Gap { from: 14_400, to: 72_001 }, .. }
 }
+
+test "a column that's read can't appear twice, even in a file with no rows" {
+  var records = with_counts("North,22:00,5")
+  repeated = each("pen", "PEN", " Arrived ", "Loading", "departeD", "boarded ")
+  expect records.add_buses(
+    "pen,arrived,loading,departed,boarded,{repeated}\n"
+  ) fails csv.ParseError { line: 1, kind: :duplicate_column }
+
+  // Only the other files read these.
+  expect records.add_buses("pen,arrived,departed,boarded,time,Time,count,count,,\n") succeeds
+}
+
+test "a mistake keeps its line, however the header is laid out" {
+  header = each(
+    "\u{feff}\"Pen\",Time,\r\n\r\n\r\n",
+    "\n\nPEN,TIME,NOTE\n",
+    "Pen,Time,\"seen,\nor \"\"heard\"\"\nby\"\n",
+  )
+
+  var records = with_counts("North,22:00,5")
+  expect records.add_sightings("{header}North,22:04,\nnorth,22:05,\n") fails BadRow {
+    line: 5,
+    problem: :unknown_pen,
+  }
+}
+
+test "only the hour may have one digit" {
+  expect with_buses("North, 9:05 ,9:05:30,0:05,5").pens.get("North")?.buses
+    == [Bus { arrived: 32_700, loading: 32_730, departed: 86_700, boarded: 5 }]
+
+  wrong = each("9:5", "09:5", "9:05:3", "9:5:30", "009:05", ":05", "9", "9:", "-9:05", "9:60")
+  expect with_buses("North,9:00,{wrong},10:00,5") fails csv.RecordError {
+    column: "loading",
+    line: 2,
+    ..,
+  }
+}
