@@ -183,6 +183,10 @@ test "the printed minutes are the counts that were given, and they balance" (dra
 
 fn duration(seconds: Int) -> Text { "{seconds / 60}:{(seconds % 60).zero_pad(2)}" }
 
+fn headcount(people: Int) -> Text {
+  if people == 1 { "1 person" } else { "{people.with_commas()} people" }
+}
+
 fn rounded(amount: Int, divisor: Int) -> Int { (2 * amount + divisor) / (2 * divisor) }
 
 // What the bus records say of the second that starts at `at`, in the report's words.
@@ -192,17 +196,19 @@ fn at_the_pen(pen: Pen, at: Int) -> Str {
   if present.any(bus => bus.loading <= at) { "Bus loading" } else { "Bus not loading" }
 }
 
-data Second { stood: Text, waiting: Int, arrived: Int, boarded: Int }
+data Second { stood: Text, waiting: Int, arrived: Int, boarded: Int, taken_at_once: Int }
 
 fn seconds_between(pen: Pen, queue: Queue, from: Int, to: Int) -> List<Second> {
   List.filled_by(to - from, i => {
     before = queue.states[from + i - queue.start]
     after = queue.states[from + i + 1 - queue.start]
+    passing = pen.buses.filter(bus => bus.arrived == from + i + 1 and bus.departed == from + i + 1)
     Second {
       stood: at_the_pen(pen, from + i),
       waiting: after.arrived - after.boarded,
       arrived: after.arrived - before.arrived,
       boarded: after.boarded - before.boarded,
+      taken_at_once: passing.sum(bus => bus.boarded),
     }
   })
 }
@@ -245,6 +251,13 @@ fn expected_buildup(seconds: [Second]) -> List<Text> {
   ]
 }
 
+// Time with no bus is in doubt if people were taken by a bus that never stood at the pen.
+fn expected_warning(seconds: [Second]) -> Text? {
+  taken = seconds.sum(second => second.taken_at_once)
+  if taken == 0 or seconds.all(second => second.stood != "No bus") { return none }
+  "Buses took {headcount(taken)} in visits of no length, so the time with no bus may be overstated."
+}
+
 test "all that's printed of a buildup comes from the buses between its times" (drawn: Drawn) {
   pen = drawn.pen()
   queue = Queue.of(pen)
@@ -253,9 +266,11 @@ test "all that's printed of a buildup comes from the buses between its times" (d
   for words in lines {
     [from, "to", to, "up", ..] = words else continue
     spans.push((time(from), time(to)))
-    details = expected_buildup(seconds_between(pen, queue, time(from), time(to)))
+    seconds = seconds_between(pen, queue, time(from), time(to))
+    details = expected_buildup(seconds)
     expected.push("{from} to {to} {details[0]}")
     expected.extend(details[1..])
+    if expected_warning(seconds) is some(warning) { expected.push(warning) }
     if time(to) == queue.end() { expected.push("The records end before it cleared.") }
   }
 

@@ -60,7 +60,21 @@ pub fn busy_pen(seed: u64) -> Pen {
   recorded
 }
 
-// A test that takes one of these runs on both kinds of evening.
+// The same evening with its buses logged to the minute, so that many visits have no length.
+fn without_seconds(recorded: Pen) -> Pen {
+  buses = recorded.buses.map(visit => Bus {
+    arrived: visit.arrived / 60 * 60,
+    loading: visit.loading / 60 * 60,
+    departed: visit.departed / 60 * 60,
+    boarded: visit.boarded,
+  })
+
+  Pen { ..recorded, buses }
+}
+
+// A test that takes one of these runs on all three kinds of evening.
 pub data Drawn { entries: Entries, seed: u64 }
 
-pub fn Drawn.pen(self) -> Pen { each(pen_of(@entries), busy_pen(@seed)) }
+pub fn Drawn.pen(self) -> Pen {
+  each(pen_of(@entries), busy_pen(@seed), without_seconds(busy_pen(@seed)))
+}
