@@ -34,7 +34,8 @@
 5. People leave in the order they arrived, and nobody leaves before arriving. Everyone who arrived
    has a wait or is shown as still waiting.
 6. A delay is blamed on missing buses only when no bus stood ready to load. A buildup is judged
-   on just the seconds between its printed times.
+   on just the seconds between its printed times. If it has time with no bus, and visits of no length
+   took people during it, it says how many.
 7. One pen's records never change another's report, though a mistake at any pen means that no report
    is printed.
 8. Records that run across `--day-start` are refused: among all of a pen's times, no two neighbours

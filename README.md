@@ -54,7 +54,9 @@ than 16 hours.
 - **Waits** run from entering the pen until the bus leaves, first in first out.
 - **Causes.** Each second of waiting is blamed on missing buses if no bus was at the pen, and on slow
   boarding if one was. So slow boarding means that the buses there didn't take people fast enough.
-  Compare the two paces in the report to tell a slow door from a sudden crowd.
+  Compare the two paces in the report to tell a slow door from a sudden crowd. A bus that departs at
+  the time that it arrived never stands at the pen, so a buildup that has time with no bus warns of
+  how many people such visits took.
 
 ## What's proved, and what's tested
 The proofs start from one pen's records, once they've been read, and stop at the figures that are

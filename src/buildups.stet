@@ -163,6 +163,13 @@ pub fn Buildup.boardings_per_minute(self, queue: Queue) -> Int? {
   boarded.mul_div(60, seconds, :half_up)
 }
 
+// The people who left during the buildup on buses that, by their records, never stood at the pen.
+pub fn Buildup.taken_in_no_time(self, pen: Pen) -> Int {
+  pen.buses
+    .filter(bus => bus.arrived == bus.departed and @from < bus.departed <= @to)
+    .sum(bus => bus.boarded)
+}
+
 spec fn no_bus_stood(pen: Pen, from: Int, to: Int) -> Bool {
   every bus in pen.buses { min(bus.departed, to) <= max(bus.arrived, from) }
 }

@@ -87,7 +87,7 @@ fn blame_lines(seconds: [State]) -> List<Text> {
   table_lines(rows)
 }
 
-fn buildup_lines(queue: Queue, buildup: Buildup) -> List<Text> {
+fn buildup_lines(pen: Pen, queue: Queue, buildup: Buildup) -> List<Text> {
   from = clock.second_text(buildup.from)
   to = clock.second_text(buildup.to)
   boarding = if buildup.boardings_per_minute(queue) is some(pace) {
@@ -96,16 +96,26 @@ fn buildup_lines(queue: Queue, buildup: Buildup) -> List<Text> {
     ""
   }
 
-  var details = blame_lines(queue.between(buildup.from, buildup.to))
+  seconds = queue.between(buildup.from, buildup.to)
+  var details = blame_lines(seconds)
   details.push("People arrived at {buildup.arrivals_per_minute(queue)} a minute{boarding}.")
+
+  taken = buildup.taken_in_no_time(pen)
+  if taken > 0 and seconds.any(state => state.stand == :no_bus) {
+    details.push(
+      "Buses took {people(taken)} in visits of no length, "
+        + "so the time with no bus may be overstated."
+    )
+  }
+
   if buildup.to == queue.end() { details.push("The records end before it cleared.") }
 
   heading = "{from} to {to}, up to {people(buildup.longest)}: {buildup.cause.words}"
   [heading] + details.map(line => "  {line}")
 }
 
-fn long_buildups(queue: Queue, threshold: Threshold) -> Text {
-  lines = buildups.find(queue, threshold).flat_map(buildup => buildup_lines(queue, buildup))
+fn long_buildups(pen: Pen, queue: Queue, threshold: Threshold) -> Text {
+  lines = buildups.find(queue, threshold).flat_map(buildup => buildup_lines(pen, queue, buildup))
   minutes = threshold.minutes.with_noun("minute", "minutes")
   section(
     "Buildups of at least {people(threshold.people)} for at least {minutes}",
@@ -188,7 +198,7 @@ pub fn for_pen(pen: Pen, threshold: Threshold) -> Text {
   estimate = waits.estimate(queue)
   [
     summary(pen, queue, estimate.overall),
-    long_buildups(queue, threshold),
+    long_buildups(pen, queue, threshold),
     corrections(queue),
     by_minute(queue),
     waits_by_minute(estimate.by_minute),

@@ -7,7 +7,7 @@ fn usual_report(recorded: Pen) -> Text { for_pen(recorded, usual) }
 
 test "a buildup shows what stood at the pen, and for how much of the delay" {
   recorded = pen([1200], [Bus { arrived: 300, loading: 360, departed: 480, boarded: 120 }])
-  expect long_buildups(Queue.of(recorded), usual) == """
+  expect long_buildups(recorded, Queue.of(recorded), usual) == """
     Buildups of at least 20 people for at least 5 minutes
       00:00:00 to 00:08:00, up to 1,200 people: mostly missing buses
         At the pen       Time  Person-minutes  Share  Blamed on
@@ -57,4 +57,11 @@ test "a bus that leaves early in a minute takes that minute's people before any 
   expect report.contains("Arrived 60 = 60 boarded on 2 buses + 0 still waiting.")
   expect report.contains("00:00:30: 30 people moved earlier, to match a bus that left then.")
   expect not report.contains("missing buses")
+}
+
+test "visits of no length count after a buildup's first time, and up to its second" {
+  // The first bus takes the few who were waiting, just as the crowd starts to come.
+  report = usual_report(pen([7, 3000], [bus(60, 60, 7), bus(61, 61, 10), bus(600, 600, 1190)]))
+  expect report.contains("00:01:00 to 00:10:00, up to 2,990 people: missing buses")
+  expect report.contains("Buses took 1,200 people in visits of no length")
 }
