@@ -1,5 +1,6 @@
 // Reads the printed report back, as a planner would, and checks it against generated records.
 import ./buildups { Threshold }
+import ./clock
 import ./queue { Queue }
 import ./records { Pen }
 import ./report
@@ -70,6 +71,7 @@ test "the printed corrections add up to the printed total" (drawn: Drawn) {
         // After the last sighting, people are only moved within a minute.
         expect (time(at) < checked_until or (time(at) > checked_until and time(at) % 60 != 0))
           and pen.buses.any(bus => bus.departed == time(at))
+      [_, _, _, "on", "a", "bus", ..] => {}  // This changes no count, and has its own test.
       [from, to, counted, correction, arrived, ..] => {
         expect time(from) == checked_until
         expect number(counted) + number(correction) == number(arrived)
@@ -155,6 +157,33 @@ test "the report warns of a dead counter, and of arrivals after the last sightin
   }
 
   expect text.contains("are unchecked.") == (totals(text).arrived > checked)
+}
+
+test "a bus's load boards while it's loading, or the report says by how many it falls short" (
+  drawn: Drawn,
+) {
+  pen = drawn.pen()
+  queue = Queue.of(pen)
+  var expected = List<Text>()
+  for at in queue.start..=queue.end() {
+    differences = pen.buses.filter(bus => bus.departed == at).map(bus => {
+      from = if bus.loading == at { at - 1 } else { bus.loading }
+      bus.boarded - seconds_between(pen, queue, from, at).sum(second => second.boarded)
+    })
+
+    for people in reverse differences.filter(difference => difference > 0).sorted() {
+      expected.push(
+        "{clock.second_text(at)}: {headcount(people)} on a bus that left then "
+          + "can't be shown boarding while it loaded."
+      )
+    }
+  }
+
+  // They come last, but for the warning of unchecked counts.
+  var lines = section(printed(pen), "Corrections").map(words => words.join(" "))
+  if lines[lines.size - 1].starts_with("Nobody saw") { _ = lines.pop() }
+  expect lines.last_items(expected.size) == expected
+  expect lines.count(line => line.contains("can't be shown")) == expected.size
 }
 
 test "the printed minutes are the counts that were given, and they balance" (drawn: Drawn) {
