@@ -28,7 +28,7 @@
 1. Everyone who arrived has either boarded or is still waiting, in whole people.
 2. The queue is never negative, and it's zero whenever a steward saw the pen empty.
 3. Only the counter is corrected. The buses leave with the people that their records say, when they say.
-   A bus's load boards while it's loading, unless it leaves the pen empty.
+   A bus's load boards while it's loading, or the report says by how many it falls short.
 4. Every correction is shown: the count plus the corrections shown is the arrivals. A minute's
    count is the one in the file, and a count that fits the buses and the sightings is left alone.
 5. People leave in the order they arrived, and nobody leaves before arriving. Everyone who arrived

@@ -51,6 +51,8 @@ than 16 hours.
   within their minute, and any who are still missing are added.
 - **The queue** is the people in the pen. A bus takes them at a steady pace while it loads. If the pen
   is seen empty meanwhile, it has one pace up to then, and another for the rest of its load.
+  If fewer people than its load are shown boarding any bus while it loads, Corrections gives the
+  difference. That line changes no figure.
 - **Waits** run from entering the pen until the bus leaves, first in first out.
 - **Causes.** Each second of waiting is blamed on missing buses if no bus was at the pen, and on slow
   boarding if one was. So slow boarding means that the buses there didn't take people fast enough.

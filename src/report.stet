@@ -6,6 +6,7 @@ import ./clock
 import ./correction { TopUp }
 import ./queue { Queue, State }
 import ./records { Pen }
+import ./shortfalls { Shortfall }
 import ./timeline { Stand }
 import ./waits { MinuteWaits, Waits }
 
@@ -128,7 +129,12 @@ fn top_up_line(top_up: TopUp) -> Text {
   "{clock.second_text(top_up.at)}: {people(top_up.people)} {remedy}, to match a bus that left then."
 }
 
-fn corrections(queue: Queue) -> Text {
+fn shortfall_line(shortfall: Shortfall) -> Text {
+  "{clock.second_text(shortfall.at)}: {people(shortfall.people)} on a bus that left then "
+    + "can't be shown boarding while it loaded."
+}
+
+fn corrections(pen: Pen, queue: Queue) -> Text {
   var rows: List<List<Text>> = [["From", "Seen empty", "Counted", "Correction", "Arrived", ""]]
   for stretch in queue.stretches {
     rows.push([
@@ -143,6 +149,7 @@ fn corrections(queue: Queue) -> Text {
 
   var lines = if queue.stretches.is_empty() { List<Text>() } else { table_lines(rows) }
   lines.append(queue.top_ups.map(top_up => top_up_line(top_up)))
+  lines.append(shortfalls.find(pen, queue).map(shortfall => shortfall_line(shortfall)))
 
   checked_until = queue.stretches.last()?.to else queue.start
   if queue.last().arrived > queue.at(checked_until).arrived {
@@ -199,7 +206,7 @@ pub fn for_pen(pen: Pen, threshold: Threshold) -> Text {
   [
     summary(pen, queue, estimate.overall),
     long_buildups(pen, queue, threshold),
-    corrections(queue),
+    corrections(pen, queue),
     by_minute(queue),
     waits_by_minute(estimate.by_minute),
   ].join("\n")

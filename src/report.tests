@@ -22,7 +22,7 @@ test "a buildup shows what stood at the pen, and for how much of the delay" {
 
 test "people who are moved or added are listed, and unchecked counts are pointed out" {
   recorded = pen([0, 0, 10], [bus(0, 30, 1), bus(120, 180, 25)], [60])
-  expect corrections(Queue.of(recorded)) == """
+  expect corrections(recorded, Queue.of(recorded)) == """
     Corrections
       From      Seen empty  Counted  Correction  Arrived
       00:00:00    00:01:00        0          +1        1  nobody was counted
@@ -64,4 +64,28 @@ test "visits of no length count after a buildup's first time, and up to its seco
   report = usual_report(pen([7, 3000], [bus(60, 60, 7), bus(61, 61, 10), bus(600, 600, 1190)]))
   expect report.contains("00:01:00 to 00:10:00, up to 2,990 people: missing buses")
   expect report.contains("Buses took 1,200 people in visits of no length")
+}
+
+test "loads that fall short are listed by time, and then largest first" {
+  // Everyone who was counted is aboard the first bus before any of the others comes.
+  others: List<Bus> = [bus(240, 300, 7), bus(300, 300, 1200), bus(200, 210, 1), bus(270, 300, 7)]
+  recorded = pen([2000], [bus(0, 600, 2000)] + others, [120])
+  expect corrections(recorded, Queue.of(recorded)) == """
+    Corrections
+      From      Seen empty  Counted  Correction  Arrived
+      00:00:00    00:02:00     2000           0     2000
+      00:10:00: 1,215 people added, to match a bus that left then.
+      00:03:30: 1 person on a bus that left then can't be shown boarding while it loaded.
+      00:05:00: 1,200 people on a bus that left then can't be shown boarding while it loaded.
+      00:05:00: 7 people on a bus that left then can't be shown boarding while it loaded.
+      00:05:00: 7 people on a bus that left then can't be shown boarding while it loaded.
+      Nobody saw the pen empty after 00:02:00, so the counts from then on are unchecked.
+
+    """
+}
+
+test "each bus is compared with everyone who boards any bus while it loads" {
+  buses = [bus(0, 600, 60), bus(240, 300, 40), bus(240, 300, 55)]
+  recorded = pen([60, 0, 0, 50, 0, 0, 45], buses, [120])
+  expect shortfalls.find(recorded, Queue.of(recorded)) == [Shortfall { at: 300, people: 5 }]
 }
