@@ -1,28 +1,11 @@
 # Notes
 
 ## Open questions about the spec
-- **Does a bus that has arrived, but isn't loading yet, "stand ready to load"?** We say yes, so
-  that nobody hires more buses for a delay during which one stood at the pen. That time counts as
-  slow boarding, and the report shows it apart.
-- **When does a wait end?** The spec matches arrivals to departures, so a wait ends when the bus
-  leaves. The queue is the people in the pen, so a person leaves the queue earlier, on boarding.
-- **What is a long buildup?** We say at least 20 people for at least 5 minutes. Both are options.
-- **What if the counter counted more people than the buses took?** The spec only speaks of missed
-  people. We trust the steward and the buses, and correct the count downward.
-- **How is a minute's count split at a sighting in the middle of it?** We say evenly. But then even a
-  faultless counter can be corrected. If 60 are counted at 22:00, and at 22:00:30 a bus leaves with 60
-  and the pen is seen empty, then the first half is raised by 30, and the other 30 are still waiting.
-  The alternative is the split that needs the least correction, which would hide latecomers whenever
-  the counter really had missed people.
-- **Should times without seconds be taken as exact?** We say yes. But then buses that each arrive and
-  depart in the same minute never stand at the pen, and the whole delay is blamed on missing buses.
-  And a sighting at 22:04:50 that's written as 22:04 removes the queue that boarded in those seconds.
-  The alternative is to refuse such times, or to give each visit a least length.
-- **Is a bus loading until it leaves?** We say yes, since the records don't say when it filled. So one
-  that fills quickly and then lingers shows too long a queue, which is blamed on slow boarding.
-- **Should each bus's people be tracked when several load at once?** We only keep to their total. So
-  if a bus comes and goes while another is loading, and the pen runs empty, its people may be shown
-  as boarding earlier or later, and any who were missed are only added when the other bus leaves.
+- **Should buses that load together also be checked as a group?** As the owner asked, each is compared
+  with everyone who boards any bus meanwhile, so two can count the same people. If two buses each take
+  40 from 22:04 to 22:05, and only 40 are shown boarding then, neither is listed as falling short.
+- **Should a pen that's open for 8 hours or more be caught crossing `--day-start`?** Its gap is no more
+  than 16 hours, so we accept it. With counts at 20:00 and 03:58, a bus at 04:03 still comes first.
 
 ## Rules that must always hold
 1. Everyone who arrived has either boarded or is still waiting, in whole people.
@@ -38,12 +21,20 @@
    took people during it, it says how many.
 7. One pen's records never change another's report, though a mistake at any pen means that no report
    is printed.
-8. Records that run across `--day-start` are refused: among all of a pen's times, no two neighbours
-   are more than 16 hours apart. The message names the pen and suggests `--day-start`.
+8. Records are refused if two neighbours among a pen's times, in the order that `--day-start` gives
+   them, are more than 16 hours apart. The message names the pen and suggests `--day-start`.
 9. Capitals in a header, or an hour's leading zero, never change a report. A file in which two names
    match the same column that we read is refused.
 
 ## Other rules
+- A bus that has arrived stands ready, even before it loads. That time counts as slow boarding.
+- A wait ends when the bus leaves. A person leaves the queue earlier, on boarding.
+- A long buildup is at least 20 people for at least 5 minutes, unless the options say otherwise.
+- If more people were counted by a sighting than the buses took, the count is corrected downward.
+- A sighting in the middle of a minute splits that minute's count evenly, by its seconds.
+- A time without seconds is exact.
+- A bus loads until it leaves.
+- Buses that load together are kept to their total, and each one's own people aren't tracked.
 - A pen is taken to be empty when its records start. Its report ends with its last record, and anyone
   left then is shown as still waiting, and isn't in the mean or longest wait.
 - A minute's count is spread evenly over that minute. Rows for the same pen and minute add up, as

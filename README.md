@@ -42,7 +42,8 @@ Times are HH:MM or HH:MM:SS, and the hour may have one digit, as in `9:05`. Give
 seconds if you have them, since the blame depends on them. A time before 04:00 belongs to the next
 morning. If your records run across 04:00, move that line with `--day-start HH:MM`. Records that it
 cuts in two come out most of a day apart, so they're refused if any pen's times have a gap of more
-than 16 hours.
+than 16 hours. That doesn't catch a pen whose records span 8 hours or more, so check the times in
+its report's first line.
 
 ## How it works
 - **Corrections.** When a pen is seen empty, everyone who entered has boarded. So the counts since
@@ -60,6 +61,24 @@ than 16 hours.
   the time that it arrived never stands at the pen, so a buildup that has time with no bus warns of
   how many people such visits took.
 
+## Where the report can mislead
+- **A sighting splits its minute evenly,** so even a faultless counter can be corrected. Say that 60
+  are counted at 22:00, and at 22:00:30 a bus leaves with all 60 and the pen is seen empty. The report
+  adds 30 people, and shows 30 still waiting. Doubt a correction and a leftover queue of the same size.
+- **Times without seconds are exact.** A bus that's logged in and out at 22:04 never stands at the pen,
+  so too much is blamed on missing buses. The report warns of that, but not of other rounding: a
+  sighting at 22:04:50 that's written as 22:04 erases the queue that boarded in those 50 seconds.
+  Record the seconds if you can.
+- **A bus loads until it leaves,** since the records don't say when it filled. One that fills quickly
+  and then lingers shows too slow a pace and too long a queue, which is blamed on slow boarding. Ask
+  whether full buses were held before you blame the doors.
+- **Buses that load together are kept to their total.** If one comes and goes while another is loading,
+  and the pen runs empty, its people may be shown boarding earlier or later. Any whom the counter
+  missed may only be added when the other bus leaves, so doubt the queue and the waits around then.
+  Corrections says how many "can't be shown boarding while it loaded". That's the least that are out
+  of place, as it counts people who board any bus: two buses that each take 40 in the same minute get
+  no such line if 40 are shown boarding then.
+
 ## What's proved, and what's tested
 The proofs start from one pen's records, once they've been read, and stop at the figures that are
 handed to the report. These are proved for any records.
@@ -69,6 +88,9 @@ handed to the report. These are proved for any records.
 - The queue is never negative, and it's zero at every second when a steward saw the pen empty.
 - The number who have left is exactly the loads of the buses that have left. No more have boarded
   than the loads of the buses that have begun loading, and no count or load is left out of the totals.
+- While a bus loads, at least as many people as its load board some bus, or else the difference is
+  listed, once for each such bus. No other shortfall is listed. A bus that loads in no time is given
+  the second before it leaves.
 
 **Corrections**
 - A minute's count is the total of its rows, and that count plus its correction is its arrivals.
@@ -97,10 +119,13 @@ handed to the report. These are proved for any records.
 
 **Only tested**
 - Reading the files and the options, and keeping each pen's rows apart from the others'.
+- Refusing a pen whose times have a gap of over 16 hours. It's proved that such a gap is found in a list
+  of times exactly when there is one, but gathering the pen's times and refusing are only tested.
 - That a bus takes its people steadily while it loads, and how much of its load was aboard at a
   sighting. The proofs only keep these within the limits above, and the queue's length, the buildups
   and the waits depend on them.
-- Finding the evening's longest queue, and each buildup's table and paces.
+- Finding the evening's longest queue, each buildup's table, paces and warning of visits of no length,
+  and the order of the shortfalls.
 - Printing the report. The tests read its text back on generated evenings, add it up, and compare it
   with the records and with plain models.
 
