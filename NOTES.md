@@ -48,6 +48,7 @@
 - A bus that stands across `--day-start` is refused at its line, as out of order. If its own times have
   such a gap, that message also names the pen and suggests `--day-start`.
 - Columns that we don't read may share a name, since `note,Note` and `note,note` have to read alike.
+- Broken quoting anywhere in a file is reported before a wrong value in one of its rows.
 - An hour of one digit is only accepted in the files. `--day-start` needs two.
 - One row may have up to 1,000,000 people. Fractions of a second are dropped.
 - If nobody was counted between two sightings, people arrive as their bus leaves, and their waits are

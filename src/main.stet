@@ -1,6 +1,5 @@
 // The command: reads the files that it's given, and prints the report.
 import cli
-import csv
 import io
 import system
 import time
@@ -39,12 +38,7 @@ table Trouble | exit_code: u8 {
 type Failure { trouble: Trouble, message: Text }
 
 // Passes a file's text to `add`, and names the file in any failure.
-fn load(
-  file: cli.File,
-  add: fn(
-    Str,
-  ) fails csv.ParseError | csv.RecordError | records.MissingColumn | records.BadRow | records.SplitVisit,
-) {
+fn load<E: Shown>(file: cli.File, add: fn(Str) fails E) {
   text = io.read_text(file.path()) catch e { fail Failure { trouble: :unreadable, message: "{e}" } }
   add(text) catch e {
     fail Failure { trouble: :bad_records, message: "{file.path()}: {e}" }
