@@ -1,11 +1,7 @@
 # Notes
 
 ## Open questions about the spec
-- **Should buses that load together also be checked as a group?** As the owner asked, each is compared
-  with everyone who boards any bus meanwhile, so two can count the same people. If two buses each take
-  40 from 22:04 to 22:05, and only 40 are shown boarding then, neither is listed as falling short.
-- **Should a pen that's open for 8 hours or more be caught crossing `--day-start`?** Its gap is no more
-  than 16 hours, so we accept it. With counts at 20:00 and 03:58, a bus at 04:03 still comes first.
+None.
 
 ## Rules that must always hold
 1. Everyone who arrived has either boarded or is still waiting, in whole people.
@@ -25,6 +21,10 @@
    them, are more than 16 hours apart. The message names the pen and suggests `--day-start`.
 9. Capitals in a header, or an hour's leading zero, never change a report. A file in which two names
    match the same column that we read is refused.
+10. In a replay, everyone leaves once, in order and never before entering, or is still waiting. No bus
+    exceeds its seats, and no bus or bay is used before it's free.
+11. "Target met" means that this fleet meets the target and no smaller one does.
+12. Plans never change each other's figures, or the rest of the report.
 
 ## Other rules
 - A bus that has arrived stands ready, even before it loads. That time counts as slow boarding.
@@ -35,6 +35,8 @@
 - A time without seconds is exact.
 - A bus loads until it leaves.
 - Buses that load together are kept to their total, and each one's own people aren't tracked.
+  Each is compared with everyone who boards any bus meanwhile, so two can count the same people, and
+  then neither is listed as falling short.
 - A pen is taken to be empty when its records start. Its report ends with its last record, and anyone
   left then is shown as still waiting, and isn't in the mean or longest wait.
 - A minute's count is spread evenly over that minute. Rows for the same pen and minute add up, as
@@ -45,6 +47,8 @@
   counter, give one row with a count of 0. Pens' names have to match exactly.
 - In looking for a gap of over 16 hours, a count's time is the start of its minute, and a bus has all
   three of its times. Only the first pen with a gap is named, and a mistake in a row is reported first.
+- A pen whose records span 8 hours or more isn't refused for crossing `--day-start`, since the gap that
+  this makes is no more than 16 hours. With counts at 20:00 and 03:58, a bus at 04:03 comes first.
 - A bus that stands across `--day-start` is refused at its line, as out of order. If its own times have
   such a gap, that message also names the pen and suggests `--day-start`.
 - Columns that we don't read may share a name, since `note,Note` and `note,note` have to read alike.
@@ -58,3 +62,9 @@
   If several buses are loading then, the first to start fills first.
 - A buildup ends as soon as the queue drops below the threshold, even for a second.
 - Shares and person-minutes are rounded one by one, so shares may not add up to exactly 100%.
+- The limits on a plan's `seats` and `pace` are for values that it gives. A default may be over 1,000.
+- A visit whose `loading` is left out counts toward the default pace, from when it arrived.
+- A pen whose counts are all 0 may have plans, which still need seats and a pace. If nobody arrived,
+  a replay has no visits, and one bus meets any target.
+- Plans may share a name. A file of plans with a header and no rows adds nothing to the report.
+- "As recorded" counts every row of the pen's buses as a visit, even one that took nobody.
