@@ -72,10 +72,10 @@ spec fn are_waits_of(waits: Waits, states: [State], first: Int, end: Int) -> Boo
     }
 }
 
-fn Waits.add(edit self, group: Group) {
-  seconds = group.left - group.entered
-  @people += group.people
-  @total += group.people * seconds
+// Adds some people who each waited for the same time.
+pub fn Waits.add(edit self, people: Int, seconds: Int) {
+  @people += people
+  @total += people * seconds
   @longest = max(@longest, seconds)
 }
 
@@ -136,8 +136,8 @@ pub fn estimate(queue: Queue) -> Estimate {
     i = (group.entered - 1) / 60
     spec overall_before = overall
     spec minute_before = served[i]
-    overall.add(group)
-    served[i].add(group)
+    overall.add(group.people, group.left - group.entered)
+    served[i].add(group.people, group.left - group.entered)
     proof adding_the_next_group(queue, group, 0, overall_before, overall)
     proof adding_the_next_group(queue, group, states[i * 60].arrived, minute_before, served[i])
   }
