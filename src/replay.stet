@@ -29,11 +29,12 @@ pub data Service {
 pub data Visit { first: Int, end: Int, opens: Int, leaves: Int }
 
 // When the person at this place in line entered the pen.
-fn entry(queue: Queue, place: Int) -> Int {
+pub fn entry(queue: Queue, place: Int) -> Int {
   queue.states.partition_point(state => state.arrived <= place)
 }
 
-fn taken(visits: [Visit]) -> Int { visits.last()?.end else 0 }
+// How many people have left.
+pub fn taken(visits: [Visit]) -> Int { visits.last()?.end else 0 }
 
 // When the soonest of `count` buses or bays is free, if each is busy until `away` seconds after its
 // visit leaves. Visits leave in order, so it's an unused one, or the one from `count` visits ago.

@@ -1,7 +1,4 @@
-import random
-import ./samples { Drawn, pen }
-
-const coaches = Service { trip: 10, bays: 1, seats: 60, pace: 60, hold: 3, changeover: 20 }
+import ./samples { Drawn, coaches, drawn_service, pen }
 
 fn times(visits: [Visit]) -> List<(Int, Int)> { visits.map(visit => (visit.opens, visit.leaves)) }
 
@@ -39,19 +36,6 @@ test "a visit may leave 4 hours after the report's end, and not a second later" 
 
 test "a pen that nobody entered needs no visit" {
   expect run(Queue.of(pen([0])), coaches, 1).is_empty()
-}
-
-// Some of these are too slow to clear a generated evening's crowd in 4 hours.
-fn drawn_service(seed: u64) -> Service {
-  var rng = random.new(seed)
-  Service {
-    trip: 1 + rng.below(if rng.below(4) == 0 { 240 } else { 5 }),
-    bays: 1 + rng.below(4),
-    seats: 1 + rng.below(40),
-    pace: 1 + rng.below(90),
-    hold: rng.below(4),
-    changeover: rng.below(2) * rng.below(90),
-  }
 }
 
 data Modeled { visits: List<Visit> = [], waits: List<Int> = [] }

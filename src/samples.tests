@@ -2,6 +2,7 @@
 import random
 import ./clock { Time }
 import ./records { Bus, Count, Headcount, Pen }
+import ./replay { Service }
 
 // The counts are for one minute after another, from time 0.
 pub fn pen(counts: [Headcount], buses: [Bus] = [], seen_empty: [Time] = []) -> Pen {
@@ -77,4 +78,19 @@ pub data Drawn { entries: Entries, seed: u64 }
 
 pub fn Drawn.pen(self) -> Pen {
   each(pen_of(@entries), busy_pen(@seed), without_seconds(busy_pen(@seed)))
+}
+
+pub const coaches = Service { trip: 10, bays: 1, seats: 60, pace: 60, hold: 3, changeover: 20 }
+
+// Some of these are too slow to clear a generated evening's crowd in 4 hours.
+pub fn drawn_service(seed: u64) -> Service {
+  var rng = random.new(seed)
+  Service {
+    trip: 1 + rng.below(if rng.below(4) == 0 { 240 } else { 5 }),
+    bays: 1 + rng.below(4),
+    seats: 1 + rng.below(40),
+    pace: 1 + rng.below(90),
+    hold: rng.below(4),
+    changeover: rng.below(2) * rng.below(90),
+  }
 }
