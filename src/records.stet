@@ -1,7 +1,10 @@
-// Reads the three CSV files, checks each row, and sorts the rows into pens.
+// Reads the CSV files, checks each row, and sorts the rows into pens.
 import csv
 import time
+import ./buildups { Positive }
 import ./clock { Gap, Time }
+import ./plans { Hire, Plan, TargetMinutes }
+import ./replay { Bays, ChangeoverSeconds, Fleet, HoldMinutes, Service, TripMinutes }
 
 // No counter or bus comes near this limit, so a larger number is a mistake in the file.
 pub type Headcount = Int where 0 <= it <= 1_000_000
@@ -27,6 +30,18 @@ fn Pen.times(self) -> List<Time> {
     + @seen_empty
 }
 
+// The largest load that a bus took, or none if no bus took anybody.
+fn Pen.default_seats(self) -> Positive? { Positive.of(try @buses.map(bus => bus.boarded).max()) }
+
+// The median of the people who boarded a bus in a minute, or the higher of the middle two.
+fn Pen.default_pace(self) -> Positive? {
+  paces = @buses
+    .filter(bus => bus.boarded > 0 and bus.loading < bus.departed)
+    .map(bus => (bus.boarded * 60).ceil_div(bus.departed - bus.loading))
+    .sorted()
+  Positive(try paces.get(paces.size / 2))
+}
+
 pub data BadRow { line: Int, problem: Problem }
 
 pub table Problem | message: Str {
@@ -34,6 +49,10 @@ pub table Problem | message: Str {
   unknown_pen     | "the counts don't name this pen"
   partial_minute  | "a count's time has to be the start of a minute"
   out_of_order    | "a bus has to arrive, start loading and depart in that order"
+  blank_plan      | "the plan has no name"
+  buses_or_target | "a plan needs exactly one of 'buses' and 'target'"
+  no_seats        | "the plan needs 'seats', since no bus at this pen took anybody"
+  no_pace         | "the plan needs 'pace', since no bus at this pen spent time loading anybody"
 }
 
 BadRow is Shown {
@@ -101,7 +120,52 @@ BusRow is csv.Csv
 data SightingRow { pen: Text, time: TimeCell }
 SightingRow is csv.Csv
 
-const cells = csv.RecordOptions { trim_cells: true, allow_missing: ["loading"] }
+// These limits are only for what a plan gives. A default from the records may be larger.
+type GivenSeats = Int where 1 <= it <= 1000
+type GivenPace = Int where 1 <= it <= 1000
+
+data PlanRow {
+  pen: Text,
+  plan: Text,
+  buses: Fleet?,
+  target: TargetMinutes?,
+  trip: TripMinutes,
+  bays: Bays?,
+  seats: GivenSeats?,
+  pace: GivenPace?,
+  hold: HoldMinutes?,
+  changeover: ChangeoverSeconds?,
+}
+
+PlanRow is csv.Csv
+
+// Fills in what the row leaves out, from the usual values and the pen's records.
+fn PlanRow.to_plan(self, pen: Pen, line: Int) -> Plan {
+  if @plan.is_blank() { fail BadRow { line, problem: :blank_plan } }
+  hire: Hire = match (@buses, @target) {
+    (some(fleet), none) => :buses(fleet)
+    (none, some(minutes)) => :target(minutes)
+    else => fail BadRow { line, problem: :buses_or_target }
+  }
+
+  seats = @seats else pen.default_seats() else fail BadRow { line, problem: :no_seats }
+  pace = @pace else pen.default_pace() else fail BadRow { line, problem: :no_pace }
+  service = Service {
+    trip: @trip,
+    bays: @bays else 1,
+    seats,
+    pace,
+    hold: @hold else 3,
+    changeover: @changeover else 20,
+  }
+
+  Plan { name: @plan, hire, service }
+}
+
+const cells = csv.RecordOptions {
+  trim_cells: true,
+  allow_missing: ["loading", "buses", "target", "bays", "seats", "pace", "hold", "changeover"],
+}
 
 // Returns the file with the columns that `Row` reads under their own names, whatever capitals they
 // had. The others are numbered, so that a reader only refuses a repeated name if it's one we read.
@@ -127,9 +191,16 @@ fn with_plain_header<Row: csv.Csv>(text: Str) -> Text {
   }
 }
 
-pub type Records { day_start: time.TimeOfDay, pub readonly pens: Map<Text, Pen> }
+// The plans are kept out of the pens, so that they can't change what's worked out from the records.
+pub type Records {
+  day_start: time.TimeOfDay,
+  pub readonly pens: Map<Text, Pen>,
+  plans: Map<Text, List<Plan>>,
+}
 
-pub fn Records.new(day_start: time.TimeOfDay) -> Records { Records { day_start, pens: Map() } }
+pub fn Records.new(day_start: time.TimeOfDay) -> Records {
+  Records { day_start, pens: Map(), plans: Map() }
+}
 
 // The counts come first, since they say which pens there are.
 pub fn Records.add_counts(edit self, text: Str) {
@@ -177,6 +248,21 @@ pub fn Records.add_sightings(edit self, text: Str) {
     pen.seen_empty.push(at)
   }
 }
+
+// The plans come after the buses, which give their defaults.
+pub fn Records.add_plans(edit self, text: Str) {
+  plain = with_plain_header<PlanRow>(text)
+  var reader = csv.named_reader(plain, ',')
+  while reader.next() {
+    row = reader.decode<PlanRow>(cells)
+    pen = @pens.get(row.pen) else fail BadRow { line: reader.line, problem: :unknown_pen }
+    plan = row.to_plan(pen, reader.line)
+    @plans.get_or_insert(row.pen, []).push(plan)
+  }
+}
+
+// A pen's plans, in the order of their file.
+pub fn Records.plans_for(self, pen: Str) -> List<Plan> { @plans.get(pen) else [] }
 
 // This comes last, since a time from any of the files can fill a gap.
 pub fn Records.check_gaps(self) {

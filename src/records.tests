@@ -155,3 +155,119 @@ test "only the hour may have one digit" {
     ..,
   }
 }
+
+// One bus took 60 people in 90 seconds.
+const one_visit = "North,22:00,22:00:30,22:02,60"
+
+fn plans_in(text: Str, buses: Str = one_visit) -> List<Plan> {
+  var records = with_buses(buses)
+  records.add_plans(text)
+  records.plans_for("North")
+}
+
+fn default_service(buses: Str) -> Service {
+  plans_in("pen,plan,buses,trip\nNorth,a,1,10", buses)[0].service
+}
+
+test "a plan's columns are read by name, and one that's blank or absent has its default" {
+  header = "Changeover, HOLD ,pace,seats,bays,trip,target,buses,Plan,pen,note"
+  expect plans_in("{header}\n0,0,5,4,3,2,1,, a ,North,x") == [
+    Plan {
+      name: "a",
+      hire: :target(1),
+      service: Service { trip: 2, bays: 3, seats: 4, pace: 5, hold: 0, changeover: 0 },
+    },
+  ]
+
+  sparse = each("{header}\n, ,,,,10, ,2,a,North,", "pen,plan,buses,trip\nNorth,a,2,10")
+  expect plans_in(sparse) == [
+    Plan {
+      name: "a",
+      hire: :buses(2),
+      service: Service { trip: 10, bays: 1, seats: 60, pace: 40, hold: 3, changeover: 20 },
+    },
+  ]
+}
+
+test "plans are sorted into pens in their file's order, and may share a name" {
+  var records = with_counts("North,22:00,5\nSouth,22:00,0\nWest,22:00,5")
+  rows = ["North,b,3", "South,c,1", "North,a,2", "North,b,1"].map(row => "{row},10,50,50")
+  records.add_plans("pen,plan,buses,trip,seats,pace\n{rows.join("\n")}")
+  expect records.plans_for("North").map(plan => "{plan.name} {plan.hire}")
+    == ["b buses(3)", "a buses(2)", "b buses(1)"]
+  expect records.plans_for("South").size == 1 and records.plans_for("West").is_empty()
+}
+
+test "each of a plan's numbers has to be whole, and within its limits" {
+  (column, low, high) = each(
+    ("buses", 1, 200),
+    ("target", 1, 240),
+    ("trip", 1, 240),
+    ("bays", 1, 20),
+    ("seats", 1, 1000),
+    ("pace", 1, 1000),
+    ("hold", 0, 60),
+    ("changeover", 0, 600),
+  )
+  others = match column {
+    "buses" | "target" => "trip,note"
+    "trip" => "buses,note"
+    else => "buses,trip"
+  }
+
+  start = "pen,plan,{others},{column}\nNorth,a,1,1,"
+  for fits in [low, high] { expect plans_in("{start}{fits}") succeeds }
+  for wrong in ["{low - 1}", "{high + 1}", "1.5", "two", "99999999999999999999"] {
+    expect plans_in("{start}{wrong}") fails csv.RecordError { line: 2, .. }
+  }
+}
+
+test "a plan needs a known pen, a name, a trip, and either buses or a target" {
+  start = "pen,plan,buses,target,trip\nNorth,fine,2,,10\n"
+  expect plans_in("{start}{each("north", "")},a,2,,10") fails BadRow {
+    line: 3,
+    problem: :unknown_pen,
+  }
+
+  expect plans_in("{start}North, ,2,,10") fails BadRow { line: 3, problem: :blank_plan }
+  expect plans_in("{start}North,a,2,,") fails csv.RecordError { line: 3, column: "trip", .. }
+  expect plans_in("{start}North,a,{each(",", "2,15")},10") fails BadRow {
+    line: 3,
+    problem: :buses_or_target,
+  }
+}
+
+test "a file of plans may have no rows, but its header is checked" {
+  expect plans_in("pen,plan,trip\n").is_empty()
+  expect plans_in("pen,plan,buses\n") fails MissingColumn { name: "trip" }
+  expect plans_in("pen,plan,trip,bays,Bays\n") fails csv.ParseError { kind: :duplicate_column, .. }
+}
+
+test "the default pace is the median of the loading buses' paces, each rounded up" {
+  // These paces are 37.2, 10 and 90. The first counts from its loading, and not its arrival.
+  three = "North,22:00,22:01:10,22:02,31\nNorth,22:03,,22:04,10\nNorth,22:05,,22:05:20,30"
+  expect default_service(three).pace == 38
+  expect default_service("{three}\nNorth,22:06,,22:07,50").pace == 50
+
+  // A bus that took nobody or loaded in no time has no pace, but any load may be the largest.
+  service = default_service(three + "\nNorth,22:06,,22:07,0".repeat(2))
+  expect service.pace == 38 and service.seats == 31
+  expect default_service("{three}\nNorth,22:06,22:07,22:07,45") == Service { ..service, seats: 45 }
+}
+
+test "a default may be more than a plan could give" {
+  expect default_service("North,22:00,,22:00:01,1000000")
+    is Service { seats: 1_000_000, pace: 60_000_000, .. }
+}
+
+test "a default that the records can't give is refused, but only if it's needed" {
+  header = "pen,plan,buses,trip,seats,pace\n"
+  nobody = each("", "North,22:00,,22:05,0")
+  expect plans_in("{header}North,a,1,10,,50", nobody) fails BadRow { line: 2, problem: :no_seats }
+  expect plans_in("{header}North,a,1,10,50,", nobody) fails BadRow { line: 2, problem: :no_pace }
+  expect plans_in("{header}North,a,1,10,50,50", nobody) succeeds
+
+  at_once = "North,22:00,22:05,22:05,60"
+  expect default_service(at_once) fails BadRow { line: 2, problem: :no_pace }
+  expect plans_in("{header}North,a,1,10,,50", at_once) succeeds
+}
