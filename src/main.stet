@@ -13,6 +13,9 @@ data Options {
   buses: cli.File,   // each bus's visit: pen,arrived,loading,departed,boarded
   empty: cli.File?,  // when a steward saw a pen empty: pen,time
 
+  // replay the crowd under these plans: pen,plan,trip and buses or target
+  plans: cli.File?,
+
   long_queue: Positive = 20,   // a long buildup has at least this many people
   long_minutes: Positive = 5,  // and lasts at least this many minutes
 
@@ -24,6 +27,7 @@ Options is cli.Cli {
   counts as "COUNTS"
   buses as "BUSES"
   empty as "EMPTY"
+  plans as "--plans FILE"
   long_queue as "--long-queue PEOPLE"
   long_minutes as "--long-minutes MINUTES"
   day_start as "--day-start HH:MM"
@@ -50,6 +54,7 @@ fn run(options: Options) {
   load(options.counts, text => recorded.add_counts(text))
   load(options.buses, text => recorded.add_buses(text))
   if options.empty is some(file) { load(file, text => recorded.add_sightings(text)) }
+  if options.plans is some(file) { load(file, text => recorded.add_plans(text)) }
   if recorded.pens.is_empty() {
     fail Failure { trouble: :bad_records, message: "{options.counts.path()}: there are no counts" }
   }
@@ -57,7 +62,9 @@ fn run(options: Options) {
   recorded.check_gaps() catch e { fail Failure { trouble: :bad_records, message: "{e}" } }
 
   threshold = Threshold { people: options.long_queue, minutes: options.long_minutes }
-  text = recorded.pens.map((_, pen) => report.for_pen(pen, threshold)).join("\n\n")
+  text = recorded.pens
+    .map((name, pen) => report.for_pen(pen, threshold, recorded.plans_for(name)))
+    .join("\n\n")
   io.with_stdout(add => add(text)) catch e {
     fail Failure { trouble: :output_lost, message: "the report is incomplete: {e.text()}" }
   }

@@ -4,6 +4,7 @@ import unicode { Align }
 import ./buildups { Buildup, Threshold }
 import ./clock
 import ./correction { TopUp }
+import ./plans { Plan }
 import ./queue { Queue, State }
 import ./records { Pen }
 import ./shortfalls { Shortfall }
@@ -124,6 +125,50 @@ fn long_buildups(pen: Pen, queue: Queue, threshold: Threshold) -> Text {
   )
 }
 
+fn wait_cells(served: Waits) -> List<Text> {
+  mean = served.mean() else return ["-", "-"]
+  [minutes_and_seconds(mean), minutes_and_seconds(served.longest)]
+}
+
+fn still_waiting_note(count: Int) -> Text {
+  if count > 0 { "{count} still waiting" } else { "" }
+}
+
+// Returns the time of the last sighting, or of the start, if anyone arrived after it.
+fn unchecked_since(queue: Queue) -> Int? {
+  checked_until = queue.stretches.last()?.to else queue.start
+  if queue.last().arrived > queue.at(checked_until).arrived { checked_until } else { none }
+}
+
+fn plan_row(queue: Queue, plan: Plan) -> List<Text> {
+  outcome = plans.outcome(queue, plan)
+  service = plan.service
+  figures: List<Int> = [outcome.fleet, service.bays, service.seats, service.pace, outcome.visits]
+  notes: List<Text> = [outcome.verdict?.words else "", still_waiting_note(outcome.still_waiting)]
+  [plan.name]
+    + figures.map(figure => "{figure}")
+    + wait_cells(outcome.served)
+    + [notes.filter(note => not note.is_empty()).join(", ")]
+}
+
+fn replays(pen: Pen, queue: Queue, overall: Waits, pen_plans: [Plan]) -> Text {
+  var rows: List<List<Text>> = [
+    ["Plan", "Buses", "Bays", "Seats", "Pace", "Visits", "Mean", "Longest", ""],
+    ["As recorded", "-", "-", "-", "-", "{pen.buses.size}"]
+      + wait_cells(overall)
+      + [still_waiting_note(queue.last().waiting())],
+  ]
+
+  for plan in pen_plans { rows.push(plan_row(queue, plan)) }
+
+  var lines = table_lines(rows)
+  if unchecked_since(queue) is not none {
+    lines.push("Some counts are unchecked, so these waits may be too short.")
+  }
+
+  section("Replays of the same crowd", lines)
+}
+
 fn top_up_line(top_up: TopUp) -> Text {
   remedy = if top_up.is_added { "added" } else { "moved earlier" }
   "{clock.second_text(top_up.at)}: {people(top_up.people)} {remedy}, to match a bus that left then."
@@ -151,8 +196,7 @@ fn corrections(pen: Pen, queue: Queue) -> Text {
   lines.append(queue.top_ups.map(top_up => top_up_line(top_up)))
   lines.append(shortfalls.find(pen, queue).map(shortfall => shortfall_line(shortfall)))
 
-  checked_until = queue.stretches.last()?.to else queue.start
-  if queue.last().arrived > queue.at(checked_until).arrived {
+  if unchecked_since(queue) is some(checked_until) {
     since = clock.second_text(checked_until)
     lines.push("Nobody saw the pen empty after {since}, so the counts from then on are unchecked.")
   }
@@ -187,27 +231,28 @@ fn waits_by_minute(minutes: [MinuteWaits]) -> Text {
   var rows: List<List<Text>> = [["Minute", "Arrived", "Mean", "Longest", ""]]
   for minute in minutes {
     if minute.arrived == 0 { continue }
-    served = minute.served
-    rows.push([
-      clock.minute_text(minute.start),
-      "{minute.arrived}",
-      served.mean().map(mean => minutes_and_seconds(mean)) else "-",
-      if served.people > 0 { minutes_and_seconds(served.longest) } else { "-" },
-      if minute.still_waiting > 0 { "{minute.still_waiting} still waiting" } else { "" },
-    ])
+    rows.push(
+      [clock.minute_text(minute.start), "{minute.arrived}"]
+        + wait_cells(minute.served)
+        + [still_waiting_note(minute.still_waiting)]
+    )
   }
 
   section("Waits by arrival minute, until the bus left", table_lines(rows))
 }
 
-pub fn for_pen(pen: Pen, threshold: Threshold) -> Text {
+pub fn for_pen(pen: Pen, threshold: Threshold, pen_plans: [Plan] = []) -> Text {
   queue = Queue.of(pen)
   estimate = waits.estimate(queue)
-  [
+  var sections: List<Text> = [
     summary(pen, queue, estimate.overall),
     long_buildups(pen, queue, threshold),
-    corrections(pen, queue),
-    by_minute(queue),
-    waits_by_minute(estimate.by_minute),
-  ].join("\n")
+  ]
+
+  if not pen_plans.is_empty() {
+    sections.push(replays(pen, queue, estimate.overall, pen_plans))
+  }
+
+  sections.append([corrections(pen, queue), by_minute(queue), waits_by_minute(estimate.by_minute)])
+  sections.join("\n")
 }
