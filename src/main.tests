@@ -1,6 +1,7 @@
 // These tests run the real main on a simulated machine.
 import random
 import server/scenarios { CommandResult, run_command, start_command, write_file }
+import ./plans { Plan }
 import ./records { Bus, Count, Pen }
 import ./samples
 
@@ -784,5 +785,52 @@ test "a mistake in the plans is reported with its file and line" with scenarios 
       1,
       "plans: line 2: the plan needs 'pace', since no bus at this pen spent time loading anybody",
     )
+  })
+}
+
+fn plan_line(pen: Str, plan: Plan) -> Text {
+  hire = match plan.hire {
+    :buses(fleet) => "{fleet},"
+    :target(minutes) => ",{minutes}"
+  }
+
+  service = plan.service
+  "{pen},{plan.name},{hire},{service.trip},{service.bays},{service.seats},{service.pace},"
+    + "{service.hold},{service.changeover}"
+}
+
+fn report_with_plans(rows: [Text]) -> Text {
+  header = "pen,plan,buses,target,trip,bays,seats,pace,hold,changeover"
+  write_file("plans", "{header}\n{rows.join("\n")}")
+  outcome = run_command("counts buses empty --plans plans")
+  expect outcome.exit_code == 0
+  outcome.stdout
+}
+
+// The words of the one row that has this name, since the columns' widths depend on the others.
+fn printed_row(printed: Str, name: Str) -> Text {
+  rows = printed.lines().filter(line => line.starts_with("  {name} "))
+  expect rows.size == 1
+  rows[0].words().list().join(" ")
+}
+
+test "plans never change each other's figures, or the rest of the report" (seeds: [u64; 5])
+    with scenarios {
+  names = ["first", "second", "third"]
+  rows = List.filled_by(3, i => {
+    plan_line(if i == 1 { "South" } else { "North" }, samples.drawn_plan(names[i], seeds[i]))
+  })
+
+  with_tool(() => {
+    write_records([late_pen("North", seeds[3]), late_pen("South", seeds[4])], seeds[0])
+    without = run_command("counts buses empty").stdout
+    expect report_with_plans([]) == without
+
+    together = report_with_plans(rows)
+    rest = together.split_text("\n\n").filter(part => not part.starts_with("Replays"))
+    expect rest.join("\n\n") == without
+    for i, name in names {
+      expect printed_row(together, name) == printed_row(report_with_plans([rows[i]]), name)
+    }
   })
 }

@@ -1,10 +1,11 @@
 // Reads the printed report back, as a planner would, and checks it against generated records.
 import ./buildups { Threshold }
 import ./clock
+import ./plans
 import ./queue { Queue }
 import ./records { Pen }
 import ./report
-import ./samples { Drawn }
+import ./samples { Drawn, drawn_plan }
 import ./waits { Waits }
 
 const small = Threshold { people: 5, minutes: 1 }
@@ -379,4 +380,45 @@ test "a report runs from the minute of its first record to that of its last" (dr
   ["Pen", "North,", from, "to", to, ..] = printed(pen).words().list() else panic("expected a title")
   expect 0 <= (seconds.min() else 0) - time(from) < 60
   expect 0 <= time(to) - (seconds.max() else 0) < 60
+}
+
+// The end of a row of the replays, with single spaces.
+fn expected_waits(served: Waits, arrived: Int, take notes: List<Text>) -> Text {
+  if served.people < arrived { notes.push("{arrived - served.people} still waiting") }
+  figures = if served.people > 0 { "{mean_text(served)} {duration(served.longest)}" } else { "- -" }
+  "{figures} {notes.join(", ")}".trim()
+}
+
+test "the printed replays account for everyone, and warn just when Corrections does" (
+  drawn: Drawn,
+  seed: u64,
+) {
+  pen = drawn.pen()
+  queue = Queue.of(pen)
+  plan = drawn_plan("mine", seed)
+  text = report.for_pen(pen, small, [plan])
+  arrived = totals(text).arrived
+  outcome = plans.outcome(queue, plan)
+  notes: List<Text> = match plan.hire {
+    :buses(_) => []
+    :target(minutes) => {
+      is_met = outcome.served.people == arrived and outcome.served.longest <= minutes * 60
+      [if is_met { "target met" } else { "target missed" }]
+    }
+  }
+
+  service = plan.service
+  recorded = expected_waits(waits.estimate(queue).overall, arrived, [])
+  var expected: List<Text> = [
+    "Plan Buses Bays Seats Pace Visits Mean Longest",
+    "As recorded - - - - {pen.buses.size} {recorded}",
+    "mine {outcome.fleet} {service.bays} {service.seats} {service.pace} {outcome.visits} "
+      + expected_waits(outcome.served, arrived, notes),
+  ]
+
+  if text.contains("from then on are unchecked") {
+    expected.push("Some counts are unchecked, so these waits may be too short.")
+  }
+
+  expect section(text, "Replays").map(words => words.join(" ")) == expected
 }

@@ -1,5 +1,6 @@
 import ./records { Bus }
-import ./samples { bus, pen }
+import ./replay { Service }
+import ./samples { bus, coaches, pen }
 
 const usual = Threshold { people: 20, minutes: 5 }
 
@@ -88,4 +89,22 @@ test "each bus is compared with everyone who boards any bus while it loads" {
   buses = [bus(0, 600, 60), bus(240, 300, 40), bus(240, 300, 55)]
   recorded = pen([60, 0, 0, 50, 0, 0, 45], buses, [120])
   expect shortfalls.find(recorded, Queue.of(recorded)) == [Shortfall { at: 300, people: 5 }]
+}
+
+fn with_plan(recorded: Pen, name: Str, service: Service) -> Text {
+  for_pen(recorded, usual, [Plan { name, hire: :target(5), service }])
+}
+
+test "a replay in which nobody leaves has no waits, and both of its notes" {
+  // A full bus would take over 16 hours to load.
+  report = with_plan(pen([1200]), "crawl", Service { ..coaches, seats: 1000, pace: 1 })
+  expect report.contains("""
+      As recorded      -     -      -     -       0     -        -  1200 still waiting
+      crawl          200     1   1000     1       0     -        -  target missed, 1200 still waiting
+    """)
+}
+
+test "a plan's name can't control the terminal, or break its row" {
+  report = with_plan(pen([1]), "a\u{1b}[2J\nb", coaches)
+  expect report.contains("\n  a\u{fffd}[2J\u{fffd}b  ")
 }

@@ -1,6 +1,7 @@
 // Short ways to write a pen's records in a test. Times are in seconds.
 import random
 import ./clock { Time }
+import ./plans { Plan }
 import ./records { Bus, Count, Headcount, Pen }
 import ./replay { Service }
 
@@ -92,5 +93,14 @@ pub fn drawn_service(seed: u64) -> Service {
     pace: 1 + rng.below(90),
     hold: rng.below(4),
     changeover: rng.below(2) * rng.below(90),
+  }
+}
+
+pub fn drawn_plan(name: Str, seed: u64) -> Plan {
+  var rng = random.new(~seed)
+  Plan {
+    name,
+    hire: if rng.below(2) == 0 { :buses(1 + rng.below(4)) } else { :target(1 + rng.below(20)) },
+    service: drawn_service(seed),
   }
 }

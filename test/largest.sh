@@ -26,3 +26,19 @@ awk '/^By minute/ { inside = 1; getline; next }
   /^$/ { inside = 0 }
   inside { rows++; waiting += $4 - $5; if ($2 + $3 != $4 || waiting != $7 || $7 < 0) wrong++ }
   END { exit !(rows == 1440 && wrong == 0) }' out
+
+# The slowest search tries every fleet, with each bus taking one person at a time. A bus then leaves
+# every 61 seconds, which is 1,653 times in the day and the 4 hours after it.
+cat > plans <<'END'
+pen,plan,target,trip,bays,seats,pace,hold,changeover
+North,taxis,240,1,20,1,1000,0,0
+North,giants,240,1,20,,,0,0
+END
+
+"$PROGRAM" counts buses empty --plans plans > replayed
+tr -s ' ' < replayed > words
+grep -q '^ taxis 200 20 1 1000 330600 .* target missed, 1439685347 still waiting$' words
+
+# One bus is away for half of the time, so it takes two to keep up.
+grep -q '^ giants 2 20 999999 1016949 .* target met$' words
+sed '/^Replays/,/^$/d' replayed | cmp - out
