@@ -28,8 +28,17 @@ pub data Service {
 // One bus takes the people from place `first` in line up to place `end`. Places count from 0.
 pub data Visit { first: Int, end: Int, opens: Int, leaves: Int }
 
+// The people who have entered the pen by this time, which may be outside the report.
+pub spec fn entered_by(queue: Queue, at: Int) -> Int {
+  if at < 0 { 0 } else { queue.states[min(at, queue.states.size - 1)].arrived }
+}
+
 // When the person at this place in line entered the pen.
 pub fn entry(queue: Queue, place: Int) -> Int {
+  require 0 <= place < queue.last().arrived
+  claim 0 < result < queue.states.size
+  claim queue.states[result - 1].arrived <= place < queue.states[result].arrived
+
   queue.states.partition_point(state => state.arrived <= place)
 }
 
@@ -40,6 +49,30 @@ pub fn taken(visits: [Visit]) -> Int { visits.last()?.end else 0 }
 // visit leaves. Visits leave in order, so it's an unused one, or the one from `count` visits ago.
 fn soonest_free(earlier: [Visit], count: Positive, away: Int) -> Int {
   if earlier.size < count { 0 } else { earlier[earlier.size - count].leaves + away }
+}
+
+// Says that each visit takes the next people in line, once they've entered, and that none leaves
+// before an earlier one.
+pub spec fn keeps_the_line(queue: Queue, visits: [Visit]) -> Bool {
+  (every i, visit in visits {
+    visit.first == if i == 0 { 0 } else { visits[i - 1].end }
+  })
+    and (every visit in visits {
+      0 <= visit.first < visit.end <= entered_by(queue, visit.leaves)
+        and 0 <= visit.opens < visit.leaves
+    })
+    and every early in 0..visits.size {
+      every late in early..visits.size { visits[early].leaves <= visits[late].leaves }
+    }
+}
+
+// Says that `count` buses or bays can serve these visits in rotation. Each is free again, `away`
+// seconds after its visit leaves, before it starts to pull in for its next.
+spec fn take_turns(visits: [Visit], count: Int, away: Int, changeover: Int) -> Bool {
+  every i, visit in visits {
+    changeover <= visit.opens
+      and (i < count or visits[i - count].leaves + away + changeover <= visit.opens)
+  }
 }
 
 fn next_visit(queue: Queue, service: Service, fleet: Fleet, earlier: [Visit]) -> Visit {
@@ -60,9 +93,22 @@ fn next_visit(queue: Queue, service: Service, fleet: Fleet, earlier: [Visit]) ->
 }
 
 pub fn run(queue: Queue, service: Service, fleet: Fleet) -> List<Visit> {
+  claim terminates
+  claim keeps_the_line(queue, result)
+  claim every visit in result { visit.end - visit.first <= service.seats }
+  claim take_turns(result, fleet, service.trip * 60, service.changeover)
+  claim take_turns(result, service.bays, 0, service.changeover)
+
+  // People are only left behind if the next visit would leave too late.
+  claim taken(result) == queue.last().arrived
+    or queue.start + next_visit(queue, service, fleet, result).leaves > queue.end() + 4 * 60 * 60
+  claim every visit in result { queue.start + visit.leaves <= queue.end() + 4 * 60 * 60 }
+
   deadline = queue.states.size - 1 + overtime_seconds
   var visits = List<Visit>()
   while taken(visits) < queue.last().arrived {
+    decreases queue.last().arrived - taken(visits)
+
     visit = next_visit(queue, service, fleet, visits)
     if visit.leaves > deadline { break }
     visits.push(visit)
@@ -71,12 +117,31 @@ pub fn run(queue: Queue, service: Service, fleet: Fleet) -> List<Visit> {
   visits
 }
 
+// Says that nobody on these visits waits longer: whoever had entered any earlier is ahead of them.
+pub spec fn all_leave_within(queue: Queue, visits: [Visit], seconds: Int) -> Bool {
+  every visit in visits { entered_by(queue, visit.leaves - seconds - 1) <= visit.first }
+}
+
 // The waits of those who left in a replay.
 pub fn waits_in(queue: Queue, visits: [Visit]) -> Waits {
+  proved require keeps_the_line(queue, visits)
+  claim result.people == taken(visits)
+  claim all_leave_within(queue, visits, result.longest)
+  claim result.longest == 0 or not all_leave_within(queue, visits, result.longest - 1)
+
   var served = Waits {}
-  for visit in visits {
+  for i, visit in visits {
+    invariant served.people == taken(visits[..i]) and served.longest >= 0
+    invariant all_leave_within(queue, visits[..i], served.longest)
+
+    spec longest_before = served.longest
+
     // Those who entered in the same second are added together, as there may be millions of them.
     while served.people < visit.end {
+      invariant served.longest >= longest_before
+      invariant served.people == visit.first
+        or entered_by(queue, visit.leaves - served.longest - 1) <= visit.first
+
       entered = entry(queue, served.people)
       people = min(queue.states[entered].arrived, visit.end) - served.people
       served.add(people, visit.leaves - entered)
