@@ -168,7 +168,7 @@ proof fn a_group_waits_together(queue: Queue, group: Group, ahead: Int) {
   states = queue.states
   prove wait_of(states[..group.entered], ahead) == 0
   prove wait_of(states[group.entered..group.left], ahead) == group.left - group.entered
-  prove wait_of(states[group.left..], ahead) == 0
+  prove wait_of(states[group.left..], ahead) == 0  // The wait ends as the bus leaves.
 }
 
 proof fn adding_the_next_group(
