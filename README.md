@@ -2,7 +2,8 @@
 
 Reconstructs the shuttle queues after a match from entrance counts and bus records. For each pen it
 reports the queue over time, the waits by arrival minute, every correction to the count, and whether
-each long buildup came from missing buses or from slow boarding.
+each long buildup came from missing buses or from slow boarding. It can also replay the same crowd
+under other plans, to show how many buses to hire and whether another bay would help.
 
     stet build
     tmp/main example/counts.csv example/buses.csv example/empty.csv
@@ -24,8 +25,8 @@ The report begins like this, and goes on with the corrections and the tables by 
         People arrived at 20 a minute, and boarded at 58 a minute while a bus was loading.
 
 `--long-queue PEOPLE` and `--long-minutes MINUTES` say what counts as a long buildup. The exit code
-is 1 for a mistake in the records, 2 for a wrong option or an unreadable file, and 3 for lost output.
-A closed pipe, as with `| head`, ends it quietly with 141.
+is 1 for a mistake in the records or the plans, 2 for a wrong option or an unreadable file, and 3 for
+lost output. A closed pipe, as with `| head`, ends it quietly with 141.
 
 ## The files
 They're CSV files with a header, for one match. Rows may come in any order, and other columns are
@@ -60,6 +61,70 @@ its report's first line.
   Compare the two paces in the report to tell a slow door from a sudden crowd. A bus that departs at
   the time that it arrived never stands at the pen, so a buildup that has time with no bus warns of
   how many people such visits took.
+
+## Replaying the crowd under other plans
+`--plans FILE` replays a pen's corrected arrivals, to the second, under each of its plans.
+
+    tmp/main example/counts.csv example/buses.csv example/empty.csv --plans example/plans.csv
+
+These are the example's plans for the South pen, which was slow to board.
+
+    pen,plan,buses,target,trip,bays
+    South,9 buses,9,,20,
+    South,a second bay,9,,20,2
+    South,within 5,,5,20,
+
+Its report gains this section, after the buildups. No fleet gets every wait down to 5 minutes with one
+bay, but nine buses do with two.
+
+    Replays of the same crowd
+      Plan          Buses  Bays  Seats  Pace  Visits  Mean  Longest
+      As recorded       -     -      -     -       9  6:29    11:41
+      9 buses           9     1     70    25       9  4:32     8:39
+      a second bay      9     2     70    25      10  1:43     3:58
+      within 5        200     1     70    25       9  4:32     8:39  target missed
+
+The file is read like the others. Each row needs a `pen`, a name in `plan`, a `trip`, and exactly one
+of `buses` and `target`. The rest may be blank or absent. Numbers are whole.
+
+| Column | Meaning | If given | Default |
+|-|-|-|-|
+| `buses` | the fleet | 1–200 | |
+| `target` | the longest acceptable wait, in minutes | 1–240 | |
+| `trip` | minutes from leaving until free again | 1–240 | |
+| `bays` | places to load | 1–20 | 1 |
+| `seats` | people per bus | 1–1000 | the pen's largest recorded load |
+| `pace` | people boarding one bus per minute | 1–1000 | the pen's median recorded pace |
+| `hold` | minutes to wait for more people | 0–60 | 3 |
+| `changeover` | seconds to pull in | 0–600 | 20 |
+
+The default pace comes from the visits that took somebody and have `loading` before `departed`. Each
+one's pace is rounded up, and of two middle ones the higher is used. A plan that needs a default
+which the records can't give is refused.
+
+A replay begins at the start of the pen's report, with every bus and bay free. While anyone remains:
+
+1. It takes the bus and the bay that are free soonest. The doors open `changeover` after both are
+   free, or when the next person enters, if that's later.
+2. The bus takes the next people in order, up to its seats, who enter no later than `hold` after that.
+3. It leaves, and frees its bay, once it has had time to load them at `pace`, its last passenger has
+   entered, it's full or its `hold` is over, and the visit before it has left.
+
+It stops before any visit that would leave over 4 hours after the report's end. Whoever remains is
+noted as still waiting, and isn't in the mean or longest wait. With a `target`, the row shows the
+smallest fleet with which everyone leaves and nobody waits longer, or else 200 and "target missed".
+
+**What a replay assumes**
+- Every trip takes the same time, and every bus has the same seats and pace. None is late or breaks
+  down, and all are there from the start. So a replay may beat the records with the very same buses.
+- No buses or bays are shared between pens. Add up the pens' fleets to get the number to hire.
+- The same people come at the same times, however long the queue, and none gives up. If some counts
+  are unchecked, the crowd may have been larger, and the section says that its waits may be too short.
+- Each bay loads at the full pace, from one line, and buses leave in the order that they opened.
+- The defaults are what the records show. If no bus filled, the seats are too few, and if buses
+  lingered, the pace is too slow. Give your own if you know them.
+- Buses follow the steps above even when waiting would be wiser. So a larger fleet can do worse, and
+  may miss a target that a smaller one meets. Replay the number that you mean to hire.
 
 ## Where the report can mislead
 - **A sighting splits its minute evenly,** so even a faultless counter can be corrected. Say that 60
@@ -117,8 +182,20 @@ handed to the report. These are proved for any records.
   boarding" exactly when there was always one. Otherwise it's "mostly" whichever has more of the
   delay, or "equally" for a tie.
 
+**Replays**
+- Everyone leaves once, in order and never before entering, or is counted as still waiting. People are
+  only left waiting if the next visit, as the program works it out, would leave over 4 hours after the
+  report's end, and no visit leaves later than that.
+- No bus exceeds its seats, and no bus or bay starts to pull in before it's free.
+- "Target met" means that in this fleet's replay everyone leaves and nobody waits longer, and that this
+  isn't so for any smaller fleet. "Target missed" means that it isn't so for any fleet up to 200.
+- The longest wait is that of the people who left, and a target's note agrees with the figures beside it.
+
 **Only tested**
 - Reading the files and the options, and keeping each pen's rows apart from the others'.
+- A plan's defaults, and that plans never change each other's figures or the rest of the report.
+- That a replay's visits have just the times and loads that its three steps give, and its mean wait.
+  They're compared with a plain model of single people, buses and bays.
 - Refusing a pen whose times have a gap of over 16 hours. It's proved that such a gap is found in a list
   of times exactly when there is one, but gathering the pen's times and refusing are only tested.
 - That a bus takes its people steadily while it loads, and how much of its load was aboard at a
@@ -134,4 +211,5 @@ function requires of its caller are checked wherever the compiler can't prove th
 stops the command before it prints a report.
 
 A script runs a full day of records, which takes about a second. A pen's time grows with its buses
-and sightings times the length of its evening.
+and sightings times the length of its evening. A target may take 200 replays, which for that day and
+buses of one seat is about 4 seconds.

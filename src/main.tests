@@ -834,3 +834,25 @@ test "plans never change each other's figures, or the rest of the report" (seeds
     }
   })
 }
+
+const example_plans: [u8] = embed "../example/plans.csv"
+
+test "the example's plans show that the South pen needs a bay, and not more buses" with scenarios {
+  files = [
+    ("counts", example_counts),
+    ("buses", example_buses),
+    ("empty", example_empty),
+    ("plans", example_plans),
+  ]
+
+  scenarios.run(main, autostart: false, files: files, () => {
+    expect run_command("counts buses empty --plans plans").stdout.contains("""
+      Replays of the same crowd
+        Plan          Buses  Bays  Seats  Pace  Visits  Mean  Longest
+        As recorded       -     -      -     -       9  6:29    11:41
+        9 buses           9     1     70    25       9  4:32     8:39
+        a second bay      9     2     70    25      10  1:43     3:58
+        within 5        200     1     70    25       9  4:32     8:39  target missed
+      """)
+  })
+}
