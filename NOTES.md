@@ -1,7 +1,13 @@
 # Notes
 
 ## Open questions about the spec
-None.
+1. **What if a bus starts loading before its `--approach` is over?** The ticket has it on the road for
+   the whole approach, but its `loading` was taken at the pen, and rule 6 forbids blaming missing buses
+   then. We keep rule 6: a bus is at the pen from its `loading` at the latest.
+2. **Should `--approach` apply to a bus whose `loading` is left out?** Today it has no effect on one,
+   since that bus loads from its `arrived`. To start its loading later would change the queue, against
+   rule 13. To leave the loading alone would show people boarding with "No bus". So a barrier log that
+   has no `loading` still blames the drive on slow boarding.
 
 ## Rules that must always hold
 1. Everyone who arrived has either boarded or is still waiting, in whole people.
@@ -14,7 +20,7 @@ None.
    has a wait or is shown as still waiting.
 6. A delay is blamed on missing buses only when no bus stood ready to load. A buildup is judged
    on just the seconds between its printed times. If it has time with no bus, and visits of no length
-   took people during it, it says how many.
+   took people during it, it says how many. A bus that's loading is at the pen, whatever `--approach` is.
 7. One pen's records never change another's report, though a mistake at any pen means that no report
    is printed.
 8. Records are refused if two neighbours among a pen's times, in the order that `--day-start` gives
@@ -25,9 +31,13 @@ None.
     exceeds its seats, and no bus or bay is used before it's free.
 11. "Target met" means that this fleet meets the target and no smaller one does.
 12. Plans never change each other's figures, or the rest of the report.
+13. `--approach` never changes the queue, a wait, a correction or a replay. With 0, the report is the
+    same as without it.
+14. A longer approach never gives less time with no bus.
 
 ## Other rules
-- A bus that has arrived stands ready, even before it loads. That time counts as slow boarding.
+- A bus reaches the pen `--approach` seconds after its `arrived`, or at its `loading` if that's sooner.
+  From then it stands ready, even before it loads. That time counts as slow boarding.
 - A wait ends when the bus leaves. A person leaves the queue earlier, on boarding.
 - A long buildup is at least 20 people for at least 5 minutes, unless the options say otherwise.
 - If more people were counted by a sighting than the buses took, the count is corrected downward.
@@ -42,7 +52,8 @@ None.
 - A minute's count is spread evenly over that minute. Rows for the same pen and minute add up, as
   for two gates, and a minute with no row counts nobody.
 - Every row of the buses is a visit, even if it repeats another. A visit of no length takes its
-  people, but never stands at the pen.
+  people, but never stands at the pen. That's any visit whose bus only reaches the pen as it departs,
+  so `--approach` can add to the people in a buildup's warning.
 - A bus or a sighting at a pen that has no counts is refused, as a likely misspelling. For a dead
   counter, give one row with a count of 0. Pens' names have to match exactly.
 - In looking for a gap of over 16 hours, a count's time is the start of its minute, and a bus has all
