@@ -71,7 +71,6 @@ fn boarded_by(tick: Tick, paced: Int, arrived: Int, boarded_before: Int) -> Int 
 spec fn follows(state: State, tick: Tick, arrived: Int) -> Bool {
   state.counted == tick.counted
     and state.departed == tick.departed
-    and state.stand == tick.stand
     and state.arrived == arrived
     and tick.departed <= state.boarded <= min(tick.boardable, arrived)
     and (state.boarded == arrived or not tick.is_seen_empty)
@@ -133,7 +132,7 @@ pub fn Queue.of(pen: Pen) -> Queue {
       arrived,
       boarded,
       departed: tick.departed,
-      stand: tick.stand,
+      stand: timeline.stand_before(pen.buses, recorded.start + i),
     })
   }
 

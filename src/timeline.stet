@@ -11,7 +11,6 @@ pub data Tick {
   departed: Int,      // people on the buses that have left
   boardable: Int,     // the same, and all of each load that's being boarded
   loading_ends: Int,  // when the buses that are loading will all have left, or now if there's none
-  stand: Stand,       // during the second that ends at this instant
   is_seen_empty: Bool,
 }
 
@@ -65,7 +64,7 @@ pub fn boardable_by(bus: Bus, at: Int) -> Int {
 }
 
 // Describes the second that ends at `at`.
-fn stand_before(buses: [Bus], at: Int) -> Stand {
+pub fn stand_before(buses: [Bus], at: Int) -> Stand {
   if buses.any(bus => bus.loading < at <= bus.departed) { return :bus_loading }
   if buses.any(bus => bus.arrived < at <= bus.departed) { return :bus_waiting }
   :no_bus
@@ -77,9 +76,6 @@ pub spec fn describes(tick: Tick, pen: Pen, at: Int) -> Bool {
     and tick.departed == pen.buses.sum(bus => if bus.departed <= at { bus.boarded } else { 0 })
     and tick.boardable
       == pen.buses.sum(bus => if bus.loading < at or bus.departed <= at { bus.boarded } else { 0 })
-    and (tick.stand == :no_bus)
-      == (every bus in pen.buses { at <= bus.arrived or bus.departed < at })
-    and (tick.stand == :bus_loading) == (any bus in pen.buses { bus.loading < at <= bus.departed })
     and tick.is_seen_empty == pen.seen_empty.any(seen => seen == at)
 }
 
@@ -122,7 +118,6 @@ fn tick_at(pen: Pen, at: Int, counted: Int) -> Tick {
     boardable: pen.buses.sum(bus => boardable_by(bus, at)),
     loading_ends: pen.buses.filter(bus => is_loading(bus, at)).map(bus => bus.departed).max()
       else at,
-    stand: stand_before(pen.buses, at),
     is_seen_empty: pen.seen_empty.any(seen => seen == at),
   }
 }

@@ -9,8 +9,9 @@ test "a minute's count is spread over that minute" {
 }
 
 test "a bus waits, loads and leaves" {
-  ticks = Timeline.of(pen([0], [Bus { arrived: 10, loading: 20, departed: 40, boarded: 60 }])).ticks
-  expect [10, 11, 20, 21, 40, 41].map(i => ticks[i].stand)
+  recorded = pen([0], [Bus { arrived: 10, loading: 20, departed: 40, boarded: 60 }])
+  ticks = Timeline.of(recorded).ticks
+  expect [10, 11, 20, 21, 40, 41].map(at => stand_before(recorded.buses, at))
     == [:no_bus, :bus_waiting, :bus_waiting, :bus_loading, :bus_loading, :no_bus]
   expect [20, 25, 40].map(i => (ticks[i].departed, ticks[i].boardable))
     == [(0, 0), (0, 60), (60, 60)]
