@@ -1,6 +1,6 @@
 // Finds the long buildups in a queue, and says what caused each.
 import ./queue { Queue, State }
-import ./records { Pen }
+import ./records { Approach, Pen }
 import ./timeline { Stand }
 
 pub type Positive = Int where it >= 1
@@ -170,36 +170,43 @@ pub fn Buildup.taken_in_no_time(self, pen: Pen) -> Int {
     .sum(bus => bus.boarded)
 }
 
-spec fn no_bus_stood(pen: Pen, from: Int, to: Int) -> Bool {
-  every bus in pen.buses { min(bus.departed, to) <= max(bus.arrived, from) }
+// Says that between these times no bus loaded, and none was there once its approach was over.
+spec fn no_bus_stood(pen: Pen, approach: Approach, from: Int, to: Int) -> Bool {
+  every bus in pen.buses {
+    min(bus.departed, to) <= max(bus.loading, from)
+      and min(bus.departed, to) <= max(bus.arrived + approach, from)
+  }
 }
 
 // Nobody is told that buses were missing, and nothing else, if the bus records have one standing
 // for even a second between the printed times. Nor is boarding blamed at all if they have none.
-pub proof fn blame_agrees_with_the_bus_records(pen: Pen, threshold: Threshold) {
-  claim if Queue.of(pen) returns queue and find(queue, threshold) returns found {
+pub proof fn blame_agrees_with_the_bus_records(pen: Pen, approach: Approach, threshold: Threshold) {
+  claim if Queue.of(pen, approach) returns queue and find(queue, threshold) returns found {
     every buildup in found {
-      (buildup.cause == :missing_buses) == no_bus_stood(pen, buildup.from, buildup.to)
+      (buildup.cause == :missing_buses) == no_bus_stood(pen, approach, buildup.from, buildup.to)
     }
   }
 
-  if Queue.of(pen) returns queue and find(queue, threshold) returns found {
+  if Queue.of(pen, approach) returns queue and find(queue, threshold) returns found {
     prove every buildup in found {
-      (buildup.cause == :missing_buses) == no_bus_stood(pen, buildup.from, buildup.to)
+      (buildup.cause == :missing_buses) == no_bus_stood(pen, approach, buildup.from, buildup.to)
     } by {
-      blame_agrees(pen, queue, buildup)
+      blame_agrees(pen, approach, queue, buildup)
     }
   }
 }
 
-proof fn blame_agrees(pen: Pen, rebuilt: Queue, buildup: Buildup) {
-  require every i, state in rebuilt.states { queue.is_true_to(state, pen, rebuilt.start + i) }
+proof fn blame_agrees(pen: Pen, approach: Approach, rebuilt: Queue, buildup: Buildup) {
+  require every i, state in rebuilt.states {
+    queue.is_true_to(state, pen, approach, rebuilt.start + i)
+  }
+
   require is_judged_fairly(buildup, rebuilt)
-  claim (buildup.cause == :missing_buses) == no_bus_stood(pen, buildup.from, buildup.to)
+  claim (buildup.cause == :missing_buses) == no_bus_stood(pen, approach, buildup.from, buildup.to)
 
   seconds = rebuilt.states[buildup.from - rebuilt.start + 1..buildup.to - rebuilt.start + 1]
   prove every bus in pen.buses {
-    arrival = max(bus.arrived, buildup.from)
+    arrival = max(bus.reaches_pen(approach), buildup.from)
     if arrival < min(bus.departed, buildup.to) { seconds[arrival - buildup.from].stand != :no_bus }
   }
 }

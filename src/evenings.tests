@@ -1,7 +1,7 @@
 // Tries whole generated evenings against slow, plain models.
 import ./buildups { Buildup, Threshold }
-import ./queue { Queue }
-import ./records { Count, Pen }
+import ./queue { Queue, State }
+import ./records { Approach, Count, Pen }
 import ./report
 import ./samples { Crowd, Drawn, Entries, pen_of }
 import ./waits { Waits }
@@ -90,6 +90,22 @@ test "a second is in a buildup just if it's in a whole minute of long queue" (dr
     i => found.any(each => each.from < queue.start + i <= each.to),
   ) == expected
   for i in 1..found.size { expect found[i - 1].to < found[i].from }
+}
+
+test "a longer approach only turns a bus that isn't loading into no bus" (
+  drawn: Drawn,
+  a: Approach,
+  b: Approach,
+) {
+  pen = drawn.pen()
+  shorter = Queue.of(pen, min(a, b))
+  longer = Queue.of(pen, max(a, b))
+  expect longer.start == shorter.start and longer.states.size == shorter.states.size
+  expect longer.stretches == shorter.stretches and longer.top_ups == shorter.top_ups
+  for i, state in shorter.states {
+    expect longer.states[i] == state
+      or (state.stand == :bus_waiting and longer.states[i] == State { ..state, stand: :no_bus })
+  }
 }
 
 // A minute of a real evening: some people come, and a bus may stand from then for a few minutes.

@@ -1,7 +1,7 @@
 // The reconstructed queue at one pen.
 import ./boarding
 import ./correction { Stretch, TopUp }
-import ./records { Pen }
+import ./records { Approach, Pen }
 import ./timeline { Stand, Tick, Timeline }
 
 // The running totals at one instant, and what stood at the pen during the second before it.
@@ -43,13 +43,14 @@ pub spec fn precedes(early: State, late: State) -> Bool {
 }
 
 // Says that a state agrees with all that the records say of that instant.
-pub spec fn is_true_to(state: State, pen: Pen, at: Int) -> Bool {
+pub spec fn is_true_to(state: State, pen: Pen, approach: Approach, at: Int) -> Bool {
   state.counted == timeline.counted_before(pen, at)
     and state.departed == pen.buses.sum(bus => if bus.departed <= at { bus.boarded } else { 0 })
     and state.boarded
       <= pen.buses.sum(bus => if bus.loading < at or bus.departed <= at { bus.boarded } else { 0 })
-    and (state.stand == :no_bus)
-      == (every bus in pen.buses { at <= bus.arrived or bus.departed < at })
+    and (state.stand == :no_bus) == (every bus in pen.buses {
+      (at <= bus.arrived + approach and at <= bus.loading) or bus.departed < at
+    })
     and (state.stand == :bus_loading) == (any bus in pen.buses { bus.loading < at <= bus.departed })
     and (state.arrived == state.boarded or not pen.seen_empty.any(seen => seen == at))
 }
@@ -76,8 +77,8 @@ spec fn follows(state: State, tick: Tick, arrived: Int) -> Bool {
     and (state.boarded == arrived or not tick.is_seen_empty)
 }
 
-pub fn Queue.of(pen: Pen) -> Queue {
-  claim every i, state in result.states { is_true_to(state, pen, result.start + i) }
+pub fn Queue.of(pen: Pen, approach: Approach = 0) -> Queue {
+  claim every i, state in result.states { is_true_to(state, pen, approach, result.start + i) }
 
   // No record is left out.
   claim result.last().counted == pen.counts.sum(count => count.people)
@@ -132,7 +133,7 @@ pub fn Queue.of(pen: Pen) -> Queue {
       arrived,
       boarded,
       departed: tick.departed,
-      stand: timeline.stand_before(pen.buses, recorded.start + i),
+      stand: timeline.stand_before(pen.buses, approach, recorded.start + i),
     })
   }
 
@@ -222,12 +223,12 @@ pub fn Queue.minutes(self) -> List<Minute> {
 }
 
 // A minute's "Counted" is the total of the rows that the counts file has for that minute.
-pub proof fn minutes_show_the_counts_given(pen: Pen) {
-  claim if Queue.of(pen) returns queue and queue.minutes() returns minutes {
+pub proof fn minutes_show_the_counts_given(pen: Pen, approach: Approach) {
+  claim if Queue.of(pen, approach) returns queue and queue.minutes() returns minutes {
     every minute in minutes { minute.counted == timeline.given_for(pen, minute.start) }
   }
 
-  if Queue.of(pen) returns queue and queue.minutes() returns minutes {
+  if Queue.of(pen, approach) returns queue and queue.minutes() returns minutes {
     prove every minute in minutes { minute.counted == timeline.given_for(pen, minute.start) } by {
       timeline.minutes_keep_their_counts(pen, minute.start)
     }

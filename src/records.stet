@@ -16,6 +16,12 @@ pub data Count { minute: Time, people: Headcount } where minute % 60 == 0
 pub data Bus { arrived: Time, loading: Time, departed: Time, boarded: Headcount }
   where arrived <= loading <= departed
 
+// The seconds that a bus takes to reach the pen, from where its arrival was recorded.
+pub type Approach = Int where 0 <= it <= 600
+
+// Loading is timed at the pen, so a bus that has begun to load is there, however long the approach.
+pub fn Bus.reaches_pen(self, approach: Approach) -> Int { min(@arrived + approach, @loading) }
+
 // All that was recorded at one pen, in no particular order.
 pub data Pen {
   name: Text,

@@ -1,7 +1,7 @@
 // What one pen's records say about each second of the evening, before any correction.
-import ./records { Bus, Pen }
+import ./records { Approach, Bus, Pen }
 
-// What stood at the pen. `bus_waiting` means that a bus had arrived, but none was loading.
+// What stood at the pen. `bus_waiting` means that a bus had reached it, but none was loading.
 pub type Stand = no_bus | bus_waiting | bus_loading
 
 // The records at one instant. The numbers of people are running totals. At least `departed` had
@@ -64,9 +64,9 @@ pub fn boardable_by(bus: Bus, at: Int) -> Int {
 }
 
 // Describes the second that ends at `at`.
-pub fn stand_before(buses: [Bus], at: Int) -> Stand {
+pub fn stand_before(buses: [Bus], approach: Approach, at: Int) -> Stand {
   if buses.any(bus => bus.loading < at <= bus.departed) { return :bus_loading }
-  if buses.any(bus => bus.arrived < at <= bus.departed) { return :bus_waiting }
+  if buses.any(bus => bus.reaches_pen(approach) < at <= bus.departed) { return :bus_waiting }
   :no_bus
 }
 

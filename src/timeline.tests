@@ -11,11 +11,23 @@ test "a minute's count is spread over that minute" {
 test "a bus waits, loads and leaves" {
   recorded = pen([0], [Bus { arrived: 10, loading: 20, departed: 40, boarded: 60 }])
   ticks = Timeline.of(recorded).ticks
-  expect [10, 11, 20, 21, 40, 41].map(at => stand_before(recorded.buses, at))
+  expect [10, 11, 20, 21, 40, 41].map(at => stand_before(recorded.buses, 0, at))
     == [:no_bus, :bus_waiting, :bus_waiting, :bus_loading, :bus_loading, :no_bus]
   expect [20, 25, 40].map(i => (ticks[i].departed, ticks[i].boardable))
     == [(0, 0), (0, 60), (60, 60)]
   expect [20, 25, 50].map(i => ticks[i].loading_ends) == [20, 40, 50]
+}
+
+test "a bus is on the road until its approach is over" {
+  buses = [Bus { arrived: 10, loading: 200, departed: 240, boarded: 60 }]
+  expect [11, 100, 101, 200, 201, 240, 241].map(at => stand_before(buses, 90, at))
+    == [:no_bus, :no_bus, :bus_waiting, :bus_waiting, :bus_loading, :bus_loading, :no_bus]
+}
+
+test "a bus that has begun to load is at the pen, though its approach isn't over" {
+  buses = [Bus { arrived: 10, loading: 20, departed: 40, boarded: 60 }]
+  expect [20, 21, 40, 41].map(at => stand_before(buses, each(10, 11, 30, 600), at))
+    == [:no_bus, :bus_loading, :bus_loading, :no_bus]
 }
 
 test "the timeline takes whole minutes, and starts before the first departure" {
