@@ -4,7 +4,7 @@ import io
 import system
 import time
 import ./buildups { Positive, Threshold }
-import ./records { Records }
+import ./records { Approach, Records }
 import ./report
 
 // Reconstructs the shuttle queues after a match, from three CSV files.
@@ -19,6 +19,9 @@ data Options {
   long_queue: Positive = 20,   // a long buildup has at least this many people
   long_minutes: Positive = 5,  // and lasts at least this many minutes
 
+  // a bus reaches the pen this long after `arrived`, unless it loads sooner
+  approach: Approach = 0,
+
   // earlier times belong to the next morning
   day_start: time.TimeOfDay = time.TimeOfDay { hour: 4, minute: 0, second: 0, ms: 0 },
 }
@@ -30,6 +33,7 @@ Options is cli.Cli {
   plans as "--plans FILE"
   long_queue as "--long-queue PEOPLE"
   long_minutes as "--long-minutes MINUTES"
+  approach as "--approach SECONDS"
   day_start as "--day-start HH:MM"
 }
 
@@ -63,7 +67,7 @@ fn run(options: Options) {
 
   threshold = Threshold { people: options.long_queue, minutes: options.long_minutes }
   text = recorded.pens
-    .map((name, pen) => report.for_pen(pen, threshold, recorded.plans_for(name)))
+    .map((name, pen) => report.for_pen(pen, threshold, recorded.plans_for(name), options.approach))
     .join("\n\n")
   io.with_stdout(add => add(text)) catch e {
     fail Failure { trouble: :output_lost, message: "the report is incomplete: {e.text()}" }

@@ -6,7 +6,7 @@ import ./clock
 import ./correction { TopUp }
 import ./plans { Plan }
 import ./queue { Queue, State }
-import ./records { Pen }
+import ./records { Approach, Pen }
 import ./shortfalls { Shortfall }
 import ./timeline { Stand }
 import ./waits { MinuteWaits, Waits }
@@ -34,7 +34,7 @@ fn section(title: Str, lines: [Text]) -> Text {
   "{title}\n" + lines.map(line => "  {line}\n").join("")
 }
 
-fn summary(pen: Pen, queue: Queue, overall: Waits) -> Text {
+fn summary(pen: Pen, approach: Approach, queue: Queue, overall: Waits) -> Text {
   last = queue.last()
   change = last.arrived - last.counted
   buses = pen.buses.size.with_noun("bus", "buses")
@@ -57,6 +57,11 @@ fn summary(pen: Pen, queue: Queue, overall: Waits) -> Text {
       "Those who left waited {minutes_and_seconds(mean)} (min:sec) on average, "
         + "and {minutes_and_seconds(overall.longest)} at most."
     )
+  }
+
+  if approach > 0 {
+    drive = approach.with_noun("second", "seconds")
+    lines.push("Buses are taken to reach the pen {drive} after their recorded arrival.")
   }
 
   name = printf.replace_control_chars(pen.name)
@@ -241,11 +246,16 @@ fn waits_by_minute(minutes: [MinuteWaits]) -> Text {
   section("Waits by arrival minute, until the bus left", table_lines(rows))
 }
 
-pub fn for_pen(pen: Pen, threshold: Threshold, pen_plans: [Plan] = []) -> Text {
-  queue = Queue.of(pen)
+pub fn for_pen(
+  pen: Pen,
+  threshold: Threshold,
+  pen_plans: [Plan] = [],
+  approach: Approach = 0,
+) -> Text {
+  queue = Queue.of(pen, approach)
   estimate = waits.estimate(queue)
   var sections: List<Text> = [
-    summary(pen, queue, estimate.overall),
+    summary(pen, approach, queue, estimate.overall),
     long_buildups(pen, queue, threshold),
   ]
 
