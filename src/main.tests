@@ -968,3 +968,270 @@ test "an approach has to be a whole number from 0 to 600" with scenarios {
     expect outcome.stderr.lines()[0].contains("--approach")
   })
 }
+
+test "a bus on the road isn't missed while another is at the pen" with scenarios {
+  with_tool(() => {
+    write_file("counts", "pen,time,count\nNorth,22:00,120\n")
+    write_file(
+      "buses",
+      """
+        pen,arrived,loading,departed,boarded
+        North,21:59:00,22:00:00,22:04:00,60
+        North,22:03:00,22:04:30,22:08:30,60
+        """,
+    )
+    write_file("empty", "pen,time\nNorth,22:09\n")
+    expected = """
+      Pen North, 21:59 to 22:09
+        Counted 120, corrected by 0.
+        Arrived 120 = 120 boarded on 2 buses + 0 still waiting.
+        The longest queue was 105 people, at 22:01:00.
+        Those who left waited 5:45 (min:sec) on average, and 7:59 at most.
+        Buses are taken to reach the pen 60 seconds after their recorded arrival.
+
+      Buildups of at least 20 people for at least 5 minutes
+        22:00:10 to 22:07:13, up to 105 people: slow boarding
+          At the pen       Time  Person-minutes  Share  Blamed on
+          Bus not loading  0:30              30     7%  slow boarding
+          Bus loading      6:33             409    93%  slow boarding
+          People arrived at 14 a minute, and boarded at 15 a minute while a bus was loading.
+
+      Corrections
+        From      Seen empty  Counted  Correction  Arrived
+        21:59:00    22:09:00      120           0      120
+
+      By minute, with the queue at the end of each
+        Minute  Counted  Correction  Arrived  Boarded  No bus  Queue
+        21:59         0           0        0        0    1:00      0
+        22:00       120           0      120       15    0:00    105  ########################
+        22:01         0           0        0       15    0:00     90  #####################
+        22:02         0           0        0       15    0:00     75  ##################
+        22:03         0           0        0       15    0:00     60  ##############
+        22:04         0           0        0        7    0:00     53  #############
+        22:05         0           0        0       15    0:00     38  #########
+        22:06         0           0        0       15    0:00     23  ######
+        22:07         0           0        0       15    0:00      8  ##
+        22:08         0           0        0        8    0:30      0
+
+      Waits by arrival minute, until the bus left
+        Minute  Arrived  Mean  Longest
+        22:00       120  5:45     7:59
+
+      """
+    expect run_command("counts buses empty --approach 60") == CommandResult { stdout: expected }
+  })
+}
+
+test "an approach leaves the corrections and the replays alone" with scenarios {
+  with_tool(() => {
+    write_file("counts", "pen,time,count\nNorth,22:00,60\nNorth,22:01,50\n")
+    write_file(
+      "buses",
+      """
+        pen,arrived,loading,departed,boarded
+        North,21:58:30,22:01:00,22:02:00,60
+        North,22:05:00,22:07:20,22:08:20,60
+        """,
+    )
+    write_file("empty", "pen,time\nNorth,22:09\n")
+    write_file(
+      "plans",
+      """
+        pen,plan,buses,target,trip,changeover
+        North,one bus,1,,5,240
+        North,within 3,,3,5,
+        """,
+    )
+    expected = """
+      Pen North, 21:58 to 22:09
+        Counted 110, corrected by +10.
+        Arrived 120 = 120 boarded on 2 buses + 0 still waiting.
+        The longest queue was 66 people, at 22:01:01.
+        Those who left waited 4:12 (min:sec) on average, and 7:24 at most.
+        Buses are taken to reach the pen 120 seconds after their recorded arrival.
+
+      Buildups of at least 20 people for at least 5 minutes
+        22:00:17 to 22:08:00, up to 66 people: mostly missing buses
+          At the pen       Time  Person-minutes  Share  Blamed on
+          No bus           5:13             306    70%  missing buses
+          Bus not loading  0:50              45    10%  slow boarding
+          Bus loading      1:40              89    20%  slow boarding
+          People arrived at 13 a minute, and boarded at 60 a minute while a bus was loading.
+
+      Replays of the same crowd
+        Plan         Buses  Bays  Seats  Pace  Visits  Mean  Longest
+        As recorded      -     -      -     -       2  4:12     7:24
+        one bus          1     1     60    60       2  7:02    12:04
+        within 3         2     1     60    60       2  0:43     1:25  target met
+
+      Corrections
+        From      Seen empty  Counted  Correction  Arrived
+        21:58:00    22:09:00      110         +10      120
+
+      By minute, with the queue at the end of each
+        Minute  Counted  Correction  Arrived  Boarded  No bus  Queue
+        21:58         0           0        0        0    1:00      0
+        21:59         0           0        0        0    1:00      0
+        22:00        60          +5       65        0    0:30     65  ########################
+        22:01        50          +5       55       60    0:00     60  ######################
+        22:02         0           0        0        0    1:00     60  ######################
+        22:03         0           0        0        0    1:00     60  ######################
+        22:04         0           0        0        0    1:00     60  ######################
+        22:05         0           0        0        0    1:00     60  ######################
+        22:06         0           0        0        0    1:00     60  ######################
+        22:07         0           0        0       40    0:00     20  ########
+        22:08         0           0        0       20    0:40      0
+
+      Waits by arrival minute, until the bus left
+        Minute  Arrived  Mean  Longest
+        22:00        65  1:59     7:24
+        22:01        55  6:50     7:19
+
+      """
+    expect run_command("counts buses empty --plans plans --approach 120")
+      == CommandResult { stdout: expected }
+  })
+}
+
+test "the longest approach applies to every pen, and runs past midnight" with scenarios {
+  with_tool(() => {
+    write_file("counts", "pen,time,count\nNorth,23:57,60\nSouth,23:58,30\n")
+    write_file(
+      "buses",
+      """
+        pen,arrived,loading,departed,boarded
+        North,23:53:00,00:03:00,00:04:00,60
+        South,23:48:00,00:03:00,00:04:00,30
+        """,
+    )
+    write_file("empty", "pen,time\nNorth,00:04\n")
+    expected = """
+      Pen North, 23:53 to 00:04
+        Counted 60, corrected by 0.
+        Arrived 60 = 60 boarded on 1 bus + 0 still waiting.
+        The longest queue was 60 people, at 23:58:00.
+        Those who left waited 6:30 (min:sec) on average, and 6:59 at most.
+        Buses are taken to reach the pen 600 seconds after their recorded arrival.
+
+      Buildups of at least 20 people for at least 5 minutes
+        23:57:19 to 00:03:40, up to 60 people: mostly missing buses
+          At the pen   Time  Person-minutes  Share  Blamed on
+          No bus       5:41             327    93%  missing buses
+          Bus loading  0:40              26     7%  slow boarding
+          People arrived at 6 a minute, and boarded at 60 a minute while a bus was loading.
+
+      Corrections
+        From      Seen empty  Counted  Correction  Arrived
+        23:53:00    00:04:00       60           0       60
+
+      By minute, with the queue at the end of each
+        Minute  Counted  Correction  Arrived  Boarded  No bus  Queue
+        23:53         0           0        0        0    1:00      0
+        23:54         0           0        0        0    1:00      0
+        23:55         0           0        0        0    1:00      0
+        23:56         0           0        0        0    1:00      0
+        23:57        60           0       60        0    1:00     60  ########################
+        23:58         0           0        0        0    1:00     60  ########################
+        23:59         0           0        0        0    1:00     60  ########################
+        00:00         0           0        0        0    1:00     60  ########################
+        00:01         0           0        0        0    1:00     60  ########################
+        00:02         0           0        0        0    1:00     60  ########################
+        00:03         0           0        0       60    0:00      0
+
+      Waits by arrival minute, until the bus left
+        Minute  Arrived  Mean  Longest
+        23:57        60  6:30     6:59
+
+
+      Pen South, 23:48 to 00:04
+        Counted 30, corrected by 0.
+        Arrived 30 = 30 boarded on 1 bus + 0 still waiting.
+        The longest queue was 30 people, at 23:58:59.
+        Those who left waited 5:30 (min:sec) on average, and 5:59 at most.
+        Buses are taken to reach the pen 600 seconds after their recorded arrival.
+
+      Buildups of at least 20 people for at least 5 minutes
+        None.
+
+      Corrections
+        Nobody saw the pen empty after 23:48:00, so the counts from then on are unchecked.
+
+      By minute, with the queue at the end of each
+        Minute  Counted  Correction  Arrived  Boarded  No bus  Queue
+        23:48         0           0        0        0    1:00      0
+        23:49         0           0        0        0    1:00      0
+        23:50         0           0        0        0    1:00      0
+        23:51         0           0        0        0    1:00      0
+        23:52         0           0        0        0    1:00      0
+        23:53         0           0        0        0    1:00      0
+        23:54         0           0        0        0    1:00      0
+        23:55         0           0        0        0    1:00      0
+        23:56         0           0        0        0    1:00      0
+        23:57         0           0        0        0    1:00      0
+        23:58        30           0       30        0    0:00     30  ########################
+        23:59         0           0        0        0    0:00     30  ########################
+        00:00         0           0        0        0    0:00     30  ########################
+        00:01         0           0        0        0    0:00     30  ########################
+        00:02         0           0        0        0    0:00     30  ########################
+        00:03         0           0        0       30    0:00      0
+
+      Waits by arrival minute, until the bus left
+        Minute  Arrived  Mean  Longest
+        23:58        30  5:30     5:59
+
+      """
+    expect run_command("counts buses empty --approach 600") == CommandResult { stdout: expected }
+  })
+}
+
+test "an approach of one second opens a gap between two buses" with scenarios {
+  with_tool(() => {
+    write_file("counts", "pen,time,count\nNorth,22:00,120\n")
+    write_file(
+      "buses",
+      """
+        pen,arrived,loading,departed,boarded
+        North,21:59:30,22:00:00,22:03:00,60
+        North,22:03:00,22:03:30,22:06:30,60
+        """,
+    )
+    write_file("empty", "pen,time\nNorth,22:07\n")
+    expected = """
+      Pen North, 21:59 to 22:07
+        Counted 120, corrected by 0.
+        Arrived 120 = 120 boarded on 2 buses + 0 still waiting.
+        The longest queue was 100 people, at 22:01:00.
+        Those who left waited 4:15 (min:sec) on average, and 5:59 at most.
+        Buses are taken to reach the pen 1 second after their recorded arrival.
+
+      Buildups of at least 20 people for at least 5 minutes
+        22:00:11 to 22:05:32, up to 100 people: mostly slow boarding
+          At the pen       Time  Person-minutes  Share  Blamed on
+          No bus           0:01               1     0%  missing buses
+          Bus not loading  0:29              29     9%  slow boarding
+          Bus loading      4:51             291    91%  slow boarding
+          People arrived at 18 a minute, and boarded at 20 a minute while a bus was loading.
+
+      Corrections
+        From      Seen empty  Counted  Correction  Arrived
+        21:59:00    22:07:00      120           0      120
+
+      By minute, with the queue at the end of each
+        Minute  Counted  Correction  Arrived  Boarded  No bus  Queue
+        21:59         0           0        0        0    0:31      0
+        22:00       120           0      120       20    0:00    100  ########################
+        22:01         0           0        0       20    0:00     80  ####################
+        22:02         0           0        0       20    0:00     60  ###############
+        22:03         0           0        0       10    0:01     50  ############
+        22:04         0           0        0       20    0:00     30  ########
+        22:05         0           0        0       20    0:00     10  ###
+        22:06         0           0        0       10    0:30      0
+
+      Waits by arrival minute, until the bus left
+        Minute  Arrived  Mean  Longest
+        22:00       120  4:15     5:59
+
+      """
+    expect run_command("counts buses empty --approach 1") == CommandResult { stdout: expected }
+  })
+}
