@@ -164,9 +164,9 @@ pub fn Buildup.boardings_per_minute(self, queue: Queue) -> Int? {
 }
 
 // The people who left during the buildup on buses that, by their records, never stood at the pen.
-pub fn Buildup.taken_in_no_time(self, pen: Pen) -> Int {
+pub fn Buildup.taken_in_no_time(self, pen: Pen, approach: Approach) -> Int {
   pen.buses
-    .filter(bus => bus.arrived == bus.departed and @from < bus.departed <= @to)
+    .filter(bus => bus.reaches_pen(approach) == bus.departed and @from < bus.departed <= @to)
     .sum(bus => bus.boarded)
 }
 

@@ -3,14 +3,14 @@ import ./buildups { Threshold }
 import ./clock
 import ./plans
 import ./queue { Queue }
-import ./records { Pen }
+import ./records { Approach, Bus, Pen }
 import ./report
 import ./samples { Drawn, drawn_plan }
 import ./waits { Waits }
 
 const small = Threshold { people: 5, minutes: 1 }
 
-fn printed(pen: Pen) -> Text { report.for_pen(pen, small) }
+fn printed(pen: Pen, approach: Approach = 0) -> Text { report.for_pen(pen, small, [], approach) }
 
 // Returns the words of each line below a section's title.
 fn section(text: Str, title: Str) -> List<List<Str>> {
@@ -169,7 +169,7 @@ test "a bus's load boards while it's loading, or the report says by how many it 
   for at in queue.start..=queue.end() {
     differences = pen.buses.filter(bus => bus.departed == at).map(bus => {
       from = if bus.loading == at { at - 1 } else { bus.loading }
-      bus.boarded - seconds_between(pen, queue, from, at).sum(second => second.boarded)
+      bus.boarded - seconds_between(pen, 0, queue, from, at).sum(second => second.boarded)
     })
 
     for people in reverse differences.filter(difference => difference > 0).sorted() {
@@ -219,22 +219,31 @@ fn headcount(people: Int) -> Text {
 
 fn rounded(amount: Int, divisor: Int) -> Int { (2 * amount + divisor) / (2 * divisor) }
 
+// A bus is on the road during its approach, unless it has begun to load.
+fn is_on_the_road(bus: Bus, approach: Int, at: Int) -> Bool {
+  at - bus.arrived < approach and at < bus.loading
+}
+
 // What the bus records say of the second that starts at `at`, in the report's words.
-fn at_the_pen(pen: Pen, at: Int) -> Str {
-  present = pen.buses.filter(bus => bus.arrived <= at < bus.departed)
+fn at_the_pen(pen: Pen, approach: Int, at: Int) -> Str {
+  present = pen.buses.filter(
+    bus => bus.arrived <= at < bus.departed and not is_on_the_road(bus, approach, at)
+  )
   if present.is_empty() { return "No bus" }
   if present.any(bus => bus.loading <= at) { "Bus loading" } else { "Bus not loading" }
 }
 
 data Second { stood: Text, waiting: Int, arrived: Int, boarded: Int, taken_at_once: Int }
 
-fn seconds_between(pen: Pen, queue: Queue, from: Int, to: Int) -> List<Second> {
+fn seconds_between(pen: Pen, approach: Int, queue: Queue, from: Int, to: Int) -> List<Second> {
   List.filled_by(to - from, i => {
     before = queue.states[from + i - queue.start]
     after = queue.states[from + i + 1 - queue.start]
-    passing = pen.buses.filter(bus => bus.arrived == from + i + 1 and bus.departed == from + i + 1)
+    passing = pen.buses.filter(
+      bus => bus.departed == from + i + 1 and is_on_the_road(bus, approach, from + i)
+    )
     Second {
-      stood: at_the_pen(pen, from + i),
+      stood: at_the_pen(pen, approach, from + i),
       waiting: after.arrived - after.boarded,
       arrived: after.arrived - before.arrived,
       boarded: after.boarded - before.boarded,
@@ -288,15 +297,19 @@ fn expected_warning(seconds: [Second]) -> Text? {
   "Buses took {headcount(taken)} in visits of no length, so the time with no bus may be overstated."
 }
 
-test "all that's printed of a buildup comes from the buses between its times" (drawn: Drawn) {
+test "all that's printed of a buildup comes from the buses between its times" (
+  drawn: Drawn,
+  drive: Approach,
+) {
   pen = drawn.pen()
+  approach: Approach = each(0, drive)
   queue = Queue.of(pen)
-  lines = section(printed(pen), "Buildups")
+  lines = section(printed(pen, approach), "Buildups")
   var expected = List<Text>(), spans = List<(Int, Int)>()
   for words in lines {
     [from, "to", to, "up", ..] = words else continue
     spans.push((time(from), time(to)))
-    seconds = seconds_between(pen, queue, time(from), time(to))
+    seconds = seconds_between(pen, approach, queue, time(from), time(to))
     details = expected_buildup(seconds)
     expected.push("{from} to {to} {details[0]}")
     expected.extend(details[1..])
@@ -309,10 +322,14 @@ test "all that's printed of a buildup comes from the buses between its times" (d
   expect spans == buildups.find(queue, small).map(buildup => (buildup.from, buildup.to))
 }
 
-test "each minute's printed time without a bus is what the bus records say" (drawn: Drawn) {
+test "each minute's printed time without a bus is what the bus records say" (
+  drawn: Drawn,
+  drive: Approach,
+) {
   pen = drawn.pen()
-  for words in section(printed(pen), "By minute")[1..] {
-    stood = List.filled_by(60, second => at_the_pen(pen, time(words[0]) + second))
+  approach: Approach = each(0, drive)
+  for words in section(printed(pen, approach), "By minute")[1..] {
+    stood = List.filled_by(60, second => at_the_pen(pen, approach, time(words[0]) + second))
     expect words[5] == duration(stood.count(each => each == "No bus"))
   }
 }

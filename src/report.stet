@@ -94,7 +94,7 @@ fn blame_lines(seconds: [State]) -> List<Text> {
   table_lines(rows)
 }
 
-fn buildup_lines(pen: Pen, queue: Queue, buildup: Buildup) -> List<Text> {
+fn buildup_lines(pen: Pen, approach: Approach, queue: Queue, buildup: Buildup) -> List<Text> {
   from = clock.second_text(buildup.from)
   to = clock.second_text(buildup.to)
   boarding = if buildup.boardings_per_minute(queue) is some(pace) {
@@ -107,7 +107,7 @@ fn buildup_lines(pen: Pen, queue: Queue, buildup: Buildup) -> List<Text> {
   var details = blame_lines(seconds)
   details.push("People arrived at {buildup.arrivals_per_minute(queue)} a minute{boarding}.")
 
-  taken = buildup.taken_in_no_time(pen)
+  taken = buildup.taken_in_no_time(pen, approach)
   if taken > 0 and seconds.any(state => state.stand == :no_bus) {
     details.push(
       "Buses took {people(taken)} in visits of no length, "
@@ -121,8 +121,9 @@ fn buildup_lines(pen: Pen, queue: Queue, buildup: Buildup) -> List<Text> {
   [heading] + details.map(line => "  {line}")
 }
 
-fn long_buildups(pen: Pen, queue: Queue, threshold: Threshold) -> Text {
-  lines = buildups.find(queue, threshold).flat_map(buildup => buildup_lines(pen, queue, buildup))
+fn long_buildups(pen: Pen, approach: Approach, queue: Queue, threshold: Threshold) -> Text {
+  lines = buildups.find(queue, threshold)
+    .flat_map(buildup => buildup_lines(pen, approach, queue, buildup))
   minutes = threshold.minutes.with_noun("minute", "minutes")
   section(
     "Buildups of at least {people(threshold.people)} for at least {minutes}",
@@ -256,7 +257,7 @@ pub fn for_pen(
   estimate = waits.estimate(queue)
   var sections: List<Text> = [
     summary(pen, approach, queue, estimate.overall),
-    long_buildups(pen, queue, threshold),
+    long_buildups(pen, approach, queue, threshold),
   ]
 
   if not pen_plans.is_empty() {

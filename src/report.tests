@@ -8,7 +8,7 @@ fn usual_report(recorded: Pen) -> Text { for_pen(recorded, usual) }
 
 test "a buildup shows what stood at the pen, and for how much of the delay" {
   recorded = pen([1200], [Bus { arrived: 300, loading: 360, departed: 480, boarded: 120 }])
-  expect long_buildups(recorded, Queue.of(recorded), usual) == """
+  expect long_buildups(recorded, 0, Queue.of(recorded), usual) == """
     Buildups of at least 20 people for at least 5 minutes
       00:00:00 to 00:08:00, up to 1,200 people: mostly missing buses
         At the pen       Time  Person-minutes  Share  Blamed on
@@ -65,6 +65,21 @@ test "visits of no length count after a buildup's first time, and up to its seco
   report = usual_report(pen([7, 3000], [bus(60, 60, 7), bus(61, 61, 10), bus(600, 600, 1190)]))
   expect report.contains("00:01:00 to 00:10:00, up to 2,990 people: missing buses")
   expect report.contains("Buses took 1,200 people in visits of no length")
+}
+
+test "a bus that only reaches the pen as it departs is warned of, as a visit of no length" {
+  recorded = pen([100], [Bus { arrived: 540, loading: 600, departed: 600, boarded: 60 }])
+  expect not for_pen(recorded, usual, approach: 59).contains("visits of no length")
+
+  report = for_pen(recorded, usual, approach: each(60, 600))
+  expect report.contains("up to 100 people: missing buses")
+  expect report.contains("Buses took 60 people in visits of no length")
+}
+
+test "a bus that's loading is never missing, though its approach outlasts its visit" {
+  report = for_pen(pen([60], [bus(0, 590, 60)]), usual, approach: 600)
+  expect report.contains("up to 54 people: slow boarding")
+  expect not report.contains("missing buses")
 }
 
 test "loads that fall short are listed by time, and then largest first" {
