@@ -439,3 +439,36 @@ test "the printed replays account for everyone, and warn just when Corrections d
 
   expect section(text, "Replays").map(words => words.join(" ")) == expected
 }
+
+// The words of a report, without the summary's note of the approach and what's said of the buses at
+// the pen: each buildup's cause, table and warning, and the "No bus" column.
+fn without_blame(text: Str) -> List<Text> {
+  var kept = List<Text>()
+  for part in text.split_text("\n\n") {
+    for line in part.lines() {
+      words = line.words().list()
+      if part.starts_with("Buildups") and words.has("up") {
+        kept.push(words[..7].join(" "))
+      } else if part.starts_with("Buildups") and line.starts_with("    ") {
+        if words[0] == "People" or words[0] == "The" { kept.push(words.join(" ")) }
+      } else if part.starts_with("By minute") and words[0].contains(":") {
+        kept.push((words[..5] + words[6..]).join(" "))
+      } else if not line.starts_with("  Buses are taken") {
+        kept.push(words.join(" "))
+      }
+    }
+  }
+
+  kept
+}
+
+test "an approach changes no printed queue, wait, correction or replay" (
+  drawn: Drawn,
+  seed: u64,
+  approach: Approach,
+) {
+  pen = drawn.pen()
+  pen_plans = [drawn_plan("mine", seed)]
+  expect without_blame(report.for_pen(pen, small, pen_plans, approach))
+    == without_blame(report.for_pen(pen, small, pen_plans))
+}
