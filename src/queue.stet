@@ -1,6 +1,6 @@
 // The reconstructed queue at one pen.
 import ./boarding
-import ./correction { Stretch, TopUp }
+import ./correction { Correction, Stretch, TopUp }
 import ./records { Approach, Pen }
 import ./timeline { Stand, Tick, Timeline }
 
@@ -77,6 +77,25 @@ spec fn follows(state: State, tick: Tick, arrived: Int) -> Bool {
     and (state.boarded == arrived or not tick.is_seen_empty)
 }
 
+// Says that these three settle all of a queue's people. None of them is given the approach.
+spec fn is_made_from(
+  queue: Queue,
+  recorded: Timeline,
+  corrected: Correction,
+  paced: [Int],
+) -> Bool {
+  states = queue.states
+  queue.start == recorded.start
+    and queue.stretches == corrected.stretches
+    and queue.top_ups == corrected.top_ups
+    and states.size == recorded.ticks.size == corrected.arrived.size == paced.size
+    and (every i, state in states { follows(state, recorded.ticks[i], corrected.arrived[i]) })
+    and every i in 1..states.size {
+      states[i].boarded
+        == boarded_by(recorded.ticks[i], paced[i], corrected.arrived[i], states[i - 1].boarded)
+    }
+}
+
 pub fn Queue.of(pen: Pen, approach: Approach = 0) -> Queue {
   claim every i, state in result.states { is_true_to(state, pen, approach, result.start + i) }
 
@@ -113,6 +132,11 @@ pub fn Queue.of(pen: Pen, approach: Approach = 0) -> Queue {
     if top_up.is_added { result.states[end].arrived == result.states[end].departed }
   }
 
+  // The approach has no part in who arrives or boards.
+  spec given = Timeline.of(pen)
+  spec mended = correction.correct(given)
+  claim is_made_from(result, given, mended, boarding.paced(pen, given, mended.arrived))
+
   recorded = Timeline.of(pen)
   prove every seen in pen.seen_empty { recorded.ticks[seen - recorded.start].is_seen_empty }
 
@@ -122,6 +146,11 @@ pub fn Queue.of(pen: Pen, approach: Approach = 0) -> Queue {
   for i, tick in recorded.ticks {
     invariant states.size == i and boarded == if i == 0 { 0 } else { states[i - 1].boarded }
     invariant every j in 0..i { follows(states[j], recorded.ticks[j], corrected.arrived[j]) }
+    invariant every j in 1..i {
+      states[j].boarded
+        == boarded_by(recorded.ticks[j], paced[j], corrected.arrived[j], states[j - 1].boarded)
+    }
+
     invariant every early in 0..i {
       every late in early..i { states[early].boarded <= states[late].boarded }
     }
@@ -233,4 +262,52 @@ pub proof fn minutes_show_the_counts_given(pen: Pen, approach: Approach) {
       timeline.minutes_keep_their_counts(pen, minute.start)
     }
   }
+}
+
+// Says that two queues have the same people at every second, and the same corrections.
+spec fn have_the_same_people(a: Queue, b: Queue) -> Bool {
+  a.start == b.start
+    and a.stretches == b.stretches
+    and a.top_ups == b.top_ups
+    and a.states.size == b.states.size
+    and every i, state in a.states { b.states[i] == State { ..state, stand: b.states[i].stand } }
+}
+
+// An approach changes nothing but what stood at the pen. A longer one never gives less time with no
+// bus, and never takes away a bus that's loading.
+pub proof fn approach_only_adds_time_with_no_bus(pen: Pen, shorter: Approach, longer: Approach) {
+  require shorter <= longer
+  claim if Queue.of(pen, shorter) returns near and Queue.of(pen, longer) returns far {
+    have_the_same_people(near, far) and every i, state in near.states {
+      far.states[i].stand == state.stand
+        or (state.stand == :bus_waiting and far.states[i].stand == :no_bus)
+    }
+  }
+
+  if Queue.of(pen, shorter) returns near
+      and Queue.of(pen, longer) returns far
+      and Timeline.of(pen) returns recorded
+      and correction.correct(recorded) returns corrected
+      and boarding.paced(pen, recorded, corrected.arrived) returns paced {
+    prove is_made_from(near, recorded, corrected, paced)
+    prove is_made_from(far, recorded, corrected, paced)
+    prove every i in 0..near.states.size { near.states[i].boarded == far.states[i].boarded } by {
+      board_alike(near, far, recorded, corrected, paced, i)
+    }
+  }
+}
+
+proof fn board_alike(
+  a: Queue,
+  b: Queue,
+  recorded: Timeline,
+  corrected: Correction,
+  paced: [Int],
+  i: Int,
+) {
+  require is_made_from(a, recorded, corrected, paced), is_made_from(b, recorded, corrected, paced)
+  require 0 <= i < a.states.size
+  claim a.states[i].boarded == b.states[i].boarded
+
+  if i > 0 { board_alike(a, b, recorded, corrected, paced, i - 1) }
 }
