@@ -46,6 +46,23 @@ cuts in two come out most of a day apart, so they're refused if any pen's times 
 than 16 hours. That doesn't catch a pen whose records span 8 hours or more, so check the times in
 its report's first line.
 
+## If arrivals are logged at a barrier
+Some logs take `arrived` on the approach road, and the drive from there would be blamed on slow
+boarding. `--approach SECONDS` says how long that drive takes, for every bus and pen. It's a whole
+number from 0 to 600, and is 0 by default. With `--approach 90`, a bus that's logged at 22:04:00 is at
+the pen from 22:05:30. Until then it's "No bus", unless another is there, and each pen's summary ends:
+
+    Buses are taken to reach the pen 90 seconds after their recorded arrival.
+
+This changes each buildup's cause and table, and the "No bus" column by minute. It never changes the
+queue, a wait, a correction, a replay, the times that a report covers or which records are accepted.
+
+- `loading` and `departed` are taken at the pen. So a bus that starts loading before its approach is
+  over is at the pen from then.
+- **Give `loading` if you use this option.** A bus without it loads from when it arrived, so the
+  approach has no effect on that bus.
+- A bus that only reaches the pen as it departs counts as a visit of no length, in a buildup's warning.
+
 ## How it works
 - **Corrections.** When a pen is seen empty, everyone who entered has boarded. So the counts since
   the last sighting are scaled to match the buses' loads. If a bus still leaves with more people
@@ -174,8 +191,12 @@ handed to the report. These are proved for any records.
 - The mean and longest waits, for each minute and for the evening, are those of its people who left.
 
 **Causes**
-- A second is marked "no bus" exactly when no bus had arrived and not yet left, and only such a second
-  is blamed on missing buses. A bus that departs at the time that it arrived stands for no second.
+- A second is marked "no bus" exactly when no bus had reached the pen and not yet left, and only such a
+  second is blamed on missing buses. A bus reaches the pen when its approach is over or it starts
+  loading, whichever is first. One that departs just then stands for no second.
+- The approach changes no correction, nor when the queue starts and ends, nor how many have arrived,
+  boarded or left at any second. A longer one can only turn seconds of "bus not loading" into "no bus",
+  so it never gives less time with no bus.
 - Every long buildup is found, once, and nothing else is. Its cause and its longest queue come from
   just the seconds between its two times.
 - The cause is "missing buses" exactly when no bus stood at the pen between those times, and "slow
@@ -194,6 +215,8 @@ handed to the report. These are proved for any records.
 **Only tested**
 - Reading the files and the options, and keeping each pen's rows apart from the others'.
 - A plan's defaults, and that plans never change each other's figures or the rest of the report.
+- That the approach changes no wait or replay, though the figures that they come from are proved not
+  to change.
 - That a replay's visits have just the times and loads that its three steps give, and its mean wait.
   They're compared with a plain model of single people, buses and bays.
 - Refusing a pen whose times have a gap of over 16 hours. It's proved that such a gap is found in a list
