@@ -163,27 +163,30 @@ smallest fleet with which everyone leaves and nobody waits longer, or else 200 a
 
 ## What's proved, and what's tested
 The proofs start from one pen's records, once they've been read, and stop at the figures that are
-handed to the report. These are proved for any records.
+handed to the report. These are proved for any records. They show that the figures agree with the
+records, and can't show that the records are right.
 
 **The queue**
 - Arrivals equal people boarded plus people waiting, in whole people, at the end of every minute.
 - The queue is never negative, and it's zero at every second when a steward saw the pen empty.
 - The number who have left is exactly the loads of the buses that have left. No more have boarded
   than the loads of the buses that have begun loading, and no count or load is left out of the totals.
-- While a bus loads, at least as many people as its load board some bus, or else the difference is
-  listed, once for each such bus. No other shortfall is listed. A bus that loads in no time is given
-  the second before it leaves.
+- A bus is listed as falling short exactly when fewer people than its load are shown boarding while it
+  loads, and the line gives the difference. People who board any bus count toward that. If its
+  `loading` equals its `departed`, it's taken to load in the second before.
 
 **Corrections**
-- A minute's count is the total of its rows, and that count plus its correction is its arrivals.
-  It's that total which is spread evenly over the minute, however many rows it came in.
+- A minute's count is the total of its rows, spread evenly over the minute. That count plus its
+  correction is the minute's arrivals.
 - Every correction is listed. The list adds up to the whole change in the count, and the arrivals at
   every second follow from the counts and that list alone.
-- The count is scaled from each sighting to the next, in proportion. Beyond that, no more people are
-  added or moved earlier than the buses need, and a minute in which some are added ends with no queue.
-- If the count fits the buses and the sightings all evening, with each minute's people spread evenly
-  over it, then it's left alone. A sighting in the middle of a minute can change one that only fits
-  if they came unevenly.
+- The count is scaled from each sighting to the next, in proportion. So if a counter stops partway, the
+  people that it missed are put in the minutes when it worked, which can show a queue that never was.
+- Apart from scaling, no more people are added or moved earlier than the buses need. A minute in which
+  some are added ends with no queue.
+- The count is left alone if, at every second of the evening, it contradicts no bus and no sighting.
+  That's judged with each minute's people spread evenly, so a sighting or a departure in the middle of
+  a minute can still correct a faultless counter.
 
 **Waits**
 - Everyone who left is matched once, in order of arrival, and nobody leaves before arriving.
@@ -193,7 +196,8 @@ handed to the report. These are proved for any records.
 **Causes**
 - A second is marked "no bus" exactly when no bus had reached the pen and not yet left, and only such a
   second is blamed on missing buses. A bus reaches the pen when its approach is over or it starts
-  loading, whichever is first. One that departs just then stands for no second.
+  loading, whichever is first. So a bus with no `loading` is there from its `arrived`, whatever the
+  approach. One that departs just as it reaches the pen never stands there.
 - The approach changes no correction, nor when the queue starts and ends, nor how many have arrived,
   boarded or left at any second. A longer one can only turn seconds of "bus not loading" into "no bus",
   so it never gives less time with no bus.
@@ -204,10 +208,9 @@ handed to the report. These are proved for any records.
   delay, or "equally" for a tie.
 
 **Replays**
-- Everyone leaves once, in order and never before entering, or is counted as still waiting. People are
-  only left waiting if the next visit, as the program works it out, would leave over 4 hours after the
-  report's end, and no visit leaves later than that.
-- No bus exceeds its seats, and no bus or bay starts to pull in before it's free.
+- Everyone leaves once, in order and never before entering, or is counted as still waiting.
+- No visit leaves over 4 hours after the report's end. People are only left waiting if the next one would.
+- No bus exceeds its seats, or starts to pull in before both it and its bay are free.
 - "Target met" means that in this fleet's replay everyone leaves and nobody waits longer, and that this
   isn't so for any smaller fleet. "Target missed" means that it isn't so for any fleet up to 200.
 - The longest wait is that of the people who left, and a target's note agrees with the figures beside it.
@@ -217,13 +220,14 @@ handed to the report. These are proved for any records.
 - A plan's defaults, and that plans never change each other's figures or the rest of the report.
 - That the approach changes no wait or replay, though the figures that they come from are proved not
   to change.
-- That a replay's visits have just the times and loads that its three steps give, and its mean wait.
-  They're compared with a plain model of single people, buses and bays.
+- That a replay follows its three steps, so that buses keep to the plan's `pace` and `hold`, and leave
+  as soon as they can. Its waits, who is left waiting and a target's fleet all depend on that. The visits
+  and the mean wait are compared with a plain model of single people, buses and bays.
 - Refusing a pen whose times have a gap of over 16 hours. It's proved that such a gap is found in a list
   of times exactly when there is one, but gathering the pen's times and refusing are only tested.
 - That a bus takes its people steadily while it loads, and how much of its load was aboard at a
-  sighting. The proofs only keep these within the limits above, and the queue's length, the buildups
-  and the waits depend on them.
+  sighting. The proofs only keep these within the limits above. The queue's length and the buildups
+  depend on both, and the size of a correction, the waits and the replays depend on the second.
 - Finding the evening's longest queue, each buildup's table, paces and warning of visits of no length,
   and the order of the shortfalls.
 - Printing the report. The tests read its text back on generated evenings, add it up, and compare it
