@@ -48,3 +48,54 @@ Worst first. Unless others are given, the counts are 60 at 22:00 and 60 at 22:01
    22:04 turns a mean wait of 4:20 into 0:00 (60 counted at 22:00, on a bus that loads from 22:04:10 to
    22:04:50). A sighting at 22:00:30 adds 30 people to a faultless count. Records of 8 hours or more
    that cross 04:00 are read out of order. A bus that loads during another's visit can fall short.
+
+## 2027-01-07, a second look
+**No bug found.** This looked where the review above didn't. Its gaps still stand, and these are new.
+
+### What was tried
+- 2,250 simulated evenings of single people, so that the true waits were known, with one to three bays
+  and counters that miss 0%, 10% or 30%. The mean wait was typically within 7 seconds or so of the truth,
+  and 55 at worst. The longest wait was out by 2:20 at worst, and the longest queue by 33 people.
+- Replays on 2,000 evenings with three plans each, over 1,800 of them with corrected counts, and with
+  values at their limits. They matched a model of single people, buses and bays, whose corrections
+  follow the program's method. One evening ran past 04:00, and was rightly refused. The rest gave the
+  same report when moved to another time of day with `--day-start`, and with each count split in two.
+- Plans' names with line breaks, escape codes and wide letters. Line numbers after blank lines and cells
+  of several lines. `NA`, `24:00`, time zones, `1,000` and `1.000`, which are all refused. A link, a
+  folder, `-` and a closed output.
+- A sighting every second for a day takes 2.4 s, 17,280 visits at one pen 6.3 s, and 5,000 pens 1.6 s.
+
+### For the owner to decide
+Worst first. "The steady evening" has 10 people entering each minute from 22:00 to 22:49. A bus loads 50
+from 22:04 to 22:05, and so on every 5 minutes, and the pen is seen empty at 22:50. Its mean wait is
+2:30, and a plan with `target` 10 and `trip` 20 hires 5 buses.
+
+1. **A bus log that stops partway erases the crowd, and too few buses are hired.** Keep only the steady
+   evening's first two buses. The count is corrected by -400, the mean wait is 0:15, and the plan hires 3
+   with "target met". With no bus rows, all 500 are erased, and one bus meets the target (given `seats`
+   and `pace`). Overcounts are corrected downward by rule, but the replays carry no warning, and README.md
+   only warns of a counter that stops. Should a correction that large get a warning?
+2. **A replay can load people faster than its `pace`.** Count 1 at 22:00 and 69 at 22:02, with a recorded
+   bus that loads all 70 from 22:02 to 22:05. A plan with `seats` 70, `pace` 25, `trip` 20 and `target` 3
+   says "target met", with a longest wait of 2:48. Its bus leaves at 22:03:18, so the 69 board in 78
+   seconds, though they'd need 166. The ticket's step 3 counts loading from when the doors open, even
+   while nobody is there. Should README.md list that among a replay's assumptions?
+3. **"Target missed" may be down to `hold`, which the row doesn't show.** On the steady evening, `target` 3
+   gives 200 buses and "target missed", as though no fleet would do. With `hold` 1 in place of the default
+   3, 15 buses meet it.
+4. **The longest wait is too short when one bus overtakes another.** Count 50 at 22:00 and 50 at 22:10. One
+   bus loads 50 from 22:00 to 22:30, another loads 50 from 22:10 to 22:12, and the pen is seen empty at
+   22:02 and 22:30. So the first 50 were on the first bus, and waited 29:30 on average. The report gives
+   them 11:30, and a longest wait of 19:59. That's first in, first out, as the spec asks, and the
+   evening's mean is right.
+5. **More mistakes in the input are accepted.**
+   - Ditto marks in a column of notes hide rows. If two buses in a row each have a note of `"`, CSV reads
+     the second row as part of the first one's note. With 60 counted at 22:00 and at 22:01, buses that load
+     40 for a minute from 22:02, 22:04 and 22:06, and a sighting at 22:07, ditto marks on the last two
+     lose a bus, 40 people and the only buildup.
+   - A 12-hour clock makes a gap of 12 hours, which is under the limit of 16. With 60 counted at 12:58 and
+     at 12:59, and a bus that leaves with them at `1:08`, the mean wait is 729:00 in place of 9:00. One
+     stray count of 10 at `10:25` raises the steady evening's to 16:53.
+   - A misspelt pen in the counts becomes a pen of its own, and its people are missing from the real one.
+     If the difference is a trailing no-break space, the two names look the same.
+   - If `--plans` is given twice, the first file's plans are left out without a word.
