@@ -160,6 +160,33 @@ test "the report warns of a dead counter, and of arrivals after the last sightin
   expect text.contains("are unchecked.") == (totals(text).arrived > checked)
 }
 
+// The people in the rows of Corrections, ignoring signs, and those who are listed as added.
+fn listed_corrections(text: Str) -> Int {
+  section(text, "Corrections").sum(words => match words {
+    [_, people, _, "added,", ..] => number(people)
+    [_, to, _, correction, ..] if to.contains(":") => number(correction).abs()
+    else => 0
+  })
+}
+
+test "a pen and its replays are doubted exactly when the listed corrections reach both limits" (
+  drawn: Drawn,
+  seed: u64,
+) {
+  pen = drawn.pen()
+  text = report.for_pen(pen, small, [drawn_plan("mine", seed)])
+  listed = listed_corrections(text)
+  if listed < 20 or listed < pen.counts.sum(count => count.people).ceil_div(3) {
+    expect not text.contains("doubt")
+    return
+  }
+
+  expect section(text, "Pen ")[1].join(" ")
+    == "The corrections come to {headcount(listed)}, so doubt these figures, and check the records."
+  expect section(text, "Replays").last()?.join(" ")
+    == "The corrections are large, so doubt these replays."
+}
+
 test "a bus's load boards while it's loading, or the report says by how many it falls short" (
   drawn: Drawn,
 ) {
