@@ -34,6 +34,8 @@
 13. `--approach` never changes the queue, a wait, a correction or a replay. With 0, the report is the
     same as without it.
 14. A longer approach never gives less time with no bus.
+15. A pen is warned of large corrections exactly when they come to at least 20 people, and to at least
+    a third of its whole count. The warning changes no figure.
 
 ## Other rules
 - A bus reaches the pen `--approach` seconds after its `arrived`, or at its `loading` if that's sooner.

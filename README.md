@@ -143,6 +143,19 @@ smallest fleet with which everyone leaves and nobody waits longer, or else 200 a
 - Buses follow the steps above even when waiting would be wiser. So a larger fleet can do worse, and
   may miss a target that a smaller one meets. Replay the number that you mean to hire.
 
+## If records are missing
+A bus log that stops partway erases people from the crowd, and a counter that stops makes up a queue.
+Both show as large corrections. For each pen, the command adds up the correction of every stretch that
+ends in a sighting, ignoring signs, and the people "added" after the last sighting. People "moved
+earlier" don't count. If that's at least 20, and at least a third of the pen's whole count, the
+summary says so after its "Counted" line:
+
+    The corrections come to 400 people, so doubt these figures, and check the records.
+
+That pen's replays then end with "The corrections are large, so doubt these replays." The warning
+changes no figure. **Smaller losses get no warning,** though they can still change the waits and the
+fleet. Nor do buses that are missing after the last sighting: their people are shown still waiting.
+
 ## Where the report can mislead
 - **A sighting splits its minute evenly,** so even a faultless counter can be corrected. Say that 60
   are counted at 22:00, and at 22:00:30 a bus leaves with all 60 and the pen is seen empty. The report
@@ -187,6 +200,8 @@ records, and can't show that the records are right.
 - The count is left alone if, at every second of the evening, it contradicts no bus and no sighting.
   That's judged with each minute's people spread evenly, so a sighting or a departure in the middle of
   a minute can still correct a faultless counter.
+- If a pen's corrections aren't found to be large, its arrivals differ from its whole count by fewer
+  than 20 people, or by less than a third of that count.
 
 **Waits**
 - Everyone who left is matched once, in order of arrival, and nobody leaves before arriving.
@@ -217,6 +232,7 @@ records, and can't show that the records are right.
 
 **Only tested**
 - Reading the files and the options, and keeping each pen's rows apart from the others'.
+- That a pen is warned of large corrections exactly when they reach both limits, and the number given.
 - A plan's defaults, and that plans never change each other's figures or the rest of the report.
 - That the approach changes no wait or replay, though the figures that they come from are proved not
   to change.

@@ -34,10 +34,15 @@ fn first_minute(text: Str) -> Int {
   time(text.words().get(2) else panic("expected the report's first minute"))
 }
 
+// The summary's lines, without any warning of large corrections, which has its own test.
+fn summary_figures(text: Str) -> List<List<Str>> {
+  section(text, "Pen ").filter(words => words is not ["The", "corrections", ..])
+}
+
 data Totals { counted: Int, correction: Int, arrived: Int, boarded: Int, waiting: Int }
 
 fn totals(text: Str) -> Totals {
-  lines = section(text, "Pen ")
+  lines = summary_figures(text)
   ["Counted", counted, "corrected", "by", correction] = lines[0] else panic("expected the count")
   ["Arrived", arrived, "=", boarded, "boarded", "on", _, _, "+", waiting, "still", "waiting."] =
     lines[1] else panic("expected the arrivals")
@@ -394,7 +399,7 @@ test "the printed waits cover everyone who arrived" (drawn: Drawn) {
 test "the summary has the buses, the longest queue and the whole evening's waits" (drawn: Drawn) {
   pen = drawn.pen()
   queue = Queue.of(pen)
-  lines = section(printed(pen), "Pen ")
+  lines = summary_figures(printed(pen))
   expect number(lines[1][6]) == pen.buses.size
 
   lengths = queue.states.map(state => state.arrived - state.boarded)
@@ -433,7 +438,7 @@ fn expected_waits(served: Waits, arrived: Int, take notes: List<Text>) -> Text {
   "{figures} {notes.join(", ")}".trim()
 }
 
-test "the printed replays account for everyone, and warn just when Corrections does" (
+test "the printed replays account for everyone, and warn just when the rest of the report does" (
   drawn: Drawn,
   seed: u64,
 ) {
@@ -462,6 +467,10 @@ test "the printed replays account for everyone, and warn just when Corrections d
 
   if text.contains("from then on are unchecked") {
     expected.push("Some counts are unchecked, so these waits may be too short.")
+  }
+
+  if text.contains("so doubt these figures") {
+    expected.push("The corrections are large, so doubt these replays.")
   }
 
   expect section(text, "Replays").map(words => words.join(" ")) == expected

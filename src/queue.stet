@@ -190,6 +190,20 @@ pub fn Queue.peak(self) -> Int {
   @states.find_min_by(state => -state.waiting()) else panic("a queue has a first state")
 }
 
+// Returns the people by whom the count was corrected, up or down, if that's enough to suggest that
+// records are missing. Those who were only moved earlier don't count.
+pub fn Queue.large_corrections(self) -> Int? {
+  // A crowd never strays far from its count without a warning.
+  spec change = @last().arrived - @last().counted
+  claim if result is none {
+    -20 < change < 20 or -@last().counted < 3 * change < @last().counted
+  }
+
+  people = @stretches.sum(stretch => (stretch.corrected - stretch.counted).abs())
+    + @top_ups.sum(top_up => if top_up.is_added { top_up.people } else { 0 })
+  if people >= 20 and 3 * people >= @last().counted { people } else { none }
+}
+
 // What happened in the minute from `start`, and how many people were waiting at its end.
 pub data Minute {
   start: Int,

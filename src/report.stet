@@ -40,9 +40,18 @@ fn summary(pen: Pen, approach: Approach, queue: Queue, overall: Waits) -> Text {
   buses = pen.buses.size.with_noun("bus", "buses")
   var lines: List<Text> = [
     "Counted {last.counted.with_commas()}, corrected by {plus_sign(change)}{change.with_commas()}.",
-    "Arrived {last.arrived.with_commas()} = {last.boarded.with_commas()} boarded on {buses} "
-      + "+ {last.waiting().with_commas()} still waiting.",
   ]
+
+  if queue.large_corrections() is some(count) {
+    lines.push(
+      "The corrections come to {people(count)}, so doubt these figures, and check the records."
+    )
+  }
+
+  lines.push(
+    "Arrived {last.arrived.with_commas()} = {last.boarded.with_commas()} boarded on {buses} "
+      + "+ {last.waiting().with_commas()} still waiting."
+  )
 
   peak = queue.peak()
   longest = queue.states[peak].waiting()
@@ -170,6 +179,10 @@ fn replays(pen: Pen, queue: Queue, overall: Waits, pen_plans: [Plan]) -> Text {
   var lines = table_lines(rows)
   if unchecked_since(queue) is not none {
     lines.push("Some counts are unchecked, so these waits may be too short.")
+  }
+
+  if queue.large_corrections() is not none {
+    lines.push("The corrections are large, so doubt these replays.")
   }
 
   section("Replays of the same crowd", lines)
