@@ -1499,3 +1499,128 @@ test "large corrections don't cancel out, and leave out people who were moved ea
     expect run_command("counts buses empty --plans plans") == CommandResult { stdout: expected }
   })
 }
+
+test "the summary says that a bus with no loading is at the pen sooner" with scenarios {
+  with_tool(() => {
+    write_file("counts", "pen,time,count\nNorth,22:00,100\n")
+    write_file("buses", "pen,arrived,loading,departed,boarded\nNorth,22:04,,22:09,100\n")
+    expected = """
+      Pen North, 22:00 to 22:09
+        Counted 100, corrected by 0.
+        Arrived 100 = 100 boarded on 1 bus + 0 still waiting.
+        The longest queue was 100 people, at 22:01:00.
+        Those who left waited 8:30 (min:sec) on average, and 8:59 at most.
+        Buses are taken to reach the pen 120 seconds after their recorded arrival.
+        Visits taken to reach it sooner, as loading had begun or wasn't recorded: 1 of 1.
+
+      Buildups of at least 20 people for at least 5 minutes
+        22:00:11 to 22:08:02, up to 100 people: mostly missing buses
+          At the pen   Time  Person-minutes  Share  Blamed on
+          No bus       3:49             349    59%  missing buses
+          Bus loading  4:02             241    41%  slow boarding
+          People arrived at 10 a minute, and boarded at 20 a minute while a bus was loading.
+
+      Corrections
+        Nobody saw the pen empty after 22:00:00, so the counts from then on are unchecked.
+
+      By minute, with the queue at the end of each
+        Minute  Counted  Correction  Arrived  Boarded  No bus  Queue
+        22:00       100           0      100        0    1:00    100  ########################
+        22:01         0           0        0        0    1:00    100  ########################
+        22:02         0           0        0        0    1:00    100  ########################
+        22:03         0           0        0        0    1:00    100  ########################
+        22:04         0           0        0       20    0:00     80  ####################
+        22:05         0           0        0       20    0:00     60  ###############
+        22:06         0           0        0       20    0:00     40  ##########
+        22:07         0           0        0       20    0:00     20  #####
+        22:08         0           0        0       20    0:00      0
+
+      Waits by arrival minute, until the bus left
+        Minute  Arrived  Mean  Longest
+        22:00       100  8:30     8:59
+
+      """
+    expect run_command("counts buses --approach 120") == CommandResult { stdout: expected }
+  })
+}
+
+test "each pen counts the visits that load before their approach is over, even empty ones"
+    with scenarios {
+  with_tool(() => {
+    write_file("counts", "pen,time,count\nNorth,22:00,90\nSouth,22:00,30\n")
+    write_file(
+      "buses",
+      """
+        pen,arrived,loading,departed,boarded
+        North,22:00:00,22:01:30,22:02:00,30
+        North,22:02:00,22:03:29,22:04:00,30
+        North,22:04:00,,22:04:30,0
+        North,22:05:00,22:07:00,22:08:00,30
+        South,22:00:00,22:01:30,22:02:00,30
+        """,
+    )
+    write_file("empty", "pen,time\nNorth,22:08\nSouth,22:02\n")
+    expected = """
+      Pen North, 22:00 to 22:08
+        Counted 90, corrected by 0.
+        Arrived 90 = 90 boarded on 4 buses + 0 still waiting.
+        The longest queue was 90 people, at 22:01:00.
+        Those who left waited 4:10 (min:sec) on average, and 7:19 at most.
+        Buses are taken to reach the pen 90 seconds after their recorded arrival.
+        Visits taken to reach it sooner, as loading had begun or wasn't recorded: 2 of 4.
+
+      Buildups of at least 20 people for at least 5 minutes
+        22:00:12 to 22:07:21, up to 90 people: mostly missing buses
+          At the pen       Time  Person-minutes  Share  Blamed on
+          No bus           4:47             238    71%  missing buses
+          Bus not loading  0:30              15     4%  slow boarding
+          Bus loading      1:52              84    25%  slow boarding
+          People arrived at 10 a minute, and boarded at 38 a minute while a bus was loading.
+
+      Corrections
+        From      Seen empty  Counted  Correction  Arrived
+        22:00:00    22:08:00       90           0       90
+
+      By minute, with the queue at the end of each
+        Minute  Counted  Correction  Arrived  Boarded  No bus  Queue
+        22:00        90           0       90        0    1:00     90  ########################
+        22:01         0           0        0       30    0:30     60  ################
+        22:02         0           0        0        0    1:00     60  ################
+        22:03         0           0        0       30    0:29     30  ########
+        22:04         0           0        0        0    0:30     30  ########
+        22:05         0           0        0        0    1:00     30  ########
+        22:06         0           0        0        0    0:30     30  ########
+        22:07         0           0        0       30    0:00      0
+
+      Waits by arrival minute, until the bus left
+        Minute  Arrived  Mean  Longest
+        22:00        90  4:10     7:19
+
+
+      Pen South, 22:00 to 22:02
+        Counted 30, corrected by 0.
+        Arrived 30 = 30 boarded on 1 bus + 0 still waiting.
+        The longest queue was 30 people, at 22:00:59.
+        Those who left waited 1:30 (min:sec) on average, and 1:59 at most.
+        Buses are taken to reach the pen 90 seconds after their recorded arrival.
+
+      Buildups of at least 20 people for at least 5 minutes
+        None.
+
+      Corrections
+        From      Seen empty  Counted  Correction  Arrived
+        22:00:00    22:02:00       30           0       30
+
+      By minute, with the queue at the end of each
+        Minute  Counted  Correction  Arrived  Boarded  No bus  Queue
+        22:00        30           0       30        0    1:00     30  ########################
+        22:01         0           0        0       30    0:30      0
+
+      Waits by arrival minute, until the bus left
+        Minute  Arrived  Mean  Longest
+        22:00        30  1:30     1:59
+
+      """
+    expect run_command("counts buses empty --approach 90") == CommandResult { stdout: expected }
+  })
+}

@@ -123,3 +123,9 @@ test "a plan's name can't control the terminal, or break its row" {
   report = with_plan(pen([1]), "a\u{1b}[2J\nb", coaches)
   expect report.contains("\n  a\u{fffd}[2J\u{fffd}b  ")
 }
+
+test "visits that reach the pen sooner are counted with commas" {
+  waiting = Bus { arrived: 0, loading: 30, departed: 60, boarded: 0 }
+  recorded = pen([0], List.filled(1000, bus(0, 60, 0)) + [waiting])
+  expect for_pen(recorded, usual, approach: 30).contains("wasn't recorded: 1,000 of 1,001.\n")
+}

@@ -43,10 +43,11 @@ grep -q '^ taxis 200 20 1 1000 330600 .* target missed, 1439685347 still waiting
 grep -q '^ giants 2 20 999999 1016949 .* target met$' words
 sed '/^Replays/,/^$/d' replayed | cmp - out
 
-# These buses load from when they arrive, so the longest approach only adds its line to the summary.
+# These buses load from when they arrive, so the longest approach only adds two lines to the summary.
 "$PROGRAM" counts buses empty --approach 600 > approached
 grep -qF 'Buses are taken to reach the pen 600 seconds after their recorded arrival.' approached
-grep -v 'Buses are taken' approached | cmp - out
+grep -qF "as loading had begun or wasn't recorded: 1,440 of 1,440." approached
+grep -v -e 'Buses are taken' -e 'Visits taken' approached | cmp - out
 
 # If each waits half a minute before it loads, the approach takes up all of that.
 awk -F, 'NR == 1 { print $0 ",loading"; next } { print $0 "," $2 ":30" }' buses > waiting
