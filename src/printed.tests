@@ -366,6 +366,37 @@ test "each minute's printed time without a bus is what the bus records say" (
   }
 }
 
+test "the summary owns up to every visit that isn't on the road for its whole approach" (
+  drawn: Drawn,
+  drive: Approach,
+) {
+  pen = drawn.pen()
+  approach: Approach = each(0, 30, drive)
+  text = printed(pen, approach)
+  sooner = pen.buses.count(bus => {
+    seconds = List.filled_by(approach, i => bus.arrived + i)
+    seconds.any(at => not is_on_the_road(bus, approach, at))
+  })
+
+  if sooner > 0 {
+    lines = section(text, "Pen ").last_items(2).map(words => words.join(" "))
+    expect lines[0].starts_with("Buses are taken to reach the pen {approach} second")
+    expect lines[1]
+      == "Visits taken to reach it sooner, as loading had begun or wasn't recorded: "
+        + "{sooner} of {pen.buses.size}."
+    return
+  }
+
+  // With no exception given, a planner can take the approach at its word.
+  expect not text.contains("sooner")
+  for words in section(text, "By minute")[1..] {
+    seconds = List.filled_by(60, i => time(words[0]) + i)
+    without_bus =
+      seconds.count(at => not pen.buses.any(bus => bus.arrived + approach <= at < bus.departed))
+    expect words[5] == duration(without_bus)
+  }
+}
+
 fn mean_text(served: Waits) -> Text { duration(rounded(served.total, served.people)) }
 
 test "the printed waits cover everyone who arrived" (drawn: Drawn) {
