@@ -1,13 +1,7 @@
 # Notes
 
 ## Open questions about the spec
-1. **What if a bus starts loading before its `--approach` is over?** The ticket has it on the road for
-   the whole approach, but its `loading` was taken at the pen, and rule 6 forbids blaming missing buses
-   then. We keep rule 6: a bus is at the pen from its `loading` at the latest.
-2. **Should `--approach` apply to a bus whose `loading` is left out?** Today it has no effect on one,
-   since that bus loads from its `arrived`. To start its loading later would change the queue, against
-   rule 13. To leave the loading alone would show people boarding with "No bus". So a barrier log that
-   has no `loading` still blames the drive on slow boarding.
+None.
 
 ## Rules that must always hold
 1. Everyone who arrived has either boarded or is still waiting, in whole people.
@@ -36,10 +30,12 @@
 14. A longer approach never gives less time with no bus.
 15. A pen is warned of large corrections exactly when they come to at least 20 people, and to at least
     a third of its whole count. The warning changes no figure.
+16. If any visits start loading before their approach is over, the summary says how many.
 
 ## Other rules
 - A bus reaches the pen `--approach` seconds after its `arrived`, or at its `loading` if that's sooner.
-  From then it stands ready, even before it loads. That time counts as slow boarding.
+  From then it stands ready, even before it loads. That time counts as slow boarding. A bus with no
+  `loading` loads from its `arrived`, so the approach has no effect on it.
 - A wait ends when the bus leaves. A person leaves the queue earlier, on boarding.
 - A long buildup is at least 20 people for at least 5 minutes, unless the options say otherwise.
 - If more people were counted by a sighting than the buses took, the count is corrected downward.

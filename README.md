@@ -50,7 +50,7 @@ its report's first line.
 Some logs take `arrived` on the approach road, and the drive from there would be blamed on slow
 boarding. `--approach SECONDS` says how long that drive takes, for every bus and pen. It's a whole
 number from 0 to 600, and is 0 by default. With `--approach 90`, a bus that's logged at 22:04:00 is at
-the pen from 22:05:30. Until then it's "No bus", unless another is there, and each pen's summary ends:
+the pen from 22:05:30. Until then it's "No bus", unless another is there, and each pen's summary says:
 
     Buses are taken to reach the pen 90 seconds after their recorded arrival.
 
@@ -62,6 +62,11 @@ queue, a wait, a correction, a replay, the times that a report covers or which r
 - **Give `loading` if you use this option.** A bus without it loads from when it arrived, so the
   approach has no effect on that bus.
 - A bus that only reaches the pen as it departs counts as a visit of no length, in a buildup's warning.
+
+If any of a pen's visits start loading before their approach is over, the summary's next line counts
+them, even those that took nobody:
+
+    Visits taken to reach it sooner, as loading had begun or wasn't recorded: 2 of 4.
 
 ## How it works
 - **Corrections.** When a pen is seen empty, everyone who entered has boarded. So the counts since
@@ -244,6 +249,7 @@ records, and can't show that the records are right.
 - That a bus takes its people steadily while it loads, and how much of its load was aboard at a
   sighting. The proofs only keep these within the limits above. The queue's length and the buildups
   depend on both, and the size of a correction, the waits and the replays depend on the second.
+- Counting the visits that reach the pen before their approach is over.
 - Finding the evening's longest queue, each buildup's table, paces and warning of visits of no length,
   and the order of the shortfalls.
 - Printing the report. The tests read its text back on generated evenings, add it up, and compare it

@@ -507,8 +507,8 @@ test "the printed replays account for everyone, and warn just when the rest of t
   expect section(text, "Replays").map(words => words.join(" ")) == expected
 }
 
-// The words of a report, without the summary's note of the approach and what's said of the buses at
-// the pen: each buildup's cause, table and warning, and the "No bus" column.
+// The words of a report, without the summary's notes of the approach and what's said of the buses
+// at the pen: each buildup's cause, table and warning, and the "No bus" column.
 fn without_blame(text: Str) -> List<Text> {
   var kept = List<Text>()
   for part in text.split_text("\n\n") {
@@ -520,7 +520,8 @@ fn without_blame(text: Str) -> List<Text> {
         if words[0] == "People" or words[0] == "The" { kept.push(words.join(" ")) }
       } else if part.starts_with("By minute") and words[0].contains(":") {
         kept.push((words[..5] + words[6..]).join(" "))
-      } else if not line.starts_with("  Buses are taken") {
+      } else if not line.starts_with("  Buses are taken")
+          and not line.starts_with("  Visits taken") {
         kept.push(words.join(" "))
       }
     }

@@ -71,6 +71,14 @@ fn summary(pen: Pen, approach: Approach, queue: Queue, overall: Waits) -> Text {
   if approach > 0 {
     drive = approach.with_noun("second", "seconds")
     lines.push("Buses are taken to reach the pen {drive} after their recorded arrival.")
+
+    sooner = pen.buses.count(bus => bus.reaches_pen(approach) < bus.arrived + approach)
+    if sooner > 0 {
+      lines.push(
+        "Visits taken to reach it sooner, as loading had begun or wasn't recorded: "
+          + "{sooner.with_commas()} of {pen.buses.size.with_commas()}."
+      )
+    }
   }
 
   name = printf.replace_control_chars(pen.name)
