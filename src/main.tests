@@ -639,7 +639,7 @@ test "plans with a fleet are replayed in the file's order" with scenarios {
           As recorded      -     -      -     -       2  6:40    12:19
           one bus          1     1     60    60       2  6:00    11:39
           two buses        2     1     60    60       2  1:00     1:39
-          faster door      1     1     60   120       2  5:25    10:49
+          faster door      1     1     60   120       2  5:26    10:50
           two bays         2     2     60    60       2  0:40     1:19
         """,
     )
@@ -1622,5 +1622,60 @@ test "each pen counts the visits that load before their approach is over, even e
 
       """
     expect run_command("counts buses empty --approach 90") == CommandResult { stdout: expected }
+  })
+}
+
+test "people who enter late in a bus's hold still need time to board" with scenarios {
+  with_tool(() => {
+    write_file("counts", "pen,time,count\nNorth,22:00,1\nNorth,22:02,69\n")
+    write_file("buses", "pen,arrived,loading,departed,boarded\nNorth,22:02,,22:05,70\n")
+    write_file("empty", "pen,time\nNorth,22:05\n")
+    write_file(
+      "plans",
+      """
+        pen,plan,buses,target,trip,seats,pace
+        North,within 3,,3,20,70,25
+        North,within 5,,5,20,70,25
+        North,fast door,1,,20,70,1000
+        North,spare seats,1,,20,80,25
+        """,
+    )
+    expected = """
+      Pen North, 22:00 to 22:05
+        Counted 70, corrected by 0.
+        Arrived 70 = 70 boarded on 1 bus + 0 still waiting.
+        The longest queue was 47 people, at 22:02:59.
+        Those who left waited 2:31 (min:sec) on average, and 4:30 at most.
+
+      Buildups of at least 20 people for at least 5 minutes
+        None.
+
+      Replays of the same crowd
+        Plan         Buses  Bays  Seats  Pace  Visits  Mean  Longest
+        As recorded      -     -      -     -       1  2:31     4:30
+        within 3       200     1     70    25       1  2:18     4:17  target missed
+        within 5         1     1     70    25       1  2:18     4:17  target met
+        fast door        1     1     70  1000       1  0:32     2:31
+        spare seats      1     1     80    25       1  2:18     4:17
+
+      Corrections
+        From      Seen empty  Counted  Correction  Arrived
+        22:00:00    22:05:00       70           0       70
+
+      By minute, with the queue at the end of each
+        Minute  Counted  Correction  Arrived  Boarded  No bus  Queue
+        22:00         1           0        1        0    1:00      1  #
+        22:01         0           0        0        0    1:00      1  #
+        22:02        69           0       69       23    0:00     47  ########################
+        22:03         0           0        0       23    0:00     24  #############
+        22:04         0           0        0       24    0:00      0
+
+      Waits by arrival minute, until the bus left
+        Minute  Arrived  Mean  Longest
+        22:00         1  4:30     4:30
+        22:02        69  2:30     2:59
+
+      """
+    expect run_command("counts buses empty --plans plans") == CommandResult { stdout: expected }
   })
 }
