@@ -75,6 +75,15 @@ spec fn take_turns(visits: [Visit], count: Int, away: Int, changeover: Int) -> B
   }
 }
 
+// Says that the door is fast enough for the whole load, and that at no moment are more of them
+// still to enter the pen than could board before the bus leaves.
+spec fn keeps_the_pace(queue: Queue, visit: Visit, pace: Int) -> Bool {
+  (visit.end - visit.first) * 60 <= (visit.leaves - visit.opens) * pace
+    and every at in visit.opens..visit.leaves + 1 {
+      (visit.end - entered_by(queue, at - 1)) * 60 <= (visit.leaves - at) * pace
+    }
+}
+
 fn next_visit(queue: Queue, service: Service, fleet: Fleet, earlier: [Visit]) -> Visit {
   first = taken(earlier)
   bus_free = soonest_free(earlier, fleet, service.trip * 60)
@@ -96,6 +105,7 @@ pub fn run(queue: Queue, service: Service, fleet: Fleet) -> List<Visit> {
   claim terminates
   claim keeps_the_line(queue, result)
   claim every visit in result { visit.end - visit.first <= service.seats }
+  claim every visit in result { keeps_the_pace(queue, visit, service.pace) }
   claim take_turns(result, fleet, service.trip * 60, service.changeover)
   claim take_turns(result, service.bays, 0, service.changeover)
 

@@ -60,7 +60,10 @@ fn model(queue: Queue, service: Service, fleet: Int) -> Modeled {
 
     var leaves = opens
     while (leaves - opens) * service.pace < aboard.size * 60 { leaves += 1 }
-    leaves = max(leaves, aboard[aboard.size - 1])
+    for ahead, entered in aboard {
+      while (leaves - entered) * service.pace < (aboard.size - ahead) * 60 { leaves += 1 }
+    }
+
     if aboard.size < service.seats { leaves = max(leaves, opens + service.hold * 60) }
     if modeled.visits.last() is some(previous) { leaves = max(leaves, previous.leaves) }
     if queue.start + leaves - queue.end() > 4 * 60 * 60 { break }
