@@ -22,7 +22,8 @@ None.
 9. Capitals in a header, or an hour's leading zero, never change a report. A file in which two names
    match the same column that we read is refused.
 10. In a replay, everyone leaves once, in order and never before entering, or is still waiting. No bus
-    exceeds its seats, and no bus or bay is used before it's free.
+    exceeds its seats, and no bus or bay is used before it's free. Nobody boards before entering, or
+    faster than `pace` allows.
 11. "Target met" means that this fleet meets the target and no smaller one does.
 12. Plans never change each other's figures, or the rest of the report.
 13. `--approach` never changes the queue, a wait, a correction or a replay. With 0, the report is the

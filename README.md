@@ -102,9 +102,9 @@ bay, but nine buses do with two.
     Replays of the same crowd
       Plan          Buses  Bays  Seats  Pace  Visits  Mean  Longest
       As recorded       -     -      -     -       9  6:29    11:41
-      9 buses           9     1     70    25       9  4:32     8:39
-      a second bay      9     2     70    25      10  1:43     3:58
-      within 5        200     1     70    25       9  4:32     8:39  target missed
+      9 buses           9     1     70    25       9  4:46     8:53
+      a second bay      9     2     70    25      10  1:45     4:12
+      within 5        200     1     70    25       9  4:46     8:53  target missed
 
 The file is read like the others. Each row needs a `pen`, a name in `plan`, a `trip`, and exactly one
 of `buses` and `target`. The rest may be blank or absent. Numbers are whole.
@@ -129,8 +129,10 @@ A replay begins at the start of the pen's report, with every bus and bay free. W
 1. It takes the bus and the bay that are free soonest. The doors open `changeover` after both are
    free, or when the next person enters, if that's later.
 2. The bus takes the next people in order, up to its seats, who enter no later than `hold` after that.
-3. It leaves, and frees its bay, once it has had time to load them at `pace`, its last passenger has
-   entered, it's full or its `hold` is over, and the visit before it has left.
+3. It leaves, and frees its bay, once it has had time to load them at `pace`, it's full or its `hold`
+   is over, and the visit before it has left. Nobody can start boarding before entering. So it also
+   leaves no sooner than each passenger's entry plus the time to load them and everyone behind them
+   on that bus, rounded up to a second.
 
 It stops before any visit that would leave over 4 hours after the report's end. Whoever remains is
 noted as still waiting, and isn't in the mean or longest wait. With a `target`, the row shows the
@@ -231,6 +233,8 @@ records, and can't show that the records are right.
 - Everyone leaves once, in order and never before entering, or is counted as still waiting.
 - No visit leaves over 4 hours after the report's end. People are only left waiting if the next one would.
 - No bus exceeds its seats, or starts to pull in before both it and its bay are free.
+- Nobody boards before entering, or faster than `pace` allows. Each bus has time to load all its people
+  after its doors open, and to load those who enter at any later second or after it.
 - "Target met" means that in this fleet's replay everyone leaves and nobody waits longer, and that this
   isn't so for any smaller fleet. "Target missed" means that it isn't so for any fleet up to 200.
 - The longest wait is that of the people who left, and a target's note agrees with the figures beside it.
@@ -241,8 +245,8 @@ records, and can't show that the records are right.
 - A plan's defaults, and that plans never change each other's figures or the rest of the report.
 - That the approach changes no wait or replay, though the figures that they come from are proved not
   to change.
-- That a replay follows its three steps, so that buses keep to the plan's `pace` and `hold`, and leave
-  as soon as they can. Its waits, who is left waiting and a target's fleet all depend on that. The visits
+- That a replay follows its three steps, so that buses keep to the plan's `hold`, and leave as soon as
+  they can. Its waits, who is left waiting and a target's fleet all depend on that. The visits
   and the mean wait are compared with a plain model of single people, buses and bays.
 - Refusing a pen whose times have a gap of over 16 hours. It's proved that such a gap is found in a list
   of times exactly when there is one, but gathering the pen's times and refusing are only tested.

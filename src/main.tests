@@ -851,9 +851,9 @@ test "the example's plans show that the South pen needs a bay, and not more buse
       Replays of the same crowd
         Plan          Buses  Bays  Seats  Pace  Visits  Mean  Longest
         As recorded       -     -      -     -       9  6:29    11:41
-        9 buses           9     1     70    25       9  4:32     8:39
-        a second bay      9     2     70    25      10  1:43     3:58
-        within 5        200     1     70    25       9  4:32     8:39  target missed
+        9 buses           9     1     70    25       9  4:46     8:53
+        a second bay      9     2     70    25      10  1:45     4:12
+        within 5        200     1     70    25       9  4:46     8:53  target missed
       """)
   })
 }

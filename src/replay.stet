@@ -75,13 +75,35 @@ spec fn take_turns(visits: [Visit], count: Int, away: Int, changeover: Int) -> B
   }
 }
 
-// Says that the door is fast enough for the whole load, and that at no moment are more of them
-// still to enter the pen than could board before the bus leaves.
+// Says that the door is fast enough for the whole load, and that once it's open, no more of them
+// are ever still to enter the pen than could board before the bus leaves.
 spec fn keeps_the_pace(queue: Queue, visit: Visit, pace: Int) -> Bool {
   (visit.end - visit.first) * 60 <= (visit.leaves - visit.opens) * pace
-    and every at in visit.opens..visit.leaves + 1 {
+    and every at in visit.opens + 1..visit.leaves + 1 {
       (visit.end - entered_by(queue, at - 1)) * 60 <= (visit.leaves - at) * pace
     }
+}
+
+// The soonest that the people from place `first` up to place `end` can all be aboard. Those who
+// enter after the doors open can't use the time before that. They're taken a second at a time, as
+// there may be millions of them.
+fn all_aboard(queue: Queue, first: Int, end: Int, opens: Int, pace: Positive) -> Int {
+  require 0 <= opens, first < end
+  claim opens < result and end <= entered_by(queue, result - 1)
+  claim keeps_the_pace(queue, Visit { first, end, opens, leaves: result }, pace)
+
+  var aboard = opens + ((end - first) * 60).ceil_div(pace)
+  for at in opens + 1..entry(queue, end - 1) + 1 {
+    invariant at <= aboard and (end - first) * 60 <= (aboard - opens) * pace
+    invariant every earlier in opens + 1..at {
+      (end - entered_by(queue, earlier - 1)) * 60 <= (aboard - earlier) * pace
+    }
+
+    latecomers = end - queue.states[at - 1].arrived
+    aboard = max(aboard, at + (latecomers * 60).ceil_div(pace))
+  }
+
+  aboard
 }
 
 fn next_visit(queue: Queue, service: Service, fleet: Fleet, earlier: [Visit]) -> Visit {
@@ -96,9 +118,9 @@ fn next_visit(queue: Queue, service: Service, fleet: Fleet, earlier: [Visit]) ->
   load = min(entered - first, service.seats)
   end = first + load
 
-  loaded = opens + (load * 60).ceil_div(service.pace)
-  closes = if load == service.seats { entry(queue, end - 1) } else { hold_ends }
-  Visit { first, end, opens, leaves: max(max(loaded, closes), earlier.last()?.leaves else 0) }
+  loaded = all_aboard(queue, first, end, opens, service.pace)
+  closes = if load == service.seats { loaded } else { max(loaded, hold_ends) }
+  Visit { first, end, opens, leaves: max(closes, earlier.last()?.leaves else 0) }
 }
 
 pub fn run(queue: Queue, service: Service, fleet: Fleet) -> List<Visit> {

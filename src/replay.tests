@@ -12,11 +12,22 @@ test "the doors open once a bus and a bay are both free" {
 test "a bus with empty seats takes whoever enters by the last second of its hold" {
   service = Service { ..coaches, seats: 100, pace: 1000, hold: 1 }
   expect run(Queue.of(pen([60, 60])), service, 1)[0]
-    == Visit { first: 0, end: 80, opens: 20, leaves: 80 }
+    == Visit { first: 0, end: 80, opens: 20, leaves: 81 }
 }
 
-test "a full bus leaves with its last passenger, however quick its door" {
-  expect times(run(Queue.of(pen([30, 30])), Service { ..coaches, pace: 1000 }, 1)) == [(20, 119)]
+test "a full bus leaves a second after its last passenger enters, however quick its door" {
+  expect times(run(Queue.of(pen([30, 30])), Service { ..coaches, pace: 1000 }, 1)) == [(20, 120)]
+}
+
+test "a rush in the middle of a hold sets when the bus leaves, and not its last passenger" {
+  // The first of the 60 enters at 61, and they and the one behind them need 366 seconds.
+  service = Service { ..coaches, seats: 100, pace: 10, hold: 3 }
+  expect times(run(Queue.of(pen([1, 60, 1])), service, 1)) == [(30, 427)]
+}
+
+test "people who enter together but take different buses don't hold each other up" {
+  taxis = Service { trip: 10, bays: 2, seats: 1, pace: 60, hold: 0, changeover: 0 }
+  expect times(run(Queue.of(pen([120])), taxis, 2))[..2] == [(1, 2), (1, 2)]
 }
 
 test "a bus that's ready first waits for the one before it to leave" {

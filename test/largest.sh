@@ -33,6 +33,7 @@ cat > plans <<'END'
 pen,plan,target,trip,bays,seats,pace,hold,changeover
 North,taxis,240,1,20,1,1000,0,0
 North,giants,240,1,20,,,0,0
+North,patient,1,1,20,,,60,0
 END
 
 "$PROGRAM" counts buses empty --plans plans > replayed
@@ -41,6 +42,9 @@ grep -q '^ taxis 200 20 1 1000 330600 .* target missed, 1439685347 still waiting
 
 # One bus is away for half of the time, so it takes two to keep up.
 grep -q '^ giants 2 20 999999 1016949 .* target met$' words
+
+# With the longest hold, nearly everyone enters after their bus's doors open, in all 200 replays.
+grep -q '^ patient 200 20 999999 1016949 1441 .* 60:00 target missed$' words
 sed '/^Replays/,/^$/d' replayed | cmp - out
 
 # These buses load from when they arrive, so the longest approach only adds two lines to the summary.
