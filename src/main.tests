@@ -437,7 +437,7 @@ test "a buildup warns of buses that were logged in and out at the same time" wit
             At the pen  Time  Person-minutes  Share  Blamed on
             No bus      7:54             898   100%  missing buses
             People arrived at 23 a minute.
-            Buses took 150 people in visits of no length, so the time with no bus may be overstated.
+            Buses took 200 people in visits of no length, so the time with no bus may be overstated.
 
         Corrections
           Nobody saw the pen empty after 22:00:00, so the counts from then on are unchecked.
@@ -1677,5 +1677,134 @@ test "people who enter late in a bus's hold still need time to board" with scena
 
       """
     expect run_command("counts buses empty --plans plans") == CommandResult { stdout: expected }
+  })
+}
+
+test "the visit of no length that ends a buildup is warned of, but not a later one" with scenarios {
+  with_tool(() => {
+    write_file(
+      "counts",
+      """
+        pen,time,count
+        A,22:00,60
+        A,22:01,60
+        B,22:00,60
+        B,22:01,60
+        C,22:00,60
+        """,
+    )
+    write_file(
+      "buses",
+      """
+        pen,arrived,loading,departed,boarded
+        A,22:08,,22:08,120
+        B,22:08:00,,22:08:00,110
+        B,22:08:01,,22:08:01,10
+        C,22:00,22:07,22:09,10
+        C,22:08,,22:08,50
+        """,
+    )
+    expected = """
+      Pen A, 22:00 to 22:08
+        Counted 120, corrected by 0.
+        Arrived 120 = 120 boarded on 1 bus + 0 still waiting.
+        The longest queue was 120 people, at 22:02:00.
+        Those who left waited 7:00 (min:sec) on average, and 7:59 at most.
+
+      Buildups of at least 20 people for at least 5 minutes
+        22:00:19 to 22:07:59, up to 120 people: missing buses
+          At the pen  Time  Person-minutes  Share  Blamed on
+          No bus      7:40             836   100%  missing buses
+          People arrived at 13 a minute.
+          Buses took 120 people in visits of no length, so the time with no bus may be overstated.
+
+      Corrections
+        Nobody saw the pen empty after 22:00:00, so the counts from then on are unchecked.
+
+      By minute, with the queue at the end of each
+        Minute  Counted  Correction  Arrived  Boarded  No bus  Queue
+        22:00        60           0       60        0    1:00     60  ############
+        22:01        60           0       60        0    1:00    120  ########################
+        22:02         0           0        0        0    1:00    120  ########################
+        22:03         0           0        0        0    1:00    120  ########################
+        22:04         0           0        0        0    1:00    120  ########################
+        22:05         0           0        0        0    1:00    120  ########################
+        22:06         0           0        0        0    1:00    120  ########################
+        22:07         0           0        0      120    1:00      0
+
+      Waits by arrival minute, until the bus left
+        Minute  Arrived  Mean  Longest
+        22:00        60  7:30     7:59
+        22:01        60  6:30     6:59
+
+
+      Pen B, 22:00 to 22:09
+        Counted 120, corrected by 0.
+        Arrived 120 = 120 boarded on 2 buses + 0 still waiting.
+        The longest queue was 120 people, at 22:02:00.
+        Those who left waited 7:00 (min:sec) on average, and 7:59 at most.
+
+      Buildups of at least 20 people for at least 5 minutes
+        22:00:19 to 22:07:59, up to 120 people: missing buses
+          At the pen  Time  Person-minutes  Share  Blamed on
+          No bus      7:40             836   100%  missing buses
+          People arrived at 13 a minute.
+          Buses took 110 people in visits of no length, so the time with no bus may be overstated.
+
+      Corrections
+        Nobody saw the pen empty after 22:00:00, so the counts from then on are unchecked.
+
+      By minute, with the queue at the end of each
+        Minute  Counted  Correction  Arrived  Boarded  No bus  Queue
+        22:00        60           0       60        0    1:00     60  ############
+        22:01        60           0       60        0    1:00    120  ########################
+        22:02         0           0        0        0    1:00    120  ########################
+        22:03         0           0        0        0    1:00    120  ########################
+        22:04         0           0        0        0    1:00    120  ########################
+        22:05         0           0        0        0    1:00    120  ########################
+        22:06         0           0        0        0    1:00    120  ########################
+        22:07         0           0        0      110    1:00     10  ##
+        22:08         0           0        0       10    1:00      0
+
+      Waits by arrival minute, until the bus left
+        Minute  Arrived  Mean  Longest
+        22:00        60  7:30     7:59
+        22:01        60  6:30     6:59
+
+
+      Pen C, 22:00 to 22:09
+        Counted 60, corrected by 0.
+        Arrived 60 = 60 boarded on 2 buses + 0 still waiting.
+        The longest queue was 60 people, at 22:01:00.
+        Those who left waited 7:40 (min:sec) on average, and 8:09 at most.
+
+      Buildups of at least 20 people for at least 5 minutes
+        22:00:19 to 22:07:59, up to 60 people: slow boarding
+          At the pen       Time  Person-minutes  Share  Blamed on
+          Bus not loading  6:41             387    87%  slow boarding
+          Bus loading      0:59              57    13%  slow boarding
+          People arrived at 5 a minute, and boarded at 4 a minute while a bus was loading.
+
+      Corrections
+        Nobody saw the pen empty after 22:00:00, so the counts from then on are unchecked.
+
+      By minute, with the queue at the end of each
+        Minute  Counted  Correction  Arrived  Boarded  No bus  Queue
+        22:00        60           0       60        0    0:00     60  ########################
+        22:01         0           0        0        0    0:00     60  ########################
+        22:02         0           0        0        0    0:00     60  ########################
+        22:03         0           0        0        0    0:00     60  ########################
+        22:04         0           0        0        0    0:00     60  ########################
+        22:05         0           0        0        0    0:00     60  ########################
+        22:06         0           0        0        0    0:00     60  ########################
+        22:07         0           0        0       55    0:00      5  ##
+        22:08         0           0        0        5    0:00      0
+
+      Waits by arrival minute, until the bus left
+        Minute  Arrived  Mean  Longest
+        22:00        60  7:40     8:09
+
+      """
+    expect run_command("counts buses") == CommandResult { stdout: expected }
   })
 }
