@@ -322,9 +322,10 @@ fn expected_buildup(seconds: [Second]) -> List<Text> {
   ]
 }
 
-// Time with no bus is in doubt if people were taken by a bus that never stood at the pen.
-fn expected_warning(seconds: [Second]) -> Text? {
-  taken = seconds.sum(second => second.taken_at_once)
+// Time with no bus is in doubt if people were taken by a bus that never stood at the pen, in these
+// seconds or in the next, if the records have one.
+fn expected_warning(seconds: [Second], next: [Second]) -> Text? {
+  taken = (seconds + next).sum(second => second.taken_at_once)
   if taken == 0 or seconds.all(second => second.stood != "No bus") { return none }
   "Buses took {headcount(taken)} in visits of no length, so the time with no bus may be overstated."
 }
@@ -345,13 +346,39 @@ test "all that's printed of a buildup comes from the buses between its times" (
     details = expected_buildup(seconds)
     expected.push("{from} to {to} {details[0]}")
     expected.extend(details[1..])
-    if expected_warning(seconds) is some(warning) { expected.push(warning) }
+    next = seconds_between(pen, approach, queue, time(to), min(time(to) + 1, queue.end()))
+    if expected_warning(seconds, next) is some(warning) { expected.push(warning) }
     if time(to) == queue.end() { expected.push("The records end before it cleared.") }
   }
 
   if expected.is_empty() { expected.push("None.") }
   expect lines.map(words => words.join(" ")) == expected
   expect spans == buildups.find(queue, small).map(buildup => (buildup.from, buildup.to))
+}
+
+test "nobody leaves a buildup with no bus at the pen, unless its warning covers them" (
+  drawn: Drawn,
+  drive: Approach,
+) {
+  pen = drawn.pen()
+  approach: Approach = each(0, drive)
+  queue = Queue.of(pen)
+  lines = section(printed(pen, approach), "Buildups")
+  for i, words in lines {
+    [from, "to", _, "up", ..] = words else continue
+    if lines[i + 2] is not ["No", "bus", ..] { continue }
+
+    // Follow the queue itself until it's short again, whatever end is printed.
+    var unexplained = 0
+    for second in seconds_between(pen, approach, queue, time(from), queue.end()) {
+      if second.stood == "No bus" { unexplained += second.boarded }
+      if second.waiting < small.people { break }
+    }
+
+    next = lines[i + 1..].first_where(line => line.has("up") or line.has("overstated."))
+    warned = if next is some(["Buses", "took", people, ..]) { number(people) } else { 0 }
+    expect unexplained <= warned
+  }
 }
 
 test "each minute's printed time without a bus is what the bus records say" (
