@@ -14,7 +14,8 @@ None.
    has a wait or is shown as still waiting.
 6. A delay is blamed on missing buses only when no bus stood ready to load. A buildup is judged
    on just the seconds between its printed times. If it has time with no bus, and visits of no length
-   took people during it, it says how many. A bus that's loading is at the pen, whatever `--approach` is.
+   took people during it or one second after its printed end, it says how many. A bus that's loading
+   is at the pen, whatever `--approach` is.
 7. One pen's records never change another's report, though a mistake at any pen means that no report
    is printed.
 8. Records are refused if two neighbours among a pen's times, in the order that `--day-start` gives

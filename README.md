@@ -82,7 +82,8 @@ them, even those that took nobody:
   boarding if one was. So slow boarding means that the buses there didn't take people fast enough.
   Compare the two paces in the report to tell a slow door from a sudden crowd. A bus that departs at
   the time that it arrived never stands at the pen, so a buildup that has time with no bus warns of
-  how many people such visits took.
+  how many people such visits took. That includes any that depart one second after its printed end, as
+  the one that clears it does.
 
 ## Replaying the crowd under other plans
 `--plans FILE` replays a pen's corrected arrivals, to the second, under each of its plans.

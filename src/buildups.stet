@@ -164,9 +164,10 @@ pub fn Buildup.boardings_per_minute(self, queue: Queue) -> Int? {
 }
 
 // The people who left during the buildup on buses that, by their records, never stood at the pen.
+// `to` is the last second of long queue, so a bus that ends the buildup leaves a second later.
 pub fn Buildup.taken_in_no_time(self, pen: Pen, approach: Approach) -> Int {
   pen.buses
-    .filter(bus => bus.reaches_pen(approach) == bus.departed and @from < bus.departed <= @to)
+    .filter(bus => bus.reaches_pen(approach) == bus.departed and @from < bus.departed <= @to + 1)
     .sum(bus => bus.boarded)
 }
 

@@ -330,7 +330,7 @@ fn expected_warning(seconds: [Second], next: [Second]) -> Text? {
   "Buses took {headcount(taken)} in visits of no length, so the time with no bus may be overstated."
 }
 
-test "all that's printed of a buildup comes from the buses between its times" (
+test "all that's printed of a buildup comes from the buses between its times, or as it ends" (
   drawn: Drawn,
   drive: Approach,
 ) {
