@@ -1808,3 +1808,33 @@ test "the visit of no length that ends a buildup is warned of, but not a later o
     expect run_command("counts buses") == CommandResult { stdout: expected }
   })
 }
+
+test "a second file of plans is refused, so that the first isn't dropped" with scenarios {
+  with_tool(() => {
+    write_file("counts", "pen,time,count\nNorth,22:00,60\nSouth,22:00,60\n")
+    write_file(
+      "buses",
+      "pen,arrived,loading,departed,boarded\nNorth,22:01,,22:02,60\nSouth,22:01,,22:02,60\n",
+    )
+    write_file("north", "pen,plan,buses,trip\nNorth,one bus,1,10\n")
+    write_file("south", "pen,plan,buses,trip\nSouth,one bus,1,10\n")
+    outcome = run_command("counts buses --plans north --plans south")
+    expect outcome.exit_code == 2 and outcome.stdout == ""
+    expect outcome.stderr.lines()[0].contains("--plans")
+  })
+}
+
+test "each option may be given once, and is refused by name if it's repeated" with scenarios {
+  with_tool(() => {
+    write_file("plans", "pen,plan,buses,trip\n")
+    options = "--plans plans --long-queue 20 --long-minutes 5 --approach 0 --day-start 04:00"
+    expect run_command("counts buses empty {options}") == CommandResult { stdout: short_report }
+
+    // That's so even with the same value, however it's written.
+    words = options.words().list()
+    i = 2 * each(0..5)
+    outcome = run_command("{words[i]}{each(" ", "=")}{words[i + 1]} counts buses empty {options}")
+    expect outcome.exit_code == 2 and outcome.stdout == ""
+    expect outcome.stderr.lines()[0].contains("{words[i]} was given twice")
+  })
+}
