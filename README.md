@@ -26,7 +26,8 @@ The report begins like this, and goes on with the corrections and the tables by 
 
 `--long-queue PEOPLE` and `--long-minutes MINUTES` say what counts as a long buildup. The exit code
 is 1 for a mistake in the records or the plans, 2 for a wrong option or an unreadable file, and 3 for
-lost output. A closed pipe, as with `| head`, ends it quietly with 141.
+lost output. A closed pipe, as with `| head`, ends it quietly with 141. An option that's given twice is
+a wrong option, so put all the plans in one file.
 
 ## The files
 They're CSV files with a header, for one match. Rows may come in any order, and other columns are

@@ -75,7 +75,10 @@ fn run(options: Options) {
 }
 
 fn main() -> u8 {
-  options = cli.read<Options>("shuttle-queue") catch e { return cli.report(e) }
+  options = cli.read<Options>("shuttle-queue", reject_repeats: true) catch e {
+    return cli.report(e)
+  }
+
   run(options) catch e {
     return io.report(e.trouble.exit_code, "shuttle-queue: {system.unquoted_line(e.message)}")
   }
