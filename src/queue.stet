@@ -303,8 +303,11 @@ pub proof fn approach_only_adds_time_with_no_bus(pen: Pen, shorter: Approach, lo
       and Timeline.of(pen) returns recorded
       and correction.correct(recorded) returns corrected
       and boarding.paced(pen, recorded, corrected.arrived) returns paced {
+    // Both queues are made from the same three things.
     prove is_made_from(near, recorded, corrected, paced)
-    prove is_made_from(far, recorded, corrected, paced)
+    prove is_made_from(far, recorded, corrected, paced)  // The longer approach is in none of them.
+
+    // Each second's boarding follows from the one before, so the two never part.
     prove every i in 0..near.states.size { near.states[i].boarded == far.states[i].boarded } by {
       board_alike(near, far, recorded, corrected, paced, i)
     }
