@@ -153,10 +153,10 @@ smallest fleet with which everyone leaves and nobody waits longer, or else 200 a
   may miss a target that a smaller one meets. Replay the number that you mean to hire.
 
 ## If records are missing
-A bus log that stops partway erases people from the crowd, and a counter that stops makes up a queue.
-Both show as large corrections. For each pen, the command adds up the correction of every stretch that
-ends in a sighting, ignoring signs, and the people "added" after the last sighting. People "moved
-earlier" don't count. If that's at least 20, and at least a third of the pen's whole count, the
+A bus log that stops partway can erase people from the crowd, and a counter that stops can make up a
+queue. Both do so through the corrections. So for each pen, the command adds up the correction of every
+stretch that ends in a sighting, ignoring signs, and the people "added" after the last sighting. People
+"moved earlier" don't count. If that's at least 20, and at least a third of the pen's whole count, the
 summary says so after its "Counted" line:
 
     The corrections come to 400 people, so doubt these figures, and check the records.
@@ -236,7 +236,7 @@ records, and can't show that the records are right.
 - No visit leaves over 4 hours after the report's end. People are only left waiting if the next one would.
 - No bus exceeds its seats, or starts to pull in before both it and its bay are free.
 - Nobody boards before entering, or faster than `pace` allows. Each bus has time to load all its people
-  after its doors open, and to load those who enter at any later second or after it.
+  once its doors open, and from any later second, to load those of them who have yet to enter.
 - "Target met" means that in this fleet's replay everyone leaves and nobody waits longer, and that this
   isn't so for any smaller fleet. "Target missed" means that it isn't so for any fleet up to 200.
 - The longest wait is that of the people who left, and a target's note agrees with the figures beside it.
