@@ -1,7 +1,5 @@
 import ./records { Bus, Headcount, Pen }
-import ./samples { bus, pen }
-
-const usual = Threshold { people: 20, minutes: 5 }
+import ./samples { bus, pen, usual }
 
 fn causes(recorded: Pen) -> List<Cause> {
   find(Queue.of(recorded), usual).map(buildup => buildup.cause)

@@ -1,12 +1,10 @@
 // Tries whole generated evenings against slow, plain models.
-import ./buildups { Buildup, Threshold }
+import ./buildups { Buildup }
 import ./queue { Queue, State }
 import ./records { Approach, Count, Pen }
 import ./report
-import ./samples { Crowd, Drawn, Entries, pen_of }
+import ./samples { Crowd, Drawn, Entries, pen_of, small }
 import ./waits { Waits }
-
-const small = Threshold { people: 5, minutes: 1 }
 
 test "any records give a report, whatever their order" (entries: Entries) {
   expect report.for_pen(pen_of(entries), small) == report.for_pen(pen_of(entries.reversed()), small)

@@ -3,9 +3,7 @@ import random
 import server/scenarios { CommandResult, run_command, start_command, write_file }
 import ./plans { Plan }
 import ./records { Bus, Count, Pen }
-import ./samples
-
-const usual = Threshold { people: 20, minutes: 5 }
+import ./samples { small, usual }
 
 const counts = "pen,time,count\nNorth,22:00,60\nNorth,22:01,30\n"
 const buses = "pen,arrived,loading,departed,boarded\nNorth,22:02,22:02:30,22:04,100\n"
@@ -183,7 +181,7 @@ fn write_records(pens: [Pen], order: u64) {
 test "one pen's rows never change another's report" (seeds: [u64; 3], order: u64) with scenarios {
   // The names are nearly the same, and the evenings overlap.
   pens = [late_pen("North", seeds[0]), late_pen("north", seeds[1]), late_pen("North 2", seeds[2])]
-  alone = pens.map(pen => report.for_pen(pen, Threshold { people: 5, minutes: 1 }))
+  alone = pens.map(pen => report.for_pen(pen, small))
   with_tool(() => {
     write_records(pens, order)
 

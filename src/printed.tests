@@ -1,14 +1,12 @@
 // Reads the printed report back, as a planner would, and checks it against generated records.
-import ./buildups { Threshold }
+import ./buildups
 import ./clock
 import ./plans
 import ./queue { Queue }
 import ./records { Approach, Bus, Pen }
 import ./report
-import ./samples { Drawn, drawn_plan }
+import ./samples { Drawn, drawn_plan, small }
 import ./waits { Waits }
-
-const small = Threshold { people: 5, minutes: 1 }
 
 fn printed(pen: Pen, approach: Approach = 0) -> Text { report.for_pen(pen, small, [], approach) }
 

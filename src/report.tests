@@ -1,8 +1,6 @@
 import ./records { Bus }
 import ./replay { Service }
-import ./samples { bus, coaches, pen }
-
-const usual = Threshold { people: 20, minutes: 5 }
+import ./samples { bus, coaches, pen, usual }
 
 fn usual_report(recorded: Pen) -> Text { for_pen(recorded, usual) }
 

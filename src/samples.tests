@@ -1,9 +1,14 @@
 // Short ways to write a pen's records in a test. Times are in seconds.
 import random
+import ./buildups { Threshold }
 import ./clock { Time }
 import ./plans { Plan }
 import ./records { Bus, Count, Headcount, Pen }
 import ./replay { Service }
+
+// The command's default for a long buildup, and one that a generated evening often reaches.
+pub const usual = Threshold { people: 20, minutes: 5 }
+pub const small = Threshold { people: 5, minutes: 1 }
 
 // The counts are for one minute after another, from time 0.
 pub fn pen(counts: [Headcount], buses: [Bus] = [], seen_empty: [Time] = []) -> Pen {
