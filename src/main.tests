@@ -3,11 +3,7 @@ import random
 import server/scenarios { CommandResult, run_command, start_command, write_file }
 import ./plans { Plan }
 import ./records { Bus, Count, Pen }
-import ./samples { small, usual }
-
-const counts = "pen,time,count\nNorth,22:00,60\nNorth,22:01,30\n"
-const buses = "pen,arrived,loading,departed,boarded\nNorth,22:02,22:02:30,22:04,100\n"
-const empty = "pen,time\nNorth,22:04\n"
+import ./samples { buses_header, counts_header, sightings_header, small, usual }
 
 const short_report = """
   Pen North, 22:00 to 22:04
@@ -37,10 +33,26 @@ const short_report = """
 
   """
 
+// The machine starts with the records of a short evening, in the files counts, buses and empty.
 fn with_tool(scene: fn()) {
-  files: [(Str, [u8])] = [("counts", counts), ("buses", buses), ("empty", empty)]
+  files: [(Str, [u8])] = [
+    ("counts", "{counts_header}\nNorth,22:00,60\nNorth,22:01,30\n"),
+    ("buses", "{buses_header}\nNorth,22:02,22:02:30,22:04,100\n"),
+    ("empty", "{sightings_header}\nNorth,22:04\n"),
+  ]
+
   scenarios.run(main, autostart: false, files: files, scene)
 }
+
+fn write_csv(file: Str, header: Str, rows: [Text]) {
+  write_file(file, "{header}\n" + rows.map(row => "{row}\n").join(""))
+}
+
+fn write_counts(rows: [Text]) { write_csv("counts", counts_header, rows) }
+
+fn write_buses(rows: [Text]) { write_csv("buses", buses_header, rows) }
+
+fn write_sightings(rows: [Text]) { write_csv("empty", sightings_header, rows) }
 
 fn refusal(exit_code: u8, message: Str) -> CommandResult {
   CommandResult { exit_code, stderr: "shuttle-queue: {message}\n" }
@@ -105,26 +117,13 @@ test "a reader that goes away ends the tool with 141" with scenarios {
 
 test "two pens whose rows are mixed together each get their own report" with scenarios {
   with_tool(() => {
-    write_file(
-      "counts",
-      """
-        pen,time,count
-        North,22:01,30
-        South,22:00,500
-        North,22:00,60
-        South,22:09,7
-        """,
-    )
-    write_file(
-      "buses",
-      """
-        pen,arrived,loading,departed,boarded
-        South,21:58,21:59,22:02,40
-        North,22:02,22:02:30,22:04,100
-        South,22:02,22:02:30,22:04,100
-        """,
-    )
-    write_file("empty", "pen,time\nSouth,22:02\nNorth,22:04\n")
+    write_counts(["North,22:01,30", "South,22:00,500", "North,22:00,60", "South,22:09,7"])
+    write_buses([
+      "South,21:58,21:59,22:02,40",
+      "North,22:02,22:02:30,22:04,100",
+      "South,22:02,22:02:30,22:04,100",
+    ])
+    write_sightings(["South,22:02", "North,22:04"])
 
     printed = run_command("counts buses empty").stdout
     expect printed.starts_with("{short_report}\n\nPen South, 21:58 to 22:10\n")
@@ -173,9 +172,9 @@ fn write_shuffled(file: Str, header: Str, take rows: List<Text>, seed: u64) {
 }
 
 fn write_records(pens: [Pen], order: u64) {
-  write_shuffled("counts", "pen,time,count", pens.flat_map(count_rows), order)
-  write_shuffled("buses", "pen,arrived,loading,departed,boarded", pens.flat_map(bus_rows), order)
-  write_shuffled("empty", "pen,time", pens.flat_map(sighting_rows), order)
+  write_shuffled("counts", counts_header, pens.flat_map(count_rows), order)
+  write_shuffled("buses", buses_header, pens.flat_map(bus_rows), order)
+  write_shuffled("empty", sightings_header, pens.flat_map(sighting_rows), order)
 }
 
 test "one pen's rows never change another's report" (seeds: [u64; 3], order: u64) with scenarios {
@@ -227,8 +226,8 @@ fn advice(pen: Str) -> Text {
 
 test "an evening that crosses 04:00 is refused, until --day-start is moved" with scenarios {
   with_tool(() => {
-    write_file("counts", "pen,time,count\nA,03:58,60\n")
-    write_file("buses", "pen,arrived,loading,departed,boarded\nA,04:02,04:02,04:03,60\n")
+    write_counts(["A,03:58,60"])
+    write_buses(["A,04:02,04:02,04:03,60"])
     expect run_command("counts buses")
       == refusal(1, "there's a gap of over 16 hours, from 04:03:00 to 03:58:00. {advice("A")}")
     expect run_command("counts buses --day-start 12:00").stdout
@@ -238,21 +237,18 @@ test "an evening that crosses 04:00 is refused, until --day-start is moved" with
 
 test "a stray sighting at one pen means that no pen gets a report" with scenarios {
   with_tool(() => {
-    write_file("counts", "pen,time,count\nNorth,22:00,10\nSouth,22:00,10\n")
-    write_file(
-      "buses",
-      "pen,arrived,loading,departed,boarded\nNorth,22:01,,22:02,10\nSouth,22:01,,22:02,10\n",
-    )
-    write_file("empty", "pen,time\nSouth,05:59:59\n")
+    write_counts(["North,22:00,10", "South,22:00,10"])
+    write_buses(["North,22:01,,22:02,10", "South,22:01,,22:02,10"])
+    write_sightings(["South,05:59:59"])
     expect run_command("counts buses empty")
       == refusal(1, "there's a gap of over 16 hours, from 05:59:59 to 22:00:00. {advice("South")}")
 
     // Another pen's records don't fill the gap.
-    write_file("empty", "pen,time\nSouth,05:59:59\nNorth,14:00\n")
+    write_sightings(["South,05:59:59", "North,14:00"])
     expect run_command("counts buses empty").exit_code == 1
 
     // Exactly 16 hours is accepted.
-    write_file("empty", "pen,time\nSouth,06:00\n")
+    write_sightings(["South,06:00"])
     expect run_command("counts buses empty").exit_code == 0
   })
 }
@@ -327,11 +323,8 @@ test "a column headed Loading says when the bus began to load" with scenarios {
 
 test "a file with both loading and Loading is refused" with scenarios {
   with_tool(() => {
-    write_file(
-      "buses",
-      "pen,arrived,loading,departed,boarded,Loading\nA,22:00,22:08,22:09,60,22:01\n",
-    )
-    write_file("counts", "pen,time,count\nA,22:00,60\n")
+    write_csv("buses", "{buses_header},Loading", ["A,22:00,22:08,22:09,60,22:01"])
+    write_counts(["A,22:00,60"])
     expect run_command("counts buses")
       == refusal(1, "buses: two columns have the same name, on line 1")
   })
@@ -339,9 +332,9 @@ test "a file with both loading and Loading is refused" with scenarios {
 
 test "an hour may have one digit in each of the files" with scenarios {
   with_tool(() => {
-    write_file("counts", "pen,time,count\nA,3:58,60\n")
-    write_file("buses", "pen,arrived,loading,departed,boarded\nA,4:02,4:02:00,4:03,60\n")
-    write_file("empty", "pen,time\nA,4:03:30\n")
+    write_counts(["A,3:58,60"])
+    write_buses(["A,4:02,4:02:00,4:03,60"])
+    write_sightings(["A,4:03:30"])
     expect run_command("counts buses empty --day-start 12:00") == CommandResult {
       stdout: """
         Pen A, 03:58 to 04:04
@@ -402,26 +395,22 @@ test "capitals in a header, or an hour's leading zero, never change a report" (
 ) with scenarios {
   pen = late_pen("North", seed)
   with_tool(() => {
-    write_export("counts", "pen,time,count", count_rows(pen), spelling)
-    write_export("buses", "pen,arrived,loading,departed,boarded", bus_rows(pen), spelling)
-    write_export("empty", "pen,time", sighting_rows(pen), spelling)
+    write_export("counts", counts_header, count_rows(pen), spelling)
+    write_export("buses", buses_header, bus_rows(pen), spelling)
+    write_export("empty", sightings_header, sighting_rows(pen), spelling)
     expect run_command("counts buses empty") == CommandResult { stdout: report.for_pen(pen, usual) }
   })
 }
 
 test "a buildup warns of buses that were logged in and out at the same time" with scenarios {
   with_tool(() => {
-    write_file("counts", "pen,time,count\nA,22:00,200\n")
-    write_file(
-      "buses",
-      """
-        pen,arrived,loading,departed,boarded
-        A,22:02,,22:02,50
-        A,22:04,,22:04,50
-        A,22:06,,22:06,50
-        A,22:08,,22:08,50
-        """,
-    )
+    write_counts(["A,22:00,200"])
+    write_buses([
+      "A,22:02,,22:02,50",
+      "A,22:04,,22:04,50",
+      "A,22:06,,22:06,50",
+      "A,22:08,,22:08,50",
+    ])
     expect run_command("counts buses") == CommandResult {
       stdout: """
         Pen A, 22:00 to 22:08
@@ -462,18 +451,14 @@ test "a buildup warns of buses that were logged in and out at the same time" wit
 
 test "that warning leaves out buses that stood, and buildups that always had one" with scenarios {
   with_tool(() => {
-    write_file("counts", "pen,time,count\nA,22:00,60\nB,22:00,60\n")
-    write_file(
-      "buses",
-      """
-        pen,arrived,loading,departed,boarded
-        A,22:02,,22:02,0
-        A,22:03,22:04,22:04,10
-        A,22:06,,22:06,1
-        B,22:00,22:06,22:07,50
-        B,22:03,,22:03,10
-        """,
-    )
+    write_counts(["A,22:00,60", "B,22:00,60"])
+    write_buses([
+      "A,22:02,,22:02,0",
+      "A,22:03,22:04,22:04,10",
+      "A,22:06,,22:06,1",
+      "B,22:00,22:06,22:07,50",
+      "B,22:03,,22:03,10",
+    ])
     expect run_command("counts buses") == CommandResult {
       stdout: """
         Pen A, 22:00 to 22:06
@@ -545,12 +530,9 @@ test "that warning leaves out buses that stood, and buildups that always had one
 
 test "a bus whose people are shown boarding at another time is listed" with scenarios {
   with_tool(() => {
-    write_file("counts", "pen,time,count\nA,22:00,60\n")
-    write_file(
-      "buses",
-      "pen,arrived,loading,departed,boarded\nA,22:00,,22:10,60\nA,22:04,,22:05,40\n",
-    )
-    write_file("empty", "pen,time\nA,22:02\n")
+    write_counts(["A,22:00,60"])
+    write_buses(["A,22:00,,22:10,60", "A,22:04,,22:05,40"])
+    write_sightings(["A,22:02"])
     expect run_command("counts buses empty") == CommandResult {
       stdout: """
         Pen A, 22:00 to 22:10
@@ -595,16 +577,9 @@ test "a bus whose people are shown boarding at another time is listed" with scen
 
 // The second bus came ten minutes after the first had left.
 fn write_late_bus() {
-  write_file("counts", "pen,time,count\nNorth,22:00,60\nNorth,22:01,60\n")
-  write_file(
-    "buses",
-    """
-      pen,arrived,loading,departed,boarded
-      North,22:00:40,22:01:00,22:02:00,60
-      North,22:12:00,22:12:20,22:13:20,60
-      """,
-  )
-  write_file("empty", "pen,time\nNorth,22:14\n")
+  write_counts(["North,22:00,60", "North,22:01,60"])
+  write_buses(["North,22:00:40,22:01:00,22:02:00,60", "North,22:12:00,22:12:20,22:13:20,60"])
+  write_sightings(["North,22:14"])
 }
 
 // Expects the report that's printed without plans, with this section added to its last pen.
@@ -676,9 +651,9 @@ test "a plan with a target shows the smallest fleet that meets it" with scenario
 
 test "buses hold for more people, and leave in order" with scenarios {
   with_tool(() => {
-    write_file("counts", "pen,time,count\nNorth,22:00,60\nNorth,22:01,5\nNorth,22:10,2\n")
-    write_file("buses", "pen,arrived,loading,departed,boarded\nNorth,22:11,,22:12,67\n")
-    write_file("empty", "pen,time\nNorth,22:12\n")
+    write_counts(["North,22:00,60", "North,22:01,5", "North,22:10,2"])
+    write_buses(["North,22:11,,22:12,67"])
+    write_sightings(["North,22:12"])
     write_file(
       "plans",
       """
@@ -704,8 +679,8 @@ test "buses hold for more people, and leave in order" with scenarios {
 
 test "replays note who is still waiting, and that counts are unchecked" with scenarios {
   with_tool(() => {
-    write_file("counts", "pen,time,count\nNorth,22:00,30\n")
-    write_file("buses", "pen,arrived,loading,departed,boarded\n")
+    write_counts(["North,22:00,30"])
+    write_buses([])
     write_file(
       "plans",
       """
@@ -732,20 +707,16 @@ test "replays note who is still waiting, and that counts are unchecked" with sce
 
 test "only a pen with plans gets replays, and its records give the defaults" with scenarios {
   with_tool(() => {
-    write_file("counts", "pen,time,count\nEast,23:58,10\nWest,23:59,100\n")
-    write_file(
-      "buses",
-      """
-        pen,arrived,loading,departed,boarded
-        East,23:59,,00:00,10
-        West,00:00:00,,00:00:45,20
-        West,00:01:00,00:01:10,00:02:00,31
-        West,00:02:30,,00:02:30,45
-        West,00:02:40,,00:03:00,0
-        West,00:03:10,,00:03:10,24
-        """,
-    )
-    write_file("empty", "pen,time\nWest,00:04\n")
+    write_counts(["East,23:58,10", "West,23:59,100"])
+    write_buses([
+      "East,23:59,,00:00,10",
+      "West,00:00:00,,00:00:45,20",
+      "West,00:01:00,00:01:10,00:02:00,31",
+      "West,00:02:30,,00:02:30,45",
+      "West,00:02:40,,00:03:00,0",
+      "West,00:03:10,,00:03:10,24",
+    ])
+    write_sightings(["West,00:04"])
     write_file("plans", "pen,plan,buses,trip\nWest,from the records,2,5\n")
     expect_replays(
       "counts buses empty",
@@ -776,10 +747,7 @@ test "a mistake in the plans is reported with its file and line" with scenarios 
     expect run_command(command) == refusal(1, "plans: buses: must be 1 to 200, on line 2")
 
     write_file("plans", "pen,plan,buses,trip\nNorth,no pace,2,10\n")
-    write_file(
-      "buses",
-      "pen,arrived,loading,departed,boarded\nNorth,22:02,,22:02,60\nNorth,22:13,,22:13,60\n",
-    )
+    write_buses(["North,22:02,,22:02,60", "North,22:13,,22:13,60"])
     expect run_command(command) == refusal(
       1,
       "plans: line 2: the plan needs 'pace', since no bus at this pen spent time loading anybody",
@@ -857,16 +825,9 @@ test "the example's plans show that the South pen needs a bay, and not more buse
 }
 
 fn write_barrier_log() {
-  write_file("counts", "pen,time,count\nNorth,22:00,60\nNorth,22:01,60\n")
-  write_file(
-    "buses",
-    """
-      pen,arrived,loading,departed,boarded
-      North,22:01:00,22:03:00,22:04:00,60
-      North,22:05:00,22:07:00,22:08:00,60
-      """,
-  )
-  write_file("empty", "pen,time\nNorth,22:09\n")
+  write_counts(["North,22:00,60", "North,22:01,60"])
+  write_buses(["North,22:01:00,22:03:00,22:04:00,60", "North,22:05:00,22:07:00,22:08:00,60"])
+  write_sightings(["North,22:09"])
 }
 
 test "the drive from the barrier is blamed on missing buses" with scenarios {
@@ -970,16 +931,9 @@ test "an approach has to be a whole number from 0 to 600" with scenarios {
 
 test "a bus on the road isn't missed while another is at the pen" with scenarios {
   with_tool(() => {
-    write_file("counts", "pen,time,count\nNorth,22:00,120\n")
-    write_file(
-      "buses",
-      """
-        pen,arrived,loading,departed,boarded
-        North,21:59:00,22:00:00,22:04:00,60
-        North,22:03:00,22:04:30,22:08:30,60
-        """,
-    )
-    write_file("empty", "pen,time\nNorth,22:09\n")
+    write_counts(["North,22:00,120"])
+    write_buses(["North,21:59:00,22:00:00,22:04:00,60", "North,22:03:00,22:04:30,22:08:30,60"])
+    write_sightings(["North,22:09"])
     expected = """
       Pen North, 21:59 to 22:09
         Counted 120, corrected by 0.
@@ -1023,16 +977,9 @@ test "a bus on the road isn't missed while another is at the pen" with scenarios
 
 test "an approach leaves the corrections and the replays alone" with scenarios {
   with_tool(() => {
-    write_file("counts", "pen,time,count\nNorth,22:00,60\nNorth,22:01,50\n")
-    write_file(
-      "buses",
-      """
-        pen,arrived,loading,departed,boarded
-        North,21:58:30,22:01:00,22:02:00,60
-        North,22:05:00,22:07:20,22:08:20,60
-        """,
-    )
-    write_file("empty", "pen,time\nNorth,22:09\n")
+    write_counts(["North,22:00,60", "North,22:01,50"])
+    write_buses(["North,21:58:30,22:01:00,22:02:00,60", "North,22:05:00,22:07:20,22:08:20,60"])
+    write_sightings(["North,22:09"])
     write_file(
       "plans",
       """
@@ -1094,16 +1041,9 @@ test "an approach leaves the corrections and the replays alone" with scenarios {
 
 test "the longest approach applies to every pen, and runs past midnight" with scenarios {
   with_tool(() => {
-    write_file("counts", "pen,time,count\nNorth,23:57,60\nSouth,23:58,30\n")
-    write_file(
-      "buses",
-      """
-        pen,arrived,loading,departed,boarded
-        North,23:53:00,00:03:00,00:04:00,60
-        South,23:48:00,00:03:00,00:04:00,30
-        """,
-    )
-    write_file("empty", "pen,time\nNorth,00:04\n")
+    write_counts(["North,23:57,60", "South,23:58,30"])
+    write_buses(["North,23:53:00,00:03:00,00:04:00,60", "South,23:48:00,00:03:00,00:04:00,30"])
+    write_sightings(["North,00:04"])
     expected = """
       Pen North, 23:53 to 00:04
         Counted 60, corrected by 0.
@@ -1185,16 +1125,9 @@ test "the longest approach applies to every pen, and runs past midnight" with sc
 
 test "an approach of one second opens a gap between two buses" with scenarios {
   with_tool(() => {
-    write_file("counts", "pen,time,count\nNorth,22:00,120\n")
-    write_file(
-      "buses",
-      """
-        pen,arrived,loading,departed,boarded
-        North,21:59:30,22:00:00,22:03:00,60
-        North,22:03:00,22:03:30,22:06:30,60
-        """,
-    )
-    write_file("empty", "pen,time\nNorth,22:07\n")
+    write_counts(["North,22:00,120"])
+    write_buses(["North,21:59:30,22:00:00,22:03:00,60", "North,22:03:00,22:03:30,22:06:30,60"])
+    write_sightings(["North,22:07"])
     expected = """
       Pen North, 21:59 to 22:07
         Counted 120, corrected by 0.
@@ -1238,14 +1171,14 @@ test "an approach of one second opens a gap between two buses" with scenarios {
 // Ten people enter each minute from 22:00 to 22:49, and a bus takes 50 of them every five minutes.
 // The counts and the bus log stop after the given numbers of rows.
 fn write_steady_evening(minutes: Int, visits: Int) {
-  count_lines = List.filled_by(minutes, i => "North,22:{i.zero_pad(2)},10\n")
-  bus_lines = List.filled_by(
-    visits,
-    i => "North,22:{(i * 5 + 4).zero_pad(2)},,22:{(i * 5 + 5).zero_pad(2)},50\n",
+  write_counts(List.filled_by(minutes, i => "North,22:{i.zero_pad(2)},10"))
+  write_buses(
+    List.filled_by(
+      visits,
+      i => "North,22:{(i * 5 + 4).zero_pad(2)},,22:{(i * 5 + 5).zero_pad(2)},50",
+    )
   )
-  write_file("counts", "pen,time,count\n{count_lines.join("")}")
-  write_file("buses", "pen,arrived,loading,departed,boarded\n{bus_lines.join("")}")
-  write_file("empty", "pen,time\nNorth,22:50\n")
+  write_sightings(["North,22:50"])
   write_file("plans", "pen,plan,target,trip\nNorth,within 10,10,20\n")
 }
 
@@ -1295,18 +1228,14 @@ test "large corrections are warned of when the counter stops partway" with scena
 
 test "large corrections are at least 20 people, and at least a third of the count" with scenarios {
   with_tool(() => {
-    write_file("counts", "pen,time,count\nA,22:00,60\nB,22:00,61\nC,22:00,0\nD,22:00,0\n")
-    write_file(
-      "buses",
-      """
-        pen,arrived,loading,departed,boarded
-        A,22:01,,22:02,80
-        B,22:01,,22:02,81
-        C,22:01,,22:02,19
-        D,22:01,,22:02,20
-        """,
-    )
-    write_file("empty", "pen,time\nA,22:02\nB,22:02\nC,22:02\nD,22:02\n")
+    write_counts(["A,22:00,60", "B,22:00,61", "C,22:00,0", "D,22:00,0"])
+    write_buses([
+      "A,22:01,,22:02,80",
+      "B,22:01,,22:02,81",
+      "C,22:01,,22:02,19",
+      "D,22:01,,22:02,20",
+    ])
+    write_sightings(["A,22:02", "B,22:02", "C,22:02", "D,22:02"])
     write_file("plans", "pen,plan,buses,trip\nB,one bus,1,10\nD,one bus,1,10\n")
     expected = """
       Pen A, 22:00 to 22:02
@@ -1419,17 +1348,13 @@ test "large corrections are at least 20 people, and at least a third of the coun
 test "large corrections don't cancel out, and leave out people who were moved earlier"
     with scenarios {
   with_tool(() => {
-    write_file("counts", "pen,time,count\nNorth,22:00,600\nSouth,22:00,10\nSouth,22:02,90\n")
-    write_file(
-      "buses",
-      """
-        pen,arrived,loading,departed,boarded
-        North,22:04:10,,22:04:50,600
-        South,22:00,,22:01,50
-        South,22:03,,22:04,50
-        """,
-    )
-    write_file("empty", "pen,time\nNorth,22:04\nSouth,22:04\n")
+    write_counts(["North,22:00,600", "South,22:00,10", "South,22:02,90"])
+    write_buses([
+      "North,22:04:10,,22:04:50,600",
+      "South,22:00,,22:01,50",
+      "South,22:03,,22:04,50",
+    ])
+    write_sightings(["North,22:04", "South,22:04"])
     write_file("plans", "pen,plan,buses,trip\nNorth,one bus,1,10\n")
     expected = """
       Pen North, 22:00 to 22:05
@@ -1500,8 +1425,8 @@ test "large corrections don't cancel out, and leave out people who were moved ea
 
 test "the summary says that a bus with no loading is at the pen sooner" with scenarios {
   with_tool(() => {
-    write_file("counts", "pen,time,count\nNorth,22:00,100\n")
-    write_file("buses", "pen,arrived,loading,departed,boarded\nNorth,22:04,,22:09,100\n")
+    write_counts(["North,22:00,100"])
+    write_buses(["North,22:04,,22:09,100"])
     expected = """
       Pen North, 22:00 to 22:09
         Counted 100, corrected by 0.
@@ -1545,19 +1470,15 @@ test "the summary says that a bus with no loading is at the pen sooner" with sce
 test "each pen counts the visits that load before their approach is over, even empty ones"
     with scenarios {
   with_tool(() => {
-    write_file("counts", "pen,time,count\nNorth,22:00,90\nSouth,22:00,30\n")
-    write_file(
-      "buses",
-      """
-        pen,arrived,loading,departed,boarded
-        North,22:00:00,22:01:30,22:02:00,30
-        North,22:02:00,22:03:29,22:04:00,30
-        North,22:04:00,,22:04:30,0
-        North,22:05:00,22:07:00,22:08:00,30
-        South,22:00:00,22:01:30,22:02:00,30
-        """,
-    )
-    write_file("empty", "pen,time\nNorth,22:08\nSouth,22:02\n")
+    write_counts(["North,22:00,90", "South,22:00,30"])
+    write_buses([
+      "North,22:00:00,22:01:30,22:02:00,30",
+      "North,22:02:00,22:03:29,22:04:00,30",
+      "North,22:04:00,,22:04:30,0",
+      "North,22:05:00,22:07:00,22:08:00,30",
+      "South,22:00:00,22:01:30,22:02:00,30",
+    ])
+    write_sightings(["North,22:08", "South,22:02"])
     expected = """
       Pen North, 22:00 to 22:08
         Counted 90, corrected by 0.
@@ -1625,9 +1546,9 @@ test "each pen counts the visits that load before their approach is over, even e
 
 test "people who enter late in a bus's hold still need time to board" with scenarios {
   with_tool(() => {
-    write_file("counts", "pen,time,count\nNorth,22:00,1\nNorth,22:02,69\n")
-    write_file("buses", "pen,arrived,loading,departed,boarded\nNorth,22:02,,22:05,70\n")
-    write_file("empty", "pen,time\nNorth,22:05\n")
+    write_counts(["North,22:00,1", "North,22:02,69"])
+    write_buses(["North,22:02,,22:05,70"])
+    write_sightings(["North,22:05"])
     write_file(
       "plans",
       """
@@ -1680,28 +1601,14 @@ test "people who enter late in a bus's hold still need time to board" with scena
 
 test "the visit of no length that ends a buildup is warned of, but not a later one" with scenarios {
   with_tool(() => {
-    write_file(
-      "counts",
-      """
-        pen,time,count
-        A,22:00,60
-        A,22:01,60
-        B,22:00,60
-        B,22:01,60
-        C,22:00,60
-        """,
-    )
-    write_file(
-      "buses",
-      """
-        pen,arrived,loading,departed,boarded
-        A,22:08,,22:08,120
-        B,22:08:00,,22:08:00,110
-        B,22:08:01,,22:08:01,10
-        C,22:00,22:07,22:09,10
-        C,22:08,,22:08,50
-        """,
-    )
+    write_counts(["A,22:00,60", "A,22:01,60", "B,22:00,60", "B,22:01,60", "C,22:00,60"])
+    write_buses([
+      "A,22:08,,22:08,120",
+      "B,22:08:00,,22:08:00,110",
+      "B,22:08:01,,22:08:01,10",
+      "C,22:00,22:07,22:09,10",
+      "C,22:08,,22:08,50",
+    ])
     expected = """
       Pen A, 22:00 to 22:08
         Counted 120, corrected by 0.
@@ -1809,11 +1716,8 @@ test "the visit of no length that ends a buildup is warned of, but not a later o
 
 test "a second file of plans is refused, so that the first isn't dropped" with scenarios {
   with_tool(() => {
-    write_file("counts", "pen,time,count\nNorth,22:00,60\nSouth,22:00,60\n")
-    write_file(
-      "buses",
-      "pen,arrived,loading,departed,boarded\nNorth,22:01,,22:02,60\nSouth,22:01,,22:02,60\n",
-    )
+    write_counts(["North,22:00,60", "South,22:00,60"])
+    write_buses(["North,22:01,,22:02,60", "South,22:01,,22:02,60"])
     write_file("north", "pen,plan,buses,trip\nNorth,one bus,1,10\n")
     write_file("south", "pen,plan,buses,trip\nSouth,one bus,1,10\n")
     outcome = run_command("counts buses --plans north --plans south")

@@ -1,3 +1,5 @@
+import ./samples { buses_header }
+
 fn with_counts(rows: Str) -> Records {
   var records = Records(time.TimeOfDay { hour: 4, minute: 0, second: 0, ms: 0 })
   records.add_counts("pen,time,count\n{rows}")
@@ -6,7 +8,7 @@ fn with_counts(rows: Str) -> Records {
 
 fn with_buses(rows: Str) -> Records {
   var records = with_counts("North,22:00,5")
-  records.add_buses("pen,arrived,loading,departed,boarded\n{rows}")
+  records.add_buses("{buses_header}\n{rows}")
   records
 }
 
@@ -101,12 +103,11 @@ test "any of a pen's times can fill a gap" {
   var records = with_counts("North,04:00,1\nNorth,03:00,1")
   expect records.check_gaps() fails SplitEvening { pen: "North", .. }
 
-  buses = "pen,arrived,loading,departed,boarded"
   match each("count", "arrived", "loading", "departed", "sighting") {
     "count" => records.add_counts("pen,time,count\nNorth,20:00,0")
-    "arrived" => records.add_buses("{buses}\nNorth,20:00,03:00,03:00,0")
-    "loading" => records.add_buses("{buses}\nNorth,04:00,20:00,03:00,0")
-    "departed" => records.add_buses("{buses}\nNorth,04:00,04:00,20:00,0")
+    "arrived" => records.add_buses("{buses_header}\nNorth,20:00,03:00,03:00,0")
+    "loading" => records.add_buses("{buses_header}\nNorth,04:00,20:00,03:00,0")
+    "departed" => records.add_buses("{buses_header}\nNorth,04:00,04:00,20:00,0")
     else => records.add_sightings("pen,time\nNorth,20:00")
   }
 
@@ -122,9 +123,10 @@ test "a gap is measured from the start of a count's minute" {
 test "a column that's read can't appear twice, even in a file with no rows" {
   var records = with_counts("North,22:00,5")
   repeated = each("pen", "PEN", " Arrived ", "Loading", "departeD", "boarded ")
-  expect records.add_buses(
-    "pen,arrived,loading,departed,boarded,{repeated}\n"
-  ) fails csv.ParseError { line: 1, kind: :duplicate_column }
+  expect records.add_buses("{buses_header},{repeated}\n") fails csv.ParseError {
+    line: 1,
+    kind: :duplicate_column,
+  }
 
   // Only the other files read these.
   expect records.add_buses("pen,arrived,departed,boarded,time,Time,count,count,,\n") succeeds

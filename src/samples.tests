@@ -6,6 +6,10 @@ import ./plans { Plan }
 import ./records { Bus, Count, Headcount, Pen }
 import ./replay { Service }
 
+pub const counts_header = "pen,time,count"
+pub const buses_header = "pen,arrived,loading,departed,boarded"
+pub const sightings_header = "pen,time"
+
 // The command's default for a long buildup, and one that a generated evening often reaches.
 pub const usual = Threshold { people: 20, minutes: 5 }
 pub const small = Threshold { people: 5, minutes: 1 }
