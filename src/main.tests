@@ -34,7 +34,7 @@ const short_report = """
   """
 
 // The machine starts with the records of a short evening, in the files counts, buses and empty.
-fn with_tool(scene: fn()) {
+pub fn with_tool(scene: fn()) {
   files: [(Str, [u8])] = [
     ("counts", "{counts_header}\nNorth,22:00,60\nNorth,22:01,30\n"),
     ("buses", "{buses_header}\nNorth,22:02,22:02:30,22:04,100\n"),
@@ -48,14 +48,36 @@ fn write_csv(file: Str, header: Str, rows: [Text]) {
   write_file(file, "{header}\n" + rows.map(row => "{row}\n").join(""))
 }
 
-fn write_counts(rows: [Text]) { write_csv("counts", counts_header, rows) }
+pub fn write_counts(rows: [Text]) { write_csv("counts", counts_header, rows) }
 
-fn write_buses(rows: [Text]) { write_csv("buses", buses_header, rows) }
+pub fn write_buses(rows: [Text]) { write_csv("buses", buses_header, rows) }
 
-fn write_sightings(rows: [Text]) { write_csv("empty", sightings_header, rows) }
+pub fn write_sightings(rows: [Text]) { write_csv("empty", sightings_header, rows) }
 
 fn refusal(exit_code: u8, message: Str) -> CommandResult {
   CommandResult { exit_code, stderr: "shuttle-queue: {message}\n" }
+}
+
+// Returns what a command prints, and expects it to succeed with no message.
+pub fn report_from(command: Str) -> Text {
+  outcome = run_command(command)
+  expect outcome.exit_code == 0 and outcome.stderr == ""
+  outcome.stdout
+}
+
+// Returns one pen's part of what was printed.
+pub fn pen_report(printed: Str, pen: Str) -> Text {
+  printed.split_text("\n\n\n").first_where(part => part.starts_with("Pen {pen}, "))
+    else panic("expected a report on that pen")
+}
+
+const saved_reports = embed "command/reports/"
+
+// A test spells out the lines that it's about, and then compares all the rest with one of these.
+pub fn saved_report(name: Str) -> Text {
+  (_, contents) = saved_reports.first_where(((file, _)) => file == "{name}.txt")
+    else panic("expected a file in command/reports")
+  contents.utf8_lossy()
 }
 
 test "the whole report on a short evening" with scenarios {
@@ -824,350 +846,6 @@ test "the example's plans show that the South pen needs a bay, and not more buse
   })
 }
 
-fn write_barrier_log() {
-  write_counts(["North,22:00,60", "North,22:01,60"])
-  write_buses(["North,22:01:00,22:03:00,22:04:00,60", "North,22:05:00,22:07:00,22:08:00,60"])
-  write_sightings(["North,22:09"])
-}
-
-test "the drive from the barrier is blamed on missing buses" with scenarios {
-  with_tool(() => {
-    write_barrier_log()
-    expected = """
-      Pen North, 22:00 to 22:09
-        Counted 120, corrected by 0.
-        Arrived 120 = 120 boarded on 2 buses + 0 still waiting.
-        The longest queue was 120 people, at 22:02:00.
-        Those who left waited 5:00 (min:sec) on average, and 6:59 at most.
-        Buses are taken to reach the pen 90 seconds after their recorded arrival.
-
-      Buildups of at least 20 people for at least 5 minutes
-        22:00:19 to 22:07:40, up to 120 people: mostly missing buses
-          At the pen       Time  Person-minutes  Share  Blamed on
-          No bus           4:41             328    61%  missing buses
-          Bus not loading  1:00              90    17%  slow boarding
-          Bus loading      1:40             116    22%  slow boarding
-          People arrived at 14 a minute, and boarded at 60 a minute while a bus was loading.
-
-      Corrections
-        From      Seen empty  Counted  Correction  Arrived
-        22:00:00    22:09:00      120           0      120
-
-      By minute, with the queue at the end of each
-        Minute  Counted  Correction  Arrived  Boarded  No bus  Queue
-        22:00        60           0       60        0    1:00     60  ############
-        22:01        60           0       60        0    1:00    120  ########################
-        22:02         0           0        0        0    0:30    120  ########################
-        22:03         0           0        0       60    0:00     60  ############
-        22:04         0           0        0        0    1:00     60  ############
-        22:05         0           0        0        0    1:00     60  ############
-        22:06         0           0        0        0    0:30     60  ############
-        22:07         0           0        0       60    0:00      0
-        22:08         0           0        0        0    1:00      0
-
-      Waits by arrival minute, until the bus left
-        Minute  Arrived  Mean  Longest
-        22:00        60  3:30     3:59
-        22:01        60  6:30     6:59
-
-      """
-    expect run_command("counts buses empty --approach 90") == CommandResult { stdout: expected }
-  })
-}
-
-test "an approach of 0 is the same as none" with scenarios {
-  with_tool(() => {
-    write_barrier_log()
-    expected = """
-      Pen North, 22:00 to 22:09
-        Counted 120, corrected by 0.
-        Arrived 120 = 120 boarded on 2 buses + 0 still waiting.
-        The longest queue was 120 people, at 22:02:00.
-        Those who left waited 5:00 (min:sec) on average, and 6:59 at most.
-
-      Buildups of at least 20 people for at least 5 minutes
-        22:00:19 to 22:07:40, up to 120 people: mostly slow boarding
-          At the pen       Time  Person-minutes  Share  Blamed on
-          No bus           1:41              87    16%  missing buses
-          Bus not loading  4:00             331    62%  slow boarding
-          Bus loading      1:40             116    22%  slow boarding
-          People arrived at 14 a minute, and boarded at 60 a minute while a bus was loading.
-
-      Corrections
-        From      Seen empty  Counted  Correction  Arrived
-        22:00:00    22:09:00      120           0      120
-
-      By minute, with the queue at the end of each
-        Minute  Counted  Correction  Arrived  Boarded  No bus  Queue
-        22:00        60           0       60        0    1:00     60  ############
-        22:01        60           0       60        0    0:00    120  ########################
-        22:02         0           0        0        0    0:00    120  ########################
-        22:03         0           0        0       60    0:00     60  ############
-        22:04         0           0        0        0    1:00     60  ############
-        22:05         0           0        0        0    0:00     60  ############
-        22:06         0           0        0        0    0:00     60  ############
-        22:07         0           0        0       60    0:00      0
-        22:08         0           0        0        0    1:00      0
-
-      Waits by arrival minute, until the bus left
-        Minute  Arrived  Mean  Longest
-        22:00        60  3:30     3:59
-        22:01        60  6:30     6:59
-
-      """
-    expect run_command("counts buses empty --approach 0") == CommandResult { stdout: expected }
-    expect run_command("counts buses empty") == CommandResult { stdout: expected }
-  })
-}
-
-test "an approach has to be a whole number from 0 to 600" with scenarios {
-  with_tool(() => {
-    write_barrier_log()
-    outcome = run_command("counts buses empty --approach {each("601", "1.5", "-1", "90s", "")}")
-    expect outcome.exit_code == 2 and outcome.stdout == ""
-    expect outcome.stderr.lines()[0].contains("--approach")
-  })
-}
-
-test "a bus on the road isn't missed while another is at the pen" with scenarios {
-  with_tool(() => {
-    write_counts(["North,22:00,120"])
-    write_buses(["North,21:59:00,22:00:00,22:04:00,60", "North,22:03:00,22:04:30,22:08:30,60"])
-    write_sightings(["North,22:09"])
-    expected = """
-      Pen North, 21:59 to 22:09
-        Counted 120, corrected by 0.
-        Arrived 120 = 120 boarded on 2 buses + 0 still waiting.
-        The longest queue was 105 people, at 22:01:00.
-        Those who left waited 5:45 (min:sec) on average, and 7:59 at most.
-        Buses are taken to reach the pen 60 seconds after their recorded arrival.
-
-      Buildups of at least 20 people for at least 5 minutes
-        22:00:10 to 22:07:13, up to 105 people: slow boarding
-          At the pen       Time  Person-minutes  Share  Blamed on
-          Bus not loading  0:30              30     7%  slow boarding
-          Bus loading      6:33             409    93%  slow boarding
-          People arrived at 14 a minute, and boarded at 15 a minute while a bus was loading.
-
-      Corrections
-        From      Seen empty  Counted  Correction  Arrived
-        21:59:00    22:09:00      120           0      120
-
-      By minute, with the queue at the end of each
-        Minute  Counted  Correction  Arrived  Boarded  No bus  Queue
-        21:59         0           0        0        0    1:00      0
-        22:00       120           0      120       15    0:00    105  ########################
-        22:01         0           0        0       15    0:00     90  #####################
-        22:02         0           0        0       15    0:00     75  ##################
-        22:03         0           0        0       15    0:00     60  ##############
-        22:04         0           0        0        7    0:00     53  #############
-        22:05         0           0        0       15    0:00     38  #########
-        22:06         0           0        0       15    0:00     23  ######
-        22:07         0           0        0       15    0:00      8  ##
-        22:08         0           0        0        8    0:30      0
-
-      Waits by arrival minute, until the bus left
-        Minute  Arrived  Mean  Longest
-        22:00       120  5:45     7:59
-
-      """
-    expect run_command("counts buses empty --approach 60") == CommandResult { stdout: expected }
-  })
-}
-
-test "an approach leaves the corrections and the replays alone" with scenarios {
-  with_tool(() => {
-    write_counts(["North,22:00,60", "North,22:01,50"])
-    write_buses(["North,21:58:30,22:01:00,22:02:00,60", "North,22:05:00,22:07:20,22:08:20,60"])
-    write_sightings(["North,22:09"])
-    write_file(
-      "plans",
-      """
-        pen,plan,buses,target,trip,changeover
-        North,one bus,1,,5,240
-        North,within 3,,3,5,
-        """,
-    )
-    expected = """
-      Pen North, 21:58 to 22:09
-        Counted 110, corrected by +10.
-        Arrived 120 = 120 boarded on 2 buses + 0 still waiting.
-        The longest queue was 66 people, at 22:01:01.
-        Those who left waited 4:12 (min:sec) on average, and 7:24 at most.
-        Buses are taken to reach the pen 120 seconds after their recorded arrival.
-
-      Buildups of at least 20 people for at least 5 minutes
-        22:00:17 to 22:08:00, up to 66 people: mostly missing buses
-          At the pen       Time  Person-minutes  Share  Blamed on
-          No bus           5:13             306    70%  missing buses
-          Bus not loading  0:50              45    10%  slow boarding
-          Bus loading      1:40              89    20%  slow boarding
-          People arrived at 13 a minute, and boarded at 60 a minute while a bus was loading.
-
-      Replays of the same crowd
-        Plan         Buses  Bays  Seats  Pace  Visits  Mean  Longest
-        As recorded      -     -      -     -       2  4:12     7:24
-        one bus          1     1     60    60       2  7:02    12:04
-        within 3         2     1     60    60       2  0:43     1:25  target met
-
-      Corrections
-        From      Seen empty  Counted  Correction  Arrived
-        21:58:00    22:09:00      110         +10      120
-
-      By minute, with the queue at the end of each
-        Minute  Counted  Correction  Arrived  Boarded  No bus  Queue
-        21:58         0           0        0        0    1:00      0
-        21:59         0           0        0        0    1:00      0
-        22:00        60          +5       65        0    0:30     65  ########################
-        22:01        50          +5       55       60    0:00     60  ######################
-        22:02         0           0        0        0    1:00     60  ######################
-        22:03         0           0        0        0    1:00     60  ######################
-        22:04         0           0        0        0    1:00     60  ######################
-        22:05         0           0        0        0    1:00     60  ######################
-        22:06         0           0        0        0    1:00     60  ######################
-        22:07         0           0        0       40    0:00     20  ########
-        22:08         0           0        0       20    0:40      0
-
-      Waits by arrival minute, until the bus left
-        Minute  Arrived  Mean  Longest
-        22:00        65  1:59     7:24
-        22:01        55  6:50     7:19
-
-      """
-    expect run_command("counts buses empty --plans plans --approach 120")
-      == CommandResult { stdout: expected }
-  })
-}
-
-test "the longest approach applies to every pen, and runs past midnight" with scenarios {
-  with_tool(() => {
-    write_counts(["North,23:57,60", "South,23:58,30"])
-    write_buses(["North,23:53:00,00:03:00,00:04:00,60", "South,23:48:00,00:03:00,00:04:00,30"])
-    write_sightings(["North,00:04"])
-    expected = """
-      Pen North, 23:53 to 00:04
-        Counted 60, corrected by 0.
-        Arrived 60 = 60 boarded on 1 bus + 0 still waiting.
-        The longest queue was 60 people, at 23:58:00.
-        Those who left waited 6:30 (min:sec) on average, and 6:59 at most.
-        Buses are taken to reach the pen 600 seconds after their recorded arrival.
-
-      Buildups of at least 20 people for at least 5 minutes
-        23:57:19 to 00:03:40, up to 60 people: mostly missing buses
-          At the pen   Time  Person-minutes  Share  Blamed on
-          No bus       5:41             327    93%  missing buses
-          Bus loading  0:40              26     7%  slow boarding
-          People arrived at 6 a minute, and boarded at 60 a minute while a bus was loading.
-
-      Corrections
-        From      Seen empty  Counted  Correction  Arrived
-        23:53:00    00:04:00       60           0       60
-
-      By minute, with the queue at the end of each
-        Minute  Counted  Correction  Arrived  Boarded  No bus  Queue
-        23:53         0           0        0        0    1:00      0
-        23:54         0           0        0        0    1:00      0
-        23:55         0           0        0        0    1:00      0
-        23:56         0           0        0        0    1:00      0
-        23:57        60           0       60        0    1:00     60  ########################
-        23:58         0           0        0        0    1:00     60  ########################
-        23:59         0           0        0        0    1:00     60  ########################
-        00:00         0           0        0        0    1:00     60  ########################
-        00:01         0           0        0        0    1:00     60  ########################
-        00:02         0           0        0        0    1:00     60  ########################
-        00:03         0           0        0       60    0:00      0
-
-      Waits by arrival minute, until the bus left
-        Minute  Arrived  Mean  Longest
-        23:57        60  6:30     6:59
-
-
-      Pen South, 23:48 to 00:04
-        Counted 30, corrected by 0.
-        Arrived 30 = 30 boarded on 1 bus + 0 still waiting.
-        The longest queue was 30 people, at 23:58:59.
-        Those who left waited 5:30 (min:sec) on average, and 5:59 at most.
-        Buses are taken to reach the pen 600 seconds after their recorded arrival.
-
-      Buildups of at least 20 people for at least 5 minutes
-        None.
-
-      Corrections
-        Nobody saw the pen empty after 23:48:00, so the counts from then on are unchecked.
-
-      By minute, with the queue at the end of each
-        Minute  Counted  Correction  Arrived  Boarded  No bus  Queue
-        23:48         0           0        0        0    1:00      0
-        23:49         0           0        0        0    1:00      0
-        23:50         0           0        0        0    1:00      0
-        23:51         0           0        0        0    1:00      0
-        23:52         0           0        0        0    1:00      0
-        23:53         0           0        0        0    1:00      0
-        23:54         0           0        0        0    1:00      0
-        23:55         0           0        0        0    1:00      0
-        23:56         0           0        0        0    1:00      0
-        23:57         0           0        0        0    1:00      0
-        23:58        30           0       30        0    0:00     30  ########################
-        23:59         0           0        0        0    0:00     30  ########################
-        00:00         0           0        0        0    0:00     30  ########################
-        00:01         0           0        0        0    0:00     30  ########################
-        00:02         0           0        0        0    0:00     30  ########################
-        00:03         0           0        0       30    0:00      0
-
-      Waits by arrival minute, until the bus left
-        Minute  Arrived  Mean  Longest
-        23:58        30  5:30     5:59
-
-      """
-    expect run_command("counts buses empty --approach 600") == CommandResult { stdout: expected }
-  })
-}
-
-test "an approach of one second opens a gap between two buses" with scenarios {
-  with_tool(() => {
-    write_counts(["North,22:00,120"])
-    write_buses(["North,21:59:30,22:00:00,22:03:00,60", "North,22:03:00,22:03:30,22:06:30,60"])
-    write_sightings(["North,22:07"])
-    expected = """
-      Pen North, 21:59 to 22:07
-        Counted 120, corrected by 0.
-        Arrived 120 = 120 boarded on 2 buses + 0 still waiting.
-        The longest queue was 100 people, at 22:01:00.
-        Those who left waited 4:15 (min:sec) on average, and 5:59 at most.
-        Buses are taken to reach the pen 1 second after their recorded arrival.
-
-      Buildups of at least 20 people for at least 5 minutes
-        22:00:11 to 22:05:32, up to 100 people: mostly slow boarding
-          At the pen       Time  Person-minutes  Share  Blamed on
-          No bus           0:01               1     0%  missing buses
-          Bus not loading  0:29              29     9%  slow boarding
-          Bus loading      4:51             291    91%  slow boarding
-          People arrived at 18 a minute, and boarded at 20 a minute while a bus was loading.
-
-      Corrections
-        From      Seen empty  Counted  Correction  Arrived
-        21:59:00    22:07:00      120           0      120
-
-      By minute, with the queue at the end of each
-        Minute  Counted  Correction  Arrived  Boarded  No bus  Queue
-        21:59         0           0        0        0    0:31      0
-        22:00       120           0      120       20    0:00    100  ########################
-        22:01         0           0        0       20    0:00     80  ####################
-        22:02         0           0        0       20    0:00     60  ###############
-        22:03         0           0        0       10    0:01     50  ############
-        22:04         0           0        0       20    0:00     30  ########
-        22:05         0           0        0       20    0:00     10  ###
-        22:06         0           0        0       10    0:30      0
-
-      Waits by arrival minute, until the bus left
-        Minute  Arrived  Mean  Longest
-        22:00       120  4:15     5:59
-
-      """
-    expect run_command("counts buses empty --approach 1") == CommandResult { stdout: expected }
-  })
-}
-
 // Ten people enter each minute from 22:00 to 22:49, and a bus takes 50 of them every five minutes.
 // The counts and the bus log stop after the given numbers of rows.
 fn write_steady_evening(minutes: Int, visits: Int) {
@@ -1420,127 +1098,6 @@ test "large corrections don't cancel out, and leave out people who were moved ea
 
       """
     expect run_command("counts buses empty --plans plans") == CommandResult { stdout: expected }
-  })
-}
-
-test "the summary says that a bus with no loading is at the pen sooner" with scenarios {
-  with_tool(() => {
-    write_counts(["North,22:00,100"])
-    write_buses(["North,22:04,,22:09,100"])
-    expected = """
-      Pen North, 22:00 to 22:09
-        Counted 100, corrected by 0.
-        Arrived 100 = 100 boarded on 1 bus + 0 still waiting.
-        The longest queue was 100 people, at 22:01:00.
-        Those who left waited 8:30 (min:sec) on average, and 8:59 at most.
-        Buses are taken to reach the pen 120 seconds after their recorded arrival.
-        Visits taken to reach it sooner, as loading had begun or wasn't recorded: 1 of 1.
-
-      Buildups of at least 20 people for at least 5 minutes
-        22:00:11 to 22:08:02, up to 100 people: mostly missing buses
-          At the pen   Time  Person-minutes  Share  Blamed on
-          No bus       3:49             349    59%  missing buses
-          Bus loading  4:02             241    41%  slow boarding
-          People arrived at 10 a minute, and boarded at 20 a minute while a bus was loading.
-
-      Corrections
-        Nobody saw the pen empty after 22:00:00, so the counts from then on are unchecked.
-
-      By minute, with the queue at the end of each
-        Minute  Counted  Correction  Arrived  Boarded  No bus  Queue
-        22:00       100           0      100        0    1:00    100  ########################
-        22:01         0           0        0        0    1:00    100  ########################
-        22:02         0           0        0        0    1:00    100  ########################
-        22:03         0           0        0        0    1:00    100  ########################
-        22:04         0           0        0       20    0:00     80  ####################
-        22:05         0           0        0       20    0:00     60  ###############
-        22:06         0           0        0       20    0:00     40  ##########
-        22:07         0           0        0       20    0:00     20  #####
-        22:08         0           0        0       20    0:00      0
-
-      Waits by arrival minute, until the bus left
-        Minute  Arrived  Mean  Longest
-        22:00       100  8:30     8:59
-
-      """
-    expect run_command("counts buses --approach 120") == CommandResult { stdout: expected }
-  })
-}
-
-test "each pen counts the visits that load before their approach is over, even empty ones"
-    with scenarios {
-  with_tool(() => {
-    write_counts(["North,22:00,90", "South,22:00,30"])
-    write_buses([
-      "North,22:00:00,22:01:30,22:02:00,30",
-      "North,22:02:00,22:03:29,22:04:00,30",
-      "North,22:04:00,,22:04:30,0",
-      "North,22:05:00,22:07:00,22:08:00,30",
-      "South,22:00:00,22:01:30,22:02:00,30",
-    ])
-    write_sightings(["North,22:08", "South,22:02"])
-    expected = """
-      Pen North, 22:00 to 22:08
-        Counted 90, corrected by 0.
-        Arrived 90 = 90 boarded on 4 buses + 0 still waiting.
-        The longest queue was 90 people, at 22:01:00.
-        Those who left waited 4:10 (min:sec) on average, and 7:19 at most.
-        Buses are taken to reach the pen 90 seconds after their recorded arrival.
-        Visits taken to reach it sooner, as loading had begun or wasn't recorded: 2 of 4.
-
-      Buildups of at least 20 people for at least 5 minutes
-        22:00:12 to 22:07:21, up to 90 people: mostly missing buses
-          At the pen       Time  Person-minutes  Share  Blamed on
-          No bus           4:47             238    71%  missing buses
-          Bus not loading  0:30              15     4%  slow boarding
-          Bus loading      1:52              84    25%  slow boarding
-          People arrived at 10 a minute, and boarded at 38 a minute while a bus was loading.
-
-      Corrections
-        From      Seen empty  Counted  Correction  Arrived
-        22:00:00    22:08:00       90           0       90
-
-      By minute, with the queue at the end of each
-        Minute  Counted  Correction  Arrived  Boarded  No bus  Queue
-        22:00        90           0       90        0    1:00     90  ########################
-        22:01         0           0        0       30    0:30     60  ################
-        22:02         0           0        0        0    1:00     60  ################
-        22:03         0           0        0       30    0:29     30  ########
-        22:04         0           0        0        0    0:30     30  ########
-        22:05         0           0        0        0    1:00     30  ########
-        22:06         0           0        0        0    0:30     30  ########
-        22:07         0           0        0       30    0:00      0
-
-      Waits by arrival minute, until the bus left
-        Minute  Arrived  Mean  Longest
-        22:00        90  4:10     7:19
-
-
-      Pen South, 22:00 to 22:02
-        Counted 30, corrected by 0.
-        Arrived 30 = 30 boarded on 1 bus + 0 still waiting.
-        The longest queue was 30 people, at 22:00:59.
-        Those who left waited 1:30 (min:sec) on average, and 1:59 at most.
-        Buses are taken to reach the pen 90 seconds after their recorded arrival.
-
-      Buildups of at least 20 people for at least 5 minutes
-        None.
-
-      Corrections
-        From      Seen empty  Counted  Correction  Arrived
-        22:00:00    22:02:00       30           0       30
-
-      By minute, with the queue at the end of each
-        Minute  Counted  Correction  Arrived  Boarded  No bus  Queue
-        22:00        30           0       30        0    1:00     30  ########################
-        22:01         0           0        0       30    0:30      0
-
-      Waits by arrival minute, until the bus left
-        Minute  Arrived  Mean  Longest
-        22:00        30  1:30     1:59
-
-      """
-    expect run_command("counts buses empty --approach 90") == CommandResult { stdout: expected }
   })
 }
 
