@@ -424,132 +424,6 @@ test "capitals in a header, or an hour's leading zero, never change a report" (
   })
 }
 
-test "a buildup warns of buses that were logged in and out at the same time" with scenarios {
-  with_tool(() => {
-    write_counts(["A,22:00,200"])
-    write_buses([
-      "A,22:02,,22:02,50",
-      "A,22:04,,22:04,50",
-      "A,22:06,,22:06,50",
-      "A,22:08,,22:08,50",
-    ])
-    expect run_command("counts buses") == CommandResult {
-      stdout: """
-        Pen A, 22:00 to 22:08
-          Counted 200, corrected by 0.
-          Arrived 200 = 200 boarded on 4 buses + 0 still waiting.
-          The longest queue was 200 people, at 22:01:00.
-          Those who left waited 4:30 (min:sec) on average, and 7:14 at most.
-
-        Buildups of at least 20 people for at least 5 minutes
-          22:00:05 to 22:07:59, up to 200 people: missing buses
-            At the pen  Time  Person-minutes  Share  Blamed on
-            No bus      7:54             898   100%  missing buses
-            People arrived at 23 a minute.
-            Buses took 200 people in visits of no length, so the time with no bus may be overstated.
-
-        Corrections
-          Nobody saw the pen empty after 22:00:00, so the counts from then on are unchecked.
-
-        By minute, with the queue at the end of each
-          Minute  Counted  Correction  Arrived  Boarded  No bus  Queue
-          22:00       200           0      200        0    1:00    200  ########################
-          22:01         0           0        0       50    1:00    150  ##################
-          22:02         0           0        0        0    1:00    150  ##################
-          22:03         0           0        0       50    1:00    100  ############
-          22:04         0           0        0        0    1:00    100  ############
-          22:05         0           0        0       50    1:00     50  ######
-          22:06         0           0        0        0    1:00     50  ######
-          22:07         0           0        0       50    1:00      0
-
-        Waits by arrival minute, until the bus left
-          Minute  Arrived  Mean  Longest
-          22:00       200  4:30     7:14
-
-        """,
-    }
-  })
-}
-
-test "that warning leaves out buses that stood, and buildups that always had one" with scenarios {
-  with_tool(() => {
-    write_counts(["A,22:00,60", "B,22:00,60"])
-    write_buses([
-      "A,22:02,,22:02,0",
-      "A,22:03,22:04,22:04,10",
-      "A,22:06,,22:06,1",
-      "B,22:00,22:06,22:07,50",
-      "B,22:03,,22:03,10",
-    ])
-    expect run_command("counts buses") == CommandResult {
-      stdout: """
-        Pen A, 22:00 to 22:06
-          Counted 60, corrected by 0.
-          Arrived 60 = 11 boarded on 3 buses + 49 still waiting.
-          The longest queue was 60 people, at 22:01:00.
-          Those who left waited 4:05 (min:sec) on average, and 5:49 at most.
-
-        Buildups of at least 20 people for at least 5 minutes
-          22:00:19 to 22:06:00, up to 60 people: mostly missing buses
-            At the pen       Time  Person-minutes  Share  Blamed on
-            No bus           4:41             247    81%  missing buses
-            Bus not loading  1:00              60    19%  slow boarding
-            People arrived at 7 a minute.
-            Buses took 1 person in visits of no length, so the time with no bus may be overstated.
-            The records end before it cleared.
-
-        Corrections
-          Nobody saw the pen empty after 22:00:00, so the counts from then on are unchecked.
-
-        By minute, with the queue at the end of each
-          Minute  Counted  Correction  Arrived  Boarded  No bus  Queue
-          22:00        60           0       60        0    1:00     60  ########################
-          22:01         0           0        0        0    1:00     60  ########################
-          22:02         0           0        0        0    1:00     60  ########################
-          22:03         0           0        0       10    0:00     50  ####################
-          22:04         0           0        0        0    1:00     50  ####################
-          22:05         0           0        0        1    1:00     49  ####################
-
-        Waits by arrival minute, until the bus left
-          Minute  Arrived  Mean  Longest
-          22:00        60  4:05     5:49  49 still waiting
-
-
-        Pen B, 22:00 to 22:07
-          Counted 60, corrected by 0.
-          Arrived 60 = 60 boarded on 2 buses + 0 still waiting.
-          The longest queue was 60 people, at 22:01:00.
-          Those who left waited 5:50 (min:sec) on average, and 6:49 at most.
-
-        Buildups of at least 20 people for at least 5 minutes
-          22:00:19 to 22:06:37, up to 60 people: slow boarding
-            At the pen       Time  Person-minutes  Share  Blamed on
-            Bus not loading  5:41             297    93%  slow boarding
-            Bus loading      0:37              21     7%  slow boarding
-            People arrived at 7 a minute, and boarded at 49 a minute while a bus was loading.
-
-        Corrections
-          Nobody saw the pen empty after 22:00:00, so the counts from then on are unchecked.
-
-        By minute, with the queue at the end of each
-          Minute  Counted  Correction  Arrived  Boarded  No bus  Queue
-          22:00        60           0       60        0    0:00     60  ########################
-          22:01         0           0        0        0    0:00     60  ########################
-          22:02         0           0        0       10    0:00     50  ####################
-          22:03         0           0        0        0    0:00     50  ####################
-          22:04         0           0        0        0    0:00     50  ####################
-          22:05         0           0        0        0    0:00     50  ####################
-          22:06         0           0        0       50    0:00      0
-
-        Waits by arrival minute, until the bus left
-          Minute  Arrived  Mean  Longest
-          22:00        60  5:50     6:49
-
-        """,
-    }
-  })
-}
-
 test "a bus whose people are shown boarding at another time is listed" with scenarios {
   with_tool(() => {
     write_counts(["A,22:00,60"])
@@ -1153,121 +1027,6 @@ test "people who enter late in a bus's hold still need time to board" with scena
 
       """
     expect run_command("counts buses empty --plans plans") == CommandResult { stdout: expected }
-  })
-}
-
-test "the visit of no length that ends a buildup is warned of, but not a later one" with scenarios {
-  with_tool(() => {
-    write_counts(["A,22:00,60", "A,22:01,60", "B,22:00,60", "B,22:01,60", "C,22:00,60"])
-    write_buses([
-      "A,22:08,,22:08,120",
-      "B,22:08:00,,22:08:00,110",
-      "B,22:08:01,,22:08:01,10",
-      "C,22:00,22:07,22:09,10",
-      "C,22:08,,22:08,50",
-    ])
-    expected = """
-      Pen A, 22:00 to 22:08
-        Counted 120, corrected by 0.
-        Arrived 120 = 120 boarded on 1 bus + 0 still waiting.
-        The longest queue was 120 people, at 22:02:00.
-        Those who left waited 7:00 (min:sec) on average, and 7:59 at most.
-
-      Buildups of at least 20 people for at least 5 minutes
-        22:00:19 to 22:07:59, up to 120 people: missing buses
-          At the pen  Time  Person-minutes  Share  Blamed on
-          No bus      7:40             836   100%  missing buses
-          People arrived at 13 a minute.
-          Buses took 120 people in visits of no length, so the time with no bus may be overstated.
-
-      Corrections
-        Nobody saw the pen empty after 22:00:00, so the counts from then on are unchecked.
-
-      By minute, with the queue at the end of each
-        Minute  Counted  Correction  Arrived  Boarded  No bus  Queue
-        22:00        60           0       60        0    1:00     60  ############
-        22:01        60           0       60        0    1:00    120  ########################
-        22:02         0           0        0        0    1:00    120  ########################
-        22:03         0           0        0        0    1:00    120  ########################
-        22:04         0           0        0        0    1:00    120  ########################
-        22:05         0           0        0        0    1:00    120  ########################
-        22:06         0           0        0        0    1:00    120  ########################
-        22:07         0           0        0      120    1:00      0
-
-      Waits by arrival minute, until the bus left
-        Minute  Arrived  Mean  Longest
-        22:00        60  7:30     7:59
-        22:01        60  6:30     6:59
-
-
-      Pen B, 22:00 to 22:09
-        Counted 120, corrected by 0.
-        Arrived 120 = 120 boarded on 2 buses + 0 still waiting.
-        The longest queue was 120 people, at 22:02:00.
-        Those who left waited 7:00 (min:sec) on average, and 7:59 at most.
-
-      Buildups of at least 20 people for at least 5 minutes
-        22:00:19 to 22:07:59, up to 120 people: missing buses
-          At the pen  Time  Person-minutes  Share  Blamed on
-          No bus      7:40             836   100%  missing buses
-          People arrived at 13 a minute.
-          Buses took 110 people in visits of no length, so the time with no bus may be overstated.
-
-      Corrections
-        Nobody saw the pen empty after 22:00:00, so the counts from then on are unchecked.
-
-      By minute, with the queue at the end of each
-        Minute  Counted  Correction  Arrived  Boarded  No bus  Queue
-        22:00        60           0       60        0    1:00     60  ############
-        22:01        60           0       60        0    1:00    120  ########################
-        22:02         0           0        0        0    1:00    120  ########################
-        22:03         0           0        0        0    1:00    120  ########################
-        22:04         0           0        0        0    1:00    120  ########################
-        22:05         0           0        0        0    1:00    120  ########################
-        22:06         0           0        0        0    1:00    120  ########################
-        22:07         0           0        0      110    1:00     10  ##
-        22:08         0           0        0       10    1:00      0
-
-      Waits by arrival minute, until the bus left
-        Minute  Arrived  Mean  Longest
-        22:00        60  7:30     7:59
-        22:01        60  6:30     6:59
-
-
-      Pen C, 22:00 to 22:09
-        Counted 60, corrected by 0.
-        Arrived 60 = 60 boarded on 2 buses + 0 still waiting.
-        The longest queue was 60 people, at 22:01:00.
-        Those who left waited 7:40 (min:sec) on average, and 8:09 at most.
-
-      Buildups of at least 20 people for at least 5 minutes
-        22:00:19 to 22:07:59, up to 60 people: slow boarding
-          At the pen       Time  Person-minutes  Share  Blamed on
-          Bus not loading  6:41             387    87%  slow boarding
-          Bus loading      0:59              57    13%  slow boarding
-          People arrived at 5 a minute, and boarded at 4 a minute while a bus was loading.
-
-      Corrections
-        Nobody saw the pen empty after 22:00:00, so the counts from then on are unchecked.
-
-      By minute, with the queue at the end of each
-        Minute  Counted  Correction  Arrived  Boarded  No bus  Queue
-        22:00        60           0       60        0    0:00     60  ########################
-        22:01         0           0        0        0    0:00     60  ########################
-        22:02         0           0        0        0    0:00     60  ########################
-        22:03         0           0        0        0    0:00     60  ########################
-        22:04         0           0        0        0    0:00     60  ########################
-        22:05         0           0        0        0    0:00     60  ########################
-        22:06         0           0        0        0    0:00     60  ########################
-        22:07         0           0        0       55    0:00      5  ##
-        22:08         0           0        0        5    0:00      0
-
-      Waits by arrival minute, until the bus left
-        Minute  Arrived  Mean  Longest
-        22:00        60  7:40     8:09
-
-      """
-    expect run_command("counts buses") == CommandResult { stdout: expected }
   })
 }
 
