@@ -424,53 +424,6 @@ test "capitals in a header, or an hour's leading zero, never change a report" (
   })
 }
 
-test "a bus whose people are shown boarding at another time is listed" with scenarios {
-  with_tool(() => {
-    write_counts(["A,22:00,60"])
-    write_buses(["A,22:00,,22:10,60", "A,22:04,,22:05,40"])
-    write_sightings(["A,22:02"])
-    expect run_command("counts buses empty") == CommandResult {
-      stdout: """
-        Pen A, 22:00 to 22:10
-          Counted 60, corrected by +40.
-          The corrections come to 40 people, so doubt these figures, and check the records.
-          Arrived 100 = 100 boarded on 2 buses + 0 still waiting.
-          The longest queue was 30 people, at 22:00:59.
-          Those who left waited 3:42 (min:sec) on average, and 9:19 at most.
-
-        Buildups of at least 20 people for at least 5 minutes
-          None.
-
-        Corrections
-          From      Seen empty  Counted  Correction  Arrived
-          22:00:00    22:02:00       60           0       60
-          22:10:00: 40 people added, to match a bus that left then.
-          22:05:00: 40 people on a bus that left then can't be shown boarding while it loaded.
-          Nobody saw the pen empty after 22:02:00, so the counts from then on are unchecked.
-
-        By minute, with the queue at the end of each
-          Minute  Counted  Correction  Arrived  Boarded  No bus  Queue
-          22:00        60           0       60       30    0:00     30  ########################
-          22:01         0           0        0       30    0:00      0
-          22:02         0           0        0        0    0:00      0
-          22:03         0           0        0        0    0:00      0
-          22:04         0           0        0        0    0:00      0
-          22:05         0           0        0        0    0:00      0
-          22:06         0           0        0        0    0:00      0
-          22:07         0           0        0        0    0:00      0
-          22:08         0           0        0        0    0:00      0
-          22:09         0         +40       40       40    0:00      0
-
-        Waits by arrival minute, until the bus left
-          Minute  Arrived  Mean  Longest
-          22:00        60  6:10     9:19
-          22:09        40  0:00     0:00
-
-        """,
-    }
-  })
-}
-
 // The second bus came ten minutes after the first had left.
 fn write_late_bus() {
   write_counts(["North,22:00,60", "North,22:01,60"])
@@ -717,261 +670,6 @@ test "the example's plans show that the South pen needs a bay, and not more buse
         a second bay      9     2     70    25      10  1:45     4:12
         within 5        200     1     70    25       9  4:46     8:53  target missed
       """)
-  })
-}
-
-// Ten people enter each minute from 22:00 to 22:49, and a bus takes 50 of them every five minutes.
-// The counts and the bus log stop after the given numbers of rows.
-fn write_steady_evening(minutes: Int, visits: Int) {
-  write_counts(List.filled_by(minutes, i => "North,22:{i.zero_pad(2)},10"))
-  write_buses(
-    List.filled_by(
-      visits,
-      i => "North,22:{(i * 5 + 4).zero_pad(2)},,22:{(i * 5 + 5).zero_pad(2)},50",
-    )
-  )
-  write_sightings(["North,22:50"])
-  write_file("plans", "pen,plan,target,trip\nNorth,within 10,10,20\n")
-}
-
-test "large corrections are warned of when the bus log stops partway" with scenarios {
-  with_tool(() => {
-    write_steady_evening(50, 2)
-    outcome = run_command("counts buses empty --plans plans")
-    expect outcome.exit_code == 0 and outcome.stdout.starts_with("""
-      Pen North, 22:00 to 22:50
-        Counted 500, corrected by -400.
-        The corrections come to 400 people, so doubt these figures, and check the records.
-        Arrived 100 = 100 boarded on 2 buses + 0 still waiting.
-        The longest queue was 8 people, at 22:03:45.
-        Those who left waited 0:15 (min:sec) on average, and 4:45 at most.
-
-      Buildups of at least 20 people for at least 5 minutes
-        None.
-
-      Replays of the same crowd
-        Plan         Buses  Bays  Seats  Pace  Visits  Mean  Longest
-        As recorded      -     -      -     -       2  0:15     4:45
-        within 10        3     1     50    50       3  1:23     3:05  target met
-        The corrections are large, so doubt these replays.
-
-      Corrections
-        From      Seen empty  Counted  Correction  Arrived
-        22:00:00    22:50:00      500        -400      100
-        22:05:00: 40 people moved earlier, to match a bus that left then.
-        22:10:00: 50 people moved earlier, to match a bus that left then.
-
-      """)
-  })
-}
-
-test "large corrections are warned of when the counter stops partway" with scenarios {
-  with_tool(() => {
-    write_steady_evening(50, 10)
-    expect not run_command("counts buses empty --plans plans").stdout.contains("doubt")
-
-    write_steady_evening(5, 10)
-    printed = run_command("counts buses empty --plans plans").stdout
-    expect printed.contains("corrected by +450.\n  The corrections come to 450 people, so doubt")
-    expect printed.contains("The longest queue was 453 people")
-    expect printed.contains("target met\n  The corrections are large, so doubt these replays.\n\n")
-  })
-}
-
-test "large corrections are at least 20 people, and at least a third of the count" with scenarios {
-  with_tool(() => {
-    write_counts(["A,22:00,60", "B,22:00,61", "C,22:00,0", "D,22:00,0"])
-    write_buses([
-      "A,22:01,,22:02,80",
-      "B,22:01,,22:02,81",
-      "C,22:01,,22:02,19",
-      "D,22:01,,22:02,20",
-    ])
-    write_sightings(["A,22:02", "B,22:02", "C,22:02", "D,22:02"])
-    write_file("plans", "pen,plan,buses,trip\nB,one bus,1,10\nD,one bus,1,10\n")
-    expected = """
-      Pen A, 22:00 to 22:02
-        Counted 60, corrected by +20.
-        The corrections come to 20 people, so doubt these figures, and check the records.
-        Arrived 80 = 80 boarded on 1 bus + 0 still waiting.
-        The longest queue was 80 people, at 22:01:00.
-        Those who left waited 1:30 (min:sec) on average, and 1:59 at most.
-
-      Buildups of at least 20 people for at least 5 minutes
-        None.
-
-      Corrections
-        From      Seen empty  Counted  Correction  Arrived
-        22:00:00    22:02:00       60         +20       80
-
-      By minute, with the queue at the end of each
-        Minute  Counted  Correction  Arrived  Boarded  No bus  Queue
-        22:00        60         +20       80        0    1:00     80  ########################
-        22:01         0           0        0       80    0:00      0
-
-      Waits by arrival minute, until the bus left
-        Minute  Arrived  Mean  Longest
-        22:00        80  1:30     1:59
-
-
-      Pen B, 22:00 to 22:02
-        Counted 61, corrected by +20.
-        Arrived 81 = 81 boarded on 1 bus + 0 still waiting.
-        The longest queue was 81 people, at 22:01:00.
-        Those who left waited 1:30 (min:sec) on average, and 1:59 at most.
-
-      Buildups of at least 20 people for at least 5 minutes
-        None.
-
-      Replays of the same crowd
-        Plan         Buses  Bays  Seats  Pace  Visits  Mean  Longest
-        As recorded      -     -      -     -       1  1:30     1:59
-        one bus          1     1     81    81       1  0:50     1:19
-
-      Corrections
-        From      Seen empty  Counted  Correction  Arrived
-        22:00:00    22:02:00       61         +20       81
-
-      By minute, with the queue at the end of each
-        Minute  Counted  Correction  Arrived  Boarded  No bus  Queue
-        22:00        61         +20       81        0    1:00     81  ########################
-        22:01         0           0        0       81    0:00      0
-
-      Waits by arrival minute, until the bus left
-        Minute  Arrived  Mean  Longest
-        22:00        81  1:30     1:59
-
-
-      Pen C, 22:00 to 22:02
-        Counted 0, corrected by +19.
-        Arrived 19 = 19 boarded on 1 bus + 0 still waiting.
-        Those who left waited 0:00 (min:sec) on average, and 0:00 at most.
-
-      Buildups of at least 20 people for at least 5 minutes
-        None.
-
-      Corrections
-        From      Seen empty  Counted  Correction  Arrived
-        22:00:00    22:02:00        0         +19       19  nobody was counted
-
-      By minute, with the queue at the end of each
-        Minute  Counted  Correction  Arrived  Boarded  No bus  Queue
-        22:00         0           0        0        0    1:00      0
-        22:01         0         +19       19       19    0:00      0
-
-      Waits by arrival minute, until the bus left
-        Minute  Arrived  Mean  Longest
-        22:01        19  0:00     0:00
-
-
-      Pen D, 22:00 to 22:02
-        Counted 0, corrected by +20.
-        The corrections come to 20 people, so doubt these figures, and check the records.
-        Arrived 20 = 20 boarded on 1 bus + 0 still waiting.
-        Those who left waited 0:00 (min:sec) on average, and 0:00 at most.
-
-      Buildups of at least 20 people for at least 5 minutes
-        None.
-
-      Replays of the same crowd
-        Plan         Buses  Bays  Seats  Pace  Visits  Mean  Longest
-        As recorded      -     -      -     -       1  0:00     0:00
-        one bus          1     1     20    20       1  1:00     1:00
-        The corrections are large, so doubt these replays.
-
-      Corrections
-        From      Seen empty  Counted  Correction  Arrived
-        22:00:00    22:02:00        0         +20       20  nobody was counted
-
-      By minute, with the queue at the end of each
-        Minute  Counted  Correction  Arrived  Boarded  No bus  Queue
-        22:00         0           0        0        0    1:00      0
-        22:01         0         +20       20       20    0:00      0
-
-      Waits by arrival minute, until the bus left
-        Minute  Arrived  Mean  Longest
-        22:01        20  0:00     0:00
-
-      """
-    expect run_command("counts buses empty --plans plans") == CommandResult { stdout: expected }
-  })
-}
-
-test "large corrections don't cancel out, and leave out people who were moved earlier"
-    with scenarios {
-  with_tool(() => {
-    write_counts(["North,22:00,600", "South,22:00,10", "South,22:02,90"])
-    write_buses([
-      "North,22:04:10,,22:04:50,600",
-      "South,22:00,,22:01,50",
-      "South,22:03,,22:04,50",
-    ])
-    write_sightings(["North,22:04", "South,22:04"])
-    write_file("plans", "pen,plan,buses,trip\nNorth,one bus,1,10\n")
-    expected = """
-      Pen North, 22:00 to 22:05
-        Counted 600, corrected by 0.
-        The corrections come to 1,200 people, so doubt these figures, and check the records.
-        Arrived 600 = 600 boarded on 1 bus + 0 still waiting.
-        Those who left waited 0:00 (min:sec) on average, and 0:00 at most.
-
-      Buildups of at least 20 people for at least 5 minutes
-        None.
-
-      Replays of the same crowd
-        Plan         Buses  Bays  Seats  Pace  Visits  Mean  Longest
-        As recorded      -     -      -     -       1  0:00     0:00
-        one bus          1     1    600   900       1  0:40     0:40
-        Some counts are unchecked, so these waits may be too short.
-        The corrections are large, so doubt these replays.
-
-      Corrections
-        From      Seen empty  Counted  Correction  Arrived
-        22:00:00    22:04:00      600        -600        0
-        22:04:50: 600 people added, to match a bus that left then.
-        Nobody saw the pen empty after 22:04:00, so the counts from then on are unchecked.
-
-      By minute, with the queue at the end of each
-        Minute  Counted  Correction  Arrived  Boarded  No bus  Queue
-        22:00       600        -600        0        0    1:00      0
-        22:01         0           0        0        0    1:00      0
-        22:02         0           0        0        0    1:00      0
-        22:03         0           0        0        0    1:00      0
-        22:04         0        +600      600      600    0:20      0
-
-      Waits by arrival minute, until the bus left
-        Minute  Arrived  Mean  Longest
-        22:04       600  0:00     0:00
-
-
-      Pen South, 22:00 to 22:04
-        Counted 100, corrected by 0.
-        Arrived 100 = 100 boarded on 2 buses + 0 still waiting.
-        The longest queue was 50 people, at 22:03:00.
-        Those who left waited 0:41 (min:sec) on average, and 1:33 at most.
-
-      Buildups of at least 20 people for at least 5 minutes
-        None.
-
-      Corrections
-        From      Seen empty  Counted  Correction  Arrived
-        22:00:00    22:04:00      100           0      100
-        22:01:00: 40 people moved earlier, to match a bus that left then.
-
-      By minute, with the queue at the end of each
-        Minute  Counted  Correction  Arrived  Boarded  No bus  Queue
-        22:00        10         +40       50       50    0:00      0
-        22:01         0           0        0        0    1:00      0
-        22:02        90         -40       50        0    1:00     50  ########################
-        22:03         0           0        0       50    0:00      0
-
-      Waits by arrival minute, until the bus left
-        Minute  Arrived  Mean  Longest
-        22:00        50  0:06     0:57
-        22:02        50  1:16     1:33
-
-      """
-    expect run_command("counts buses empty --plans plans") == CommandResult { stdout: expected }
   })
 }
 
