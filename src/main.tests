@@ -54,7 +54,7 @@ pub fn write_buses(rows: [Text]) { write_csv("buses", buses_header, rows) }
 
 pub fn write_sightings(rows: [Text]) { write_csv("empty", sightings_header, rows) }
 
-fn refusal(exit_code: u8, message: Str) -> CommandResult {
+pub fn refusal(exit_code: u8, message: Str) -> CommandResult {
   CommandResult { exit_code, stderr: "shuttle-queue: {message}\n" }
 }
 
@@ -424,186 +424,6 @@ test "capitals in a header, or an hour's leading zero, never change a report" (
   })
 }
 
-// The second bus came ten minutes after the first had left.
-fn write_late_bus() {
-  write_counts(["North,22:00,60", "North,22:01,60"])
-  write_buses(["North,22:00:40,22:01:00,22:02:00,60", "North,22:12:00,22:12:20,22:13:20,60"])
-  write_sightings(["North,22:14"])
-}
-
-// Expects the report that's printed without plans, with this section added to its last pen.
-fn expect_replays(files: Str, replays: Str) {
-  without = run_command(files).stdout
-  parts = without.split_text("\nCorrections\n").list()
-  before = parts[..parts.size - 1].join("\nCorrections\n")
-  expect run_command("{files} --plans plans")
-    == CommandResult { stdout: "{before}\n{replays}\n{without[before.size..]}" }
-}
-
-test "plans with a fleet are replayed in the file's order" with scenarios {
-  with_tool(() => {
-    write_late_bus()
-    write_file(
-      "plans",
-      """
-        pen,plan,buses,trip,bays,pace
-        North,one bus,1,10,,
-        North,two buses,2,10,,
-        North,faster door,1,10,,120
-        North,two bays,2,10,2,
-        """,
-    )
-    expect_replays(
-      "counts buses empty",
-      """
-        Replays of the same crowd
-          Plan         Buses  Bays  Seats  Pace  Visits  Mean  Longest
-          As recorded      -     -      -     -       2  6:40    12:19
-          one bus          1     1     60    60       2  6:00    11:39
-          two buses        2     1     60    60       2  1:00     1:39
-          faster door      1     1     60   120       2  5:26    10:50
-          two bays         2     2     60    60       2  0:40     1:19
-        """,
-    )
-  })
-}
-
-test "a plan with a target shows the smallest fleet that meets it" with scenarios {
-  with_tool(() => {
-    write_late_bus()
-    write_file(
-      "plans",
-      """
-        Plan,Pen,Target,Trip,Seats,Pace,Changeover,Note
-        within 5,North,5,10,30,,,minibuses
-        within 12,North,12,10,30,,,minibuses
-        exactly 11,North,11,10,,,0,
-        a second over,North,11,10,,,1,
-        slow door,North,5,10,,10,,
-        """,
-    )
-    expect_replays(
-      "counts buses empty",
-      """
-        Replays of the same crowd
-          Plan           Buses  Bays  Seats  Pace  Visits  Mean  Longest
-          As recorded        -     -      -     -       2  6:40    12:19
-          within 5           4     1     30    60       4  1:05     1:49  target met
-          within 12          2     1     30    60       4  5:40    10:59  target met
-          exactly 11         1     1     60    60       2  5:31    11:00  target met
-          a second over      2     1     60    60       2  0:31     1:01  target met
-          slow door        200     1     60    10       2  8:30    11:39  target missed
-        """,
-    )
-  })
-}
-
-test "buses hold for more people, and leave in order" with scenarios {
-  with_tool(() => {
-    write_counts(["North,22:00,60", "North,22:01,5", "North,22:10,2"])
-    write_buses(["North,22:11,,22:12,67"])
-    write_sightings(["North,22:12"])
-    write_file(
-      "plans",
-      """
-        pen,plan,buses,trip,bays,seats,pace,hold,changeover
-        North,in order,3,30,2,60,10,1,0
-        North,no hold,3,30,1,60,60,0,120
-        North,long hold,1,30,1,70,60,15,0
-        """,
-    )
-    expect_replays(
-      "counts buses empty",
-      """
-        Replays of the same crowd
-          Plan         Buses  Bays  Seats  Pace  Visits   Mean  Longest
-          As recorded      -     -      -     -       1  11:07    11:59
-          in order         3     2     60    10       3   5:18     6:00
-          no hold          3     1     60    60       4   2:52    24:16
-          long hold        1     1     70    60       1  14:08    15:00
-        """,
-    )
-  })
-}
-
-test "replays note who is still waiting, and that counts are unchecked" with scenarios {
-  with_tool(() => {
-    write_counts(["North,22:00,30"])
-    write_buses([])
-    write_file(
-      "plans",
-      """
-        pen,plan,buses,target,trip,seats,pace
-        North,one taxi,1,,120,4,7
-        North,taxis,,2,120,4,7
-        North,a coach,,5,120,50,30
-        """,
-    )
-    expect_replays(
-      "counts buses",
-      """
-        Replays of the same crowd
-          Plan         Buses  Bays  Seats  Pace  Visits   Mean  Longest
-          As recorded      -     -      -     -       0      -        -  30 still waiting
-          one taxi         1     1      4     7       2  61:15   121:41  22 still waiting
-          taxis          200     1      4     7       8   3:34     8:48  target missed
-          a coach          1     1     50    30       1   2:50     3:19  target met
-          Some counts are unchecked, so these waits may be too short.
-        """,
-    )
-  })
-}
-
-test "only a pen with plans gets replays, and its records give the defaults" with scenarios {
-  with_tool(() => {
-    write_counts(["East,23:58,10", "West,23:59,100"])
-    write_buses([
-      "East,23:59,,00:00,10",
-      "West,00:00:00,,00:00:45,20",
-      "West,00:01:00,00:01:10,00:02:00,31",
-      "West,00:02:30,,00:02:30,45",
-      "West,00:02:40,,00:03:00,0",
-      "West,00:03:10,,00:03:10,24",
-    ])
-    write_sightings(["West,00:04"])
-    write_file("plans", "pen,plan,buses,trip\nWest,from the records,2,5\n")
-    expect_replays(
-      "counts buses empty",
-      """
-        Replays of the same crowd
-          Plan              Buses  Bays  Seats  Pace  Visits  Mean  Longest
-          As recorded           -     -      -     -       5  2:42     3:21
-          from the records      2     1     45    38       3  3:41     9:06
-        """,
-    )
-  })
-}
-
-test "a mistake in the plans is reported with its file and line" with scenarios {
-  with_tool(() => {
-    command = "counts buses empty --plans plans"
-    write_late_bus()
-    expect run_command(command) == refusal(2, "\"plans\": no such file or folder")
-
-    write_file("plans", "pen,plan,buses,target,trip\nNorth,fine,2,,10\nNorth,both,2,15,10\n")
-    expect run_command(command)
-      == refusal(1, "plans: line 3: a plan needs exactly one of 'buses' and 'target'")
-
-    write_file("plans", "pen,plan,buses,trip\nNroth,misspelt,2,10\n")
-    expect run_command(command) == refusal(1, "plans: line 2: the counts don't name this pen")
-
-    write_file("plans", "pen,plan,buses,trip\nNorth,too many,201,10\n")
-    expect run_command(command) == refusal(1, "plans: buses: must be 1 to 200, on line 2")
-
-    write_file("plans", "pen,plan,buses,trip\nNorth,no pace,2,10\n")
-    write_buses(["North,22:02,,22:02,60", "North,22:13,,22:13,60"])
-    expect run_command(command) == refusal(
-      1,
-      "plans: line 2: the plan needs 'pace', since no bus at this pen spent time loading anybody",
-    )
-  })
-}
-
 fn plan_line(pen: Str, plan: Plan) -> Text {
   hire = match plan.hire {
     :buses(fleet) => "{fleet},"
@@ -670,61 +490,6 @@ test "the example's plans show that the South pen needs a bay, and not more buse
         a second bay      9     2     70    25      10  1:45     4:12
         within 5        200     1     70    25       9  4:46     8:53  target missed
       """)
-  })
-}
-
-test "people who enter late in a bus's hold still need time to board" with scenarios {
-  with_tool(() => {
-    write_counts(["North,22:00,1", "North,22:02,69"])
-    write_buses(["North,22:02,,22:05,70"])
-    write_sightings(["North,22:05"])
-    write_file(
-      "plans",
-      """
-        pen,plan,buses,target,trip,seats,pace
-        North,within 3,,3,20,70,25
-        North,within 5,,5,20,70,25
-        North,fast door,1,,20,70,1000
-        North,spare seats,1,,20,80,25
-        """,
-    )
-    expected = """
-      Pen North, 22:00 to 22:05
-        Counted 70, corrected by 0.
-        Arrived 70 = 70 boarded on 1 bus + 0 still waiting.
-        The longest queue was 47 people, at 22:02:59.
-        Those who left waited 2:31 (min:sec) on average, and 4:30 at most.
-
-      Buildups of at least 20 people for at least 5 minutes
-        None.
-
-      Replays of the same crowd
-        Plan         Buses  Bays  Seats  Pace  Visits  Mean  Longest
-        As recorded      -     -      -     -       1  2:31     4:30
-        within 3       200     1     70    25       1  2:18     4:17  target missed
-        within 5         1     1     70    25       1  2:18     4:17  target met
-        fast door        1     1     70  1000       1  0:32     2:31
-        spare seats      1     1     80    25       1  2:18     4:17
-
-      Corrections
-        From      Seen empty  Counted  Correction  Arrived
-        22:00:00    22:05:00       70           0       70
-
-      By minute, with the queue at the end of each
-        Minute  Counted  Correction  Arrived  Boarded  No bus  Queue
-        22:00         1           0        1        0    1:00      1  #
-        22:01         0           0        0        0    1:00      1  #
-        22:02        69           0       69       23    0:00     47  ########################
-        22:03         0           0        0       23    0:00     24  #############
-        22:04         0           0        0       24    0:00      0
-
-      Waits by arrival minute, until the bus left
-        Minute  Arrived  Mean  Longest
-        22:00         1  4:30     4:30
-        22:02        69  2:30     2:59
-
-      """
-    expect run_command("counts buses empty --plans plans") == CommandResult { stdout: expected }
   })
 }
 
