@@ -2,7 +2,7 @@
 import server/scenarios { CommandResult, run_command, start_command, write_file }
 import ./samples { buses_header, counts_header, sightings_header }
 
-const short_report = """
+pub const short_report = """
   Pen North, 22:00 to 22:04
     Counted 90, corrected by +10.
     Arrived 100 = 100 boarded on 1 bus + 0 still waiting.
@@ -41,7 +41,7 @@ pub fn with_tool(scene: fn()) {
   scenarios.run(main, autostart: false, files: files, scene)
 }
 
-fn write_csv(file: Str, header: Str, rows: [Text]) {
+pub fn write_csv(file: Str, header: Str, rows: [Text]) {
   write_file(file, "{header}\n" + rows.map(row => "{row}\n").join(""))
 }
 
@@ -85,49 +85,6 @@ pub fn saved_report(name: Str) -> Text {
 test "the whole report on a short evening" with scenarios {
   with_tool(() => {
     expect run_command("counts buses empty") == CommandResult { stdout: short_report }
-  })
-}
-
-test "a mistake is reported with its file and line, and nothing is printed" with scenarios {
-  with_tool(() => {
-    expect run_command("counts x") == refusal(2, "\"x\": no such file or folder")
-
-    write_file("bad", "pen,time\nNorth,22:04\nSouth,22:04\n")
-    expect run_command("counts buses bad")
-      == refusal(1, "bad: line 3: the counts don't name this pen")
-
-    write_file("bad", "pen,time,count\nNorth,22:00,-4\n")
-    expect run_command("bad buses") == refusal(1, "bad: count: must be 0 to 1000000, on line 2")
-
-    write_file("bad", "pen,time,count\nNorth,22:0,4\n")
-    expect run_command("bad buses")
-      == refusal(1, "bad: time: must be a time of day, such as 09:30, on line 2")
-    expect run_command("buses counts")
-      == refusal(1, "buses: line 1: expected a header that has the column 'time'")
-
-    write_file("bad", "pen,time,count\n")
-    write_file("none", "pen,arrived,departed,boarded\n")
-    expect run_command("bad none") == refusal(1, "bad: there are no counts")
-  })
-}
-
-test "options say what a long buildup is" with scenarios {
-  with_tool(() => {
-    expect run_command("counts buses empty --long-queue 50 --long-minutes 2").stdout
-      .contains("22:00:44 to 22:03:15, up to 100 people: mostly slow boarding\n")
-    expect run_command("counts buses {each("--long-queue", "--long-minutes")} 0").exit_code == 2
-  })
-}
-
-test "--day-start says which times are on the next morning" with scenarios {
-  with_tool(() => {
-    out_of_order = "buses: line 2: a bus has to arrive, start loading and depart in that order"
-    expect run_command("counts buses --day-start 22:03")
-      == refusal(1, "{out_of_order}. {advice("North")}")
-
-    // A plain slip in a bus's times isn't put down to the start of the day.
-    write_file("buses", "pen,arrived,departed,boarded\nNorth,22:04,22:02,100\n")
-    expect run_command("counts buses") == refusal(1, out_of_order)
   })
 }
 
@@ -176,43 +133,6 @@ test "the example match is reconstructed closely, and its two causes are told ap
   })
 }
 
-test "a file of another kind isn't read as an evening with no buses" with scenarios {
-  with_tool(() => {
-    write_file("unseen", "pen,time\n")
-    expect run_command("counts unseen")
-      == refusal(1, "unseen: line 1: expected a header that has the column 'arrived'")
-  })
-}
-
-test "an evening that crosses 04:00 is refused, until --day-start is moved" with scenarios {
-  with_tool(() => {
-    write_counts(["A,03:58,60"])
-    write_buses(["A,04:02,04:02,04:03,60"])
-    expect run_command("counts buses")
-      == refusal(1, "there's a gap of over 16 hours, from 04:03:00 to 03:58:00. {advice("A")}")
-    expect run_command("counts buses --day-start 12:00").stdout
-      .contains("Arrived 60 = 60 boarded on 1 bus + 0 still waiting.")
-  })
-}
-
-test "a stray sighting at one pen means that no pen gets a report" with scenarios {
-  with_tool(() => {
-    write_counts(["North,22:00,10", "South,22:00,10"])
-    write_buses(["North,22:01,,22:02,10", "South,22:01,,22:02,10"])
-    write_sightings(["South,05:59:59"])
-    expect run_command("counts buses empty")
-      == refusal(1, "there's a gap of over 16 hours, from 05:59:59 to 22:00:00. {advice("South")}")
-
-    // Another pen's records don't fill the gap.
-    write_sightings(["South,05:59:59", "North,14:00"])
-    expect run_command("counts buses empty").exit_code == 1
-
-    // Exactly 16 hours is accepted.
-    write_sightings(["South,06:00"])
-    expect run_command("counts buses empty").exit_code == 0
-  })
-}
-
 test "a column headed Loading says when the bus began to load" with scenarios {
   with_tool(() => {
     write_file("counts", "Pen,Time,Count\nA,22:00,60\n")
@@ -255,15 +175,6 @@ test "a column headed Loading says when the bus began to load" with scenarios {
 
         """,
     }
-  })
-}
-
-test "a file with both loading and Loading is refused" with scenarios {
-  with_tool(() => {
-    write_csv("buses", "{buses_header},Loading", ["A,22:00,22:08,22:09,60,22:01"])
-    write_counts(["A,22:00,60"])
-    expect run_command("counts buses")
-      == refusal(1, "buses: two columns have the same name, on line 1")
   })
 }
 
@@ -324,32 +235,5 @@ test "the example's plans show that the South pen needs a bay, and not more buse
         a second bay      9     2     70    25      10  1:45     4:12
         within 5        200     1     70    25       9  4:46     8:53  target missed
       """)
-  })
-}
-
-test "a second file of plans is refused, so that the first isn't dropped" with scenarios {
-  with_tool(() => {
-    write_counts(["North,22:00,60", "South,22:00,60"])
-    write_buses(["North,22:01,,22:02,60", "South,22:01,,22:02,60"])
-    write_file("north", "pen,plan,buses,trip\nNorth,one bus,1,10\n")
-    write_file("south", "pen,plan,buses,trip\nSouth,one bus,1,10\n")
-    outcome = run_command("counts buses --plans north --plans south")
-    expect outcome.exit_code == 2 and outcome.stdout == ""
-    expect outcome.stderr.lines()[0].contains("--plans")
-  })
-}
-
-test "each option may be given once, and is refused by name if it's repeated" with scenarios {
-  with_tool(() => {
-    write_file("plans", "pen,plan,buses,trip\n")
-    options = "--plans plans --long-queue 20 --long-minutes 5 --approach 0 --day-start 04:00"
-    expect run_command("counts buses empty {options}") == CommandResult { stdout: short_report }
-
-    // That's so even with the same value, however it's written.
-    words = options.words().list()
-    i = 2 * each(0..5)
-    outcome = run_command("{words[i]}{each(" ", "=")}{words[i + 1]} counts buses empty {options}")
-    expect outcome.exit_code == 2 and outcome.stdout == ""
-    expect outcome.stderr.lines()[0].contains("{words[i]} was given twice")
   })
 }
