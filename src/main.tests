@@ -3,6 +3,10 @@
 import server/scenarios { CommandResult, run_command, start_command, write_file }
 import ./samples { buses_header, counts_header, sightings_header }
 
+pub fn with_files(files: [(Str, [u8])], scene: fn()) {
+  scenarios.run(main, autostart: false, files: files, scene)
+}
+
 // The machine starts with the records of a short evening, in the files counts, buses and empty.
 pub fn with_tool(scene: fn()) {
   files: [(Str, [u8])] = [
@@ -11,7 +15,7 @@ pub fn with_tool(scene: fn()) {
     ("empty", "{sightings_header}\nNorth,22:04\n"),
   ]
 
-  scenarios.run(main, autostart: false, files: files, scene)
+  with_files(files, scene)
 }
 
 pub fn write_csv(file: Str, header: Str, rows: [Text]) {

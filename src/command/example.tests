@@ -1,7 +1,7 @@
 // Runs the command on the files in example/, which README.md shows.
 import random
-import server/scenarios { run_command, write_file }
-import /src/main { with_tool }
+import server/scenarios { run_command }
+import /src/main { with_files }
 
 const example_counts: [u8] = embed "../../example/counts.csv"
 const example_buses: [u8] = embed "../../example/buses.csv"
@@ -9,13 +9,14 @@ const example_empty: [u8] = embed "../../example/empty.csv"
 const example_plans: [u8] = embed "../../example/plans.csv"
 
 fn with_example(scene: fn()) {
-  with_tool(() => {
-    write_file("counts", example_counts)
-    write_file("buses", example_buses)
-    write_file("empty", example_empty)
-    write_file("plans", example_plans)
-    scene()
-  })
+  files = [
+    ("counts", example_counts),
+    ("buses", example_buses),
+    ("empty", example_empty),
+    ("plans", example_plans),
+  ]
+
+  with_files(files, scene)
 }
 
 // The example was simulated person by person, with a counter that missed 9% of them at random. The
