@@ -1,6 +1,34 @@
 // Tests of what the command says of each long buildup.
 import server/scenarios
-import /src/main { pen_report, report_from, saved_report, with_tool, write_buses, write_counts }
+import /src/main {
+  pen_report, report_from, saved_report, with_tool, write_buses, write_counts, write_sightings,
+}
+
+test "each buildup has its own cause, and the last may outlast the records" with scenarios {
+  with_tool(() => {
+    write_counts(["North,22:00,60", "North,22:04,60", "North,22:05,0"])
+    write_buses(["North,22:00,22:02,22:03,60"])
+    write_sightings(["North,22:03"])
+
+    printed = report_from("counts buses empty --long-queue 30 --long-minutes 1")
+    expect printed.contains("22:00:29 to 22:02:30, up to 60 people: slow boarding\n")
+    expect printed.contains("22:04:29 to 22:06:00, up to 60 people: missing buses\n")
+    expect printed.contains("The records end before it cleared.\n")
+    expect printed == saved_report("two-buildups")
+  })
+}
+
+test "a delay that's split evenly is blamed on both causes" with scenarios {
+  with_tool(() => {
+    write_counts(["North,22:00,20"])
+    write_buses(["North,22:03:58,22:06:59,22:06:59,20"])
+    write_sightings(["North,22:07"])
+
+    printed = report_from("counts buses empty")
+    expect printed.contains("up to 20 people: missing buses and slow boarding equally\n")
+    expect printed == saved_report("equal-causes")
+  })
+}
 
 test "a buildup warns of buses that were logged in and out at the same time" with scenarios {
   with_tool(() => {

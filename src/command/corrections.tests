@@ -4,6 +4,19 @@ import /src/main {
   pen_report, report_from, saved_report, with_tool, write_buses, write_counts, write_sightings,
 }
 
+test "a sighting in the middle of a minute can correct a faultless counter" with scenarios {
+  with_tool(() => {
+    write_counts(["North,22:00,60"])
+    write_buses(["North,22:00:00,,22:00:30,60"])
+    write_sightings(["North,22:00:30"])
+
+    printed = report_from("counts buses empty")
+    expect printed.contains("Counted 60, corrected by +30.\n")
+    expect printed.contains("Arrived 90 = 60 boarded on 1 bus + 30 still waiting.\n")
+    expect printed == saved_report("sighting-within-a-minute")
+  })
+}
+
 test "a bus whose people are shown boarding at another time is listed" with scenarios {
   with_tool(() => {
     write_counts(["A,22:00,60"])

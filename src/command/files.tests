@@ -43,3 +43,20 @@ test "an hour may have one digit in each of the files" with scenarios {
     expect printed == saved_report("one-digit-hours")
   })
 }
+
+test "two gates' counts add up, in any order of rows and columns, at a pen whose name is quoted"
+    with scenarios {
+  with_tool(() => {
+    pen = `"Gate 5, east"`
+    write_file(
+      "counts",
+      "gate,count,time,pen\r\nA,16,22:02,{pen}\r\nB,10,22:00,{pen}\r\nA,14,22:00,{pen}\r\n",
+    )
+    write_buses(["{pen},22:00,,22:03,50"])
+    write_sightings(["{pen},22:03", "{pen},22:02"])
+
+    printed = report_from("counts buses empty")
+    expect printed.starts_with("Pen Gate 5, east, 22:00 to 22:03\n  Counted 40, corrected by +10.")
+    expect printed == saved_report("two-gates")
+  })
+}

@@ -28,6 +28,23 @@ test "a mistake is reported with its file and line, and nothing is printed" with
   })
 }
 
+test "a file of buses that doesn't exist is named" with scenarios {
+  with_tool(() => {
+    write_counts(["North,22:00,60"])
+    expect run_command("counts missing.csv")
+      == refusal(2, "\"missing.csv\": no such file or folder")
+  })
+}
+
+test "a count has to be for a whole minute" with scenarios {
+  with_tool(() => {
+    write_counts(["North,22:00,60", "North,22:01:30,60"])
+    write_buses(["North,22:02,,22:03,120"])
+    expect run_command("counts buses")
+      == refusal(1, "counts: line 3: a count's time has to be the start of a minute")
+  })
+}
+
 test "a file of another kind isn't read as an evening with no buses" with scenarios {
   with_tool(() => {
     write_file("unseen", "pen,time\n")
@@ -53,6 +70,15 @@ test "an evening that crosses 04:00 is refused, until --day-start is moved" with
       == refusal(1, "there's a gap of over 16 hours, from 04:03:00 to 03:58:00. {advice("A")}")
     expect run_command("counts buses --day-start 12:00").stdout
       .contains("Arrived 60 = 60 boarded on 1 bus + 0 still waiting.")
+  })
+}
+
+test "a bus that stands across 04:00 is refused at its line, with advice" with scenarios {
+  with_tool(() => {
+    write_counts(["North,03:50,60"])
+    write_buses(["North,03:58,,04:02,60"])
+    out_of_order = "buses: line 2: a bus has to arrive, start loading and depart in that order"
+    expect run_command("counts buses") == refusal(1, "{out_of_order}. {advice("North")}")
   })
 }
 

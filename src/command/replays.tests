@@ -78,6 +78,34 @@ test "a plan with a target shows the smallest fleet that meets it" with scenario
   })
 }
 
+test "a shorter hold can meet a missed target, and one bus meets any at an unused pen"
+    with scenarios {
+  with_tool(() => {
+    write_counts(List.filled_by(5, i => "North,22:0{i},10") + ["South,22:00,0"])
+    write_buses(["North,22:04,,22:05,50"])
+    write_sightings(["North,22:05"])
+    write_file(
+      "plans",
+      """
+        pen,plan,target,trip,hold,seats,pace
+        North,usual hold,3,20,,,
+        North,short hold,3,20,1,,
+        South,unused,1,20,,50,50
+        """,
+    )
+
+    printed = report_from("counts buses empty --plans plans")
+    expect printed.contains("""
+        usual hold     200     1     50    50       2  1:58     3:19  target missed
+        short hold       4     1     50    50       4  0:43     1:20  target met
+      """)
+    expect printed.contains(
+      "unused           1     1     50    50       0     -        -  target met"
+    )
+    expect printed == saved_report("target-and-hold")
+  })
+}
+
 test "buses hold for more people, and leave in order" with scenarios {
   with_tool(() => {
     write_counts(["North,22:00,60", "North,22:01,5", "North,22:10,2"])
