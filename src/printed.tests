@@ -53,6 +53,27 @@ fn totals(text: Str) -> Totals {
   }
 }
 
+// A row of the table in Corrections, for the time up to one sighting.
+data StretchRow { from: Int, to: Int, counted: Int, correction: Int, arrived: Int, note: Text }
+
+// Only a stretch's row has a time as its second word. The others have a word or a number there.
+fn stretch_row(words: [Str]) -> StretchRow? {
+  [from, to, counted, correction, arrived, ..] = words else return none
+  if not to.contains(":") { return none }
+  StretchRow {
+    from: time(from),
+    to: time(to),
+    counted: number(counted),
+    correction: number(correction),
+    arrived: number(arrived),
+    note: words[5..].join(" "),
+  }
+}
+
+fn stretch_rows(text: Str) -> List<StretchRow> {
+  section(text, "Corrections").filter_map(words => stretch_row(words))
+}
+
 test "the printed corrections add up to the printed total" (drawn: Drawn) {
   pen = drawn.pen()
   text = printed(pen)
@@ -76,14 +97,14 @@ test "the printed corrections add up to the printed total" (drawn: Drawn) {
         expect (time(at) < checked_until or (time(at) > checked_until and time(at) % 60 != 0))
           and pen.buses.any(bus => bus.departed == time(at))
       [_, _, _, "on", "a", "bus", ..] => {}  // This changes no count, and has its own test.
-      [from, to, counted, correction, arrived, ..] => {
-        expect time(from) == checked_until
-        expect number(counted) + number(correction) == number(arrived)
-        listed += number(correction)
-        checked_until = time(to)
+      else => {
+        row = stretch_row(words) else panic("expected a correction")
+        expect row.from == checked_until
+        expect row.counted + row.correction == row.arrived
+        listed += row.correction
+        checked_until = row.to
         sightings.push(checked_until)
       }
-      else => panic("expected a correction")
     }
   }
 
@@ -117,18 +138,16 @@ test "the counts and the printed corrections give each minute's arrivals" (drawn
 
   // This is a running total for each second from the start.
   var arrived: List<Int> = [0]
-  for words in corrections {
-    [from, to, counted, _, corrected, ..] = words else continue
-    if not to.contains(":") { continue }
-    before = arrived[time(from) - start]
-    expect number(counted) == counted_by(pen, time(to)) - counted_by(pen, time(from))
-    for at in time(from) + 1..time(to) {
-      part = counted_by(pen, at) - counted_by(pen, time(from))
-      due = if part == 0 { 0 } else { rounded(number(corrected) * part, number(counted)) }
+  for row in stretch_rows(text) {
+    before = arrived[row.from - start]
+    expect row.counted == counted_by(pen, row.to) - counted_by(pen, row.from)
+    for at in row.from + 1..row.to {
+      part = counted_by(pen, at) - counted_by(pen, row.from)
+      due = if part == 0 { 0 } else { rounded(row.arrived * part, row.counted) }
       arrived.push(max(arrived[at - 1 - start], before + due) + listed_for_bus(corrections, at))
     }
 
-    arrived.push(before + number(corrected))
+    arrived.push(before + row.arrived)
   }
 
   // People who were moved earlier don't arrive again when the count reaches them.
@@ -151,25 +170,23 @@ test "the counts and the printed corrections give each minute's arrivals" (drawn
 test "the report warns of a dead counter, and of arrivals after the last sighting" (drawn: Drawn) {
   pen = drawn.pen()
   text = printed(pen)
-  var checked = 0
-  for words in section(text, "Corrections") {
-    [_, to, counted, _, arrived, ..] = words else continue
-    if not to.contains(":") { continue }
-    expect words[5..].join(" ")
-      == if counted == "0" and arrived != "0" { "nobody was counted" } else { "" }
-    checked += number(arrived)
+  rows = stretch_rows(text)
+  for row in rows {
+    expect row.note == if row.counted == 0 and row.arrived != 0 { "nobody was counted" } else { "" }
   }
 
+  checked = rows.sum(row => row.arrived)
   expect text.contains("are unchecked.") == (totals(text).arrived > checked)
 }
 
 // The people in the rows of Corrections, ignoring signs, and those who are listed as added.
 fn listed_corrections(text: Str) -> Int {
-  section(text, "Corrections").sum(words => match words {
+  added = section(text, "Corrections").sum(words => match words {
     [_, people, _, "added,", ..] => number(people)
-    [_, to, _, correction, ..] if to.contains(":") => number(correction).abs()
     else => 0
   })
+
+  stretch_rows(text).sum(row => row.correction.abs()) + added
 }
 
 test "a pen and its replays are doubted exactly when the listed corrections reach both limits" (
