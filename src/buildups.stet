@@ -1,9 +1,8 @@
 // Finds the long buildups in a queue, and says what caused each.
+import ./numbers { Positive }
 import ./queue { Queue, State }
 import ./records { Approach, Pen }
 import ./timeline { Stand }
-
-pub type Positive = Int where it >= 1
 
 // A buildup is long if at least this many people were waiting, for at least this long.
 pub data Threshold { people: Positive, minutes: Positive }

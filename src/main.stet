@@ -3,7 +3,8 @@ import cli
 import io
 import system
 import time
-import ./buildups { Positive, Threshold }
+import ./buildups { Threshold }
+import ./numbers { Positive }
 import ./records { Approach, Records }
 import ./report
 

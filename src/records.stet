@@ -1,8 +1,8 @@
 // Reads the CSV files, checks each row, and sorts the rows into pens.
 import csv
 import time
-import ./buildups { Positive }
 import ./clock { Gap, Time }
+import ./numbers { Positive }
 import ./plans { Hire, Plan, TargetMinutes }
 import ./replay { Bays, ChangeoverSeconds, Fleet, HoldMinutes, Service, TripMinutes }
 

@@ -1,6 +1,6 @@
 // Replays a pen's corrected arrivals with other buses than those that came. Times are seconds from
 // the start of the pen's report, as positions in the queue's states are.
-import ./buildups { Positive }
+import ./numbers { Positive }
 import ./queue { Queue }
 import ./waits { Waits }
 

@@ -1,0 +1,3 @@
+// Ranges of numbers that belong to no one subject.
+
+pub type Positive = Int where it >= 1
