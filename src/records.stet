@@ -2,7 +2,7 @@
 import csv
 import time
 import ./clock { Gap, Time }
-import ./numbers { Positive }
+import ./defaults
 import ./plans { Hire, Plan, TargetMinutes }
 import ./replay { Bays, ChangeoverSeconds, Fleet, HoldMinutes, Service, TripMinutes }
 
@@ -34,18 +34,6 @@ fn Pen.times(self) -> List<Time> {
   @counts.map(count => count.minute)
     + @buses.flat_map(bus => [bus.arrived, bus.loading, bus.departed])
     + @seen_empty
-}
-
-// The largest load that a bus took, or none if no bus took anybody.
-fn Pen.default_seats(self) -> Positive? { Positive.of(try @buses.map(bus => bus.boarded).max()) }
-
-// The median of the people who boarded a bus in a minute, or the higher of the middle two.
-fn Pen.default_pace(self) -> Positive? {
-  paces = @buses
-    .filter(bus => bus.boarded > 0 and bus.loading < bus.departed)
-    .map(bus => (bus.boarded * 60).ceil_div(bus.departed - bus.loading))
-    .sorted()
-  Positive(try paces.get(paces.size / 2))
 }
 
 pub data BadRow { line: Int, problem: Problem }
@@ -145,7 +133,7 @@ data PlanRow {
 
 PlanRow is csv.Csv
 
-// Fills in what the row leaves out, from the usual values and the pen's records.
+// Fills in what the row leaves out with the defaults for this pen.
 fn PlanRow.to_plan(self, pen: Pen, line: Int) -> Plan {
   if @plan.is_blank() { fail BadRow { line, problem: :blank_plan } }
   hire: Hire = match (@buses, @target) {
@@ -154,15 +142,15 @@ fn PlanRow.to_plan(self, pen: Pen, line: Int) -> Plan {
     else => fail BadRow { line, problem: :buses_or_target }
   }
 
-  seats = @seats else pen.default_seats() else fail BadRow { line, problem: :no_seats }
-  pace = @pace else pen.default_pace() else fail BadRow { line, problem: :no_pace }
+  seats = @seats else defaults.seats(pen) else fail BadRow { line, problem: :no_seats }
+  pace = @pace else defaults.pace(pen) else fail BadRow { line, problem: :no_pace }
   service = Service {
     trip: @trip,
-    bays: @bays else 1,
+    bays: @bays else defaults.bays,
     seats,
     pace,
-    hold: @hold else 3,
-    changeover: @changeover else 20,
+    hold: @hold else defaults.hold,
+    changeover: @changeover else defaults.changeover,
   }
 
   Plan { name: @plan, hire, service }
