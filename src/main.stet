@@ -5,7 +5,8 @@ import system
 import time
 import ./buildups { Threshold }
 import ./numbers { Positive }
-import ./records { Approach, Records }
+import ./reader { Records }
+import ./records { Approach }
 import ./report
 
 // Reconstructs the shuttle queues after a match, from three CSV files.
