@@ -9,19 +9,32 @@ import ./replay { Bays, ChangeoverSeconds, Fleet, HoldMinutes, Service, TripMinu
 
 pub data BadRow { line: Int, problem: Problem }
 
-pub table Problem | message: Str {
-  blank_pen       | "the pen has no name"
-  unknown_pen     | "the counts don't name this pen"
-  partial_minute  | "a count's time has to be the start of a minute"
-  out_of_order    | "a bus has to arrive, start loading and depart in that order"
-  blank_plan      | "the plan has no name"
-  buses_or_target | "a plan needs exactly one of 'buses' and 'target'"
-  no_seats        | "the plan needs 'seats', since no bus at this pen took anybody"
-  no_pace         | "the plan needs 'pace', since no bus at this pen spent time loading anybody"
+pub type Problem =
+  | blank_pen
+  | unknown_pen
+  | partial_minute
+  | out_of_order(advice: Text?)
+  | blank_plan
+  | buses_or_target
+  | no_seats
+  | no_pace
+
+table message(problem: Problem) -> Str {
+  :blank_pen       => "the pen has no name"
+  :unknown_pen     => "the counts don't name this pen"
+  :partial_minute  => "a count's time has to be the start of a minute"
+  :out_of_order(_) => "a bus has to arrive, start loading and depart in that order"
+  :blank_plan      => "the plan has no name"
+  :buses_or_target => "a plan needs exactly one of 'buses' and 'target'"
+  :no_seats        => "the plan needs 'seats', since no bus at this pen took anybody"
+  :no_pace         => "the plan needs 'pace', since no bus at this pen spent time loading anybody"
 }
 
 BadRow is Shown {
-  fn text(self) -> Text { "line {@line}: {@problem.message}" }
+  fn text(self) -> Text {
+    mistake = "line {@line}: {message(@problem)}"
+    if @problem is :out_of_order(some(advice)) { "{mistake}. {advice}" } else { mistake }
+  }
 }
 
 pub data MissingColumn { name: Text }
@@ -44,15 +57,6 @@ SplitEvening is Shown {
   }
 }
 
-// The same for one bus's own times, which then come out of order.
-pub data SplitVisit { pen: Text, line: Int }
-
-SplitVisit is Shown {
-  fn text(self) -> Text {
-    "line {@line}: {Problem.out_of_order.message}. {day_start_advice(@pen)}"
-  }
-}
-
 // A time in one of the files, where a spreadsheet may have dropped the hour's leading zero.
 data TimeCell { value: time.TimeOfDay }
 
@@ -72,6 +76,13 @@ TimeCell is FromText {
 data CountRow { pen: Text, time: TimeCell, count: Headcount }
 CountRow is csv.Csv
 
+fn CountRow.to_count(self, day_start: time.TimeOfDay, line: Int) -> Count {
+  minute = clock.place(@time.value, day_start)
+  if @pen.is_empty() { fail BadRow { line, problem: :blank_pen } }
+  if minute % 60 != 0 { fail BadRow { line, problem: :partial_minute } }
+  Count { minute, people: @count }
+}
+
 data BusRow {
   pen: Text,
   arrived: TimeCell,
@@ -81,6 +92,19 @@ data BusRow {
 }
 
 BusRow is csv.Csv
+
+fn BusRow.to_bus(self, day_start: time.TimeOfDay, line: Int) -> Bus {
+  arrived = clock.place(@arrived.value, day_start)
+  loading = clock.place((@loading else @arrived).value, day_start)
+  departed = clock.place(@departed.value, day_start)
+  if not (arrived <= loading <= departed) {
+    // A bus that stands across the start of the day seems to depart long before it arrives.
+    advice = clock.long_gap([arrived, loading, departed]).map(_ => day_start_advice(@pen))
+    fail BadRow { line, problem: :out_of_order(advice) }
+  }
+
+  Bus { arrived, loading, departed, boarded: @boarded }
+}
 
 data SightingRow { pen: Text, time: TimeCell }
 SightingRow is csv.Csv
@@ -156,6 +180,13 @@ fn with_plain_header<Row: csv.Csv>(text: Str) -> Text {
   }
 }
 
+// Passes each of a file's rows to `add`, with the line that it starts on.
+fn each_row<Row: csv.Csv + Owned, E>(text: Str, add: fn(Row, Int) fails E) {
+  plain = with_plain_header<Row>(text)
+  var rows = csv.named_reader(plain, ',')
+  while rows.next() { add(rows.decode<Row>(cells), rows.line) }
+}
+
 // The plans are kept out of the pens, so that they can't change what's worked out from the records.
 pub type Records {
   day_start: time.TimeOfDay,
@@ -169,61 +200,35 @@ pub fn Records.new(day_start: time.TimeOfDay) -> Records {
 
 // The counts come first, since they say which pens there are.
 pub fn Records.add_counts(edit self, text: Str) {
-  plain = with_plain_header<CountRow>(text)
-  var reader = csv.named_reader(plain, ',')
-  while reader.next() {
-    row = reader.decode<CountRow>(cells)
-    minute = clock.place(row.time.value, @day_start)
-    if row.pen.is_empty() { fail BadRow { line: reader.line, problem: :blank_pen } }
-    if minute % 60 != 0 { fail BadRow { line: reader.line, problem: :partial_minute } }
-
-    edit pen = @pens.get_or_insert(row.pen, Pen { name: row.pen })
-    pen.counts.push(Count { minute, people: row.count })
-  }
+  each_row(text, (row: CountRow, line: Int) => {
+    count = row.to_count(@day_start, line)
+    @pens.get_or_insert(row.pen, Pen { name: row.pen }).counts.push(count)
+  })
 }
 
 pub fn Records.add_buses(edit self, text: Str) {
-  plain = with_plain_header<BusRow>(text)
-  var reader = csv.named_reader(plain, ',')
-  while reader.next() {
-    row = reader.decode<BusRow>(cells)
-    arrived = clock.place(row.arrived.value, @day_start)
-    loading = clock.place((row.loading else row.arrived).value, @day_start)
-    departed = clock.place(row.departed.value, @day_start)
-    if not (arrived <= loading <= departed) {
-      if clock.long_gap([arrived, loading, departed]) is not none {
-        fail SplitVisit { pen: row.pen, line: reader.line }
-      }
-
-      fail BadRow { line: reader.line, problem: :out_of_order }
-    }
-
-    edit pen = @pens.get(row.pen) else fail BadRow { line: reader.line, problem: :unknown_pen }
-    pen.buses.push(Bus { arrived, loading, departed, boarded: row.boarded })
-  }
+  each_row(text, (row: BusRow, line: Int) => {
+    bus = row.to_bus(@day_start, line)
+    edit pen = @pens.get(row.pen) else fail BadRow { line, problem: :unknown_pen }
+    pen.buses.push(bus)
+  })
 }
 
 pub fn Records.add_sightings(edit self, text: Str) {
-  plain = with_plain_header<SightingRow>(text)
-  var reader = csv.named_reader(plain, ',')
-  while reader.next() {
-    row = reader.decode<SightingRow>(cells)
+  each_row(text, (row: SightingRow, line: Int) => {
     at = clock.place(row.time.value, @day_start)
-    edit pen = @pens.get(row.pen) else fail BadRow { line: reader.line, problem: :unknown_pen }
+    edit pen = @pens.get(row.pen) else fail BadRow { line, problem: :unknown_pen }
     pen.seen_empty.push(at)
-  }
+  })
 }
 
 // The plans come after the buses, which give their defaults.
 pub fn Records.add_plans(edit self, text: Str) {
-  plain = with_plain_header<PlanRow>(text)
-  var reader = csv.named_reader(plain, ',')
-  while reader.next() {
-    row = reader.decode<PlanRow>(cells)
-    pen = @pens.get(row.pen) else fail BadRow { line: reader.line, problem: :unknown_pen }
-    plan = row.to_plan(pen, reader.line)
+  each_row(text, (row: PlanRow, line: Int) => {
+    pen = @pens.get(row.pen) else fail BadRow { line, problem: :unknown_pen }
+    plan = row.to_plan(pen, line)
     @plans.get_or_insert(row.pen, []).push(plan)
-  }
+  })
 }
 
 // A pen's plans, in the order of their file.

@@ -42,7 +42,7 @@ test "a row that can't be right is refused, with its line" {
   expect with_buses("Nrth,22:00,,22:05,5") fails BadRow { line: 2, problem: :unknown_pen }
   expect with_buses(
     "North,{each("22:06,,22:05", "22:01,22:00,22:05", "22:00,22:06,22:05")},5"
-  ) fails BadRow { line: 2, problem: :out_of_order }
+  ) fails BadRow { line: 2, problem: :out_of_order(none) }
 
   var records = with_counts("North,22:00,5")
   expect records.add_sightings("pen,time\nSouth,22:00") fails BadRow {
