@@ -95,7 +95,7 @@ pub fn find(queue: Queue, threshold: Threshold) -> List<Buildup> {
 }
 
 // The delay in these seconds, in person-seconds, while `stand` was what stood at the pen.
-pub fn delay(seconds: [State], stand: Stand) -> Int {
+fn delay(seconds: [State], stand: Stand) -> Int {
   seconds.sum(state => if state.stand == stand { state.waiting() } else { 0 })
 }
 
@@ -145,6 +145,28 @@ pub fn cause(seconds: [State]) -> Cause {
   if without_bus > with_bus { :mostly_missing_buses } else { :mostly_slow_boarding }
 }
 
+// The part of a buildup's delay that fell while `stand` was what stood at the pen.
+pub data Share { stand: Stand, seconds: Int, person_minutes: Int, percent: Int }
+
+// Leaves out whatever never stood at the pen. Each share is rounded by itself.
+pub fn Buildup.shares(self, queue: Queue) -> List<Share> {
+  seconds = queue.between(@from, @to)
+  total = seconds.sum(state => state.waiting())
+  var shares = List<Share>()
+  for stand in Stand.all {
+    part = delay(seconds, stand)
+    if part == 0 { continue }
+    shares.push(Share {
+      stand,
+      seconds: seconds.count(state => state.stand == stand),
+      person_minutes: (part + 30) / 60,
+      percent: part.mul_div(100, total, :half_up) else panic("people wait in a buildup"),
+    })
+  }
+
+  shares
+}
+
 pub fn Buildup.arrivals_per_minute(self, queue: Queue) -> Int {
   arrived = queue.at(@to).arrived - queue.at(@from).arrived
   arrived.mul_div(60, @to - @from, :half_up) else panic("a buildup lasts a minute or more")
@@ -162,13 +184,18 @@ pub fn Buildup.boardings_per_minute(self, queue: Queue) -> Int? {
   boarded.mul_div(60, seconds, :half_up)
 }
 
-// The people who left during the buildup on buses that, by their records, never stood at the pen.
-// `to` is the last second of long queue, so a bus that ends the buildup leaves a second later.
-pub fn Buildup.taken_in_no_time(self, pen: Pen, approach: Approach) -> Int {
-  pen.buses
-    .filter(bus => bus.reaches_pen(approach) == bus.departed and @from < bus.departed <= @to + 1)
+// Returns the people whom visits of no length took during the buildup, if they're a reason to doubt
+// its time with no bus. It's none if they took nobody, or if there was no such time.
+pub fn Buildup.taken_in_no_time(self, queue: Queue, pen: Pen, approach: Approach) -> Int? {
+  // `to` is the last second of long queue, so a bus that ends the buildup leaves a second later.
+  taken = pen.buses
+    .filter(bus => bus.is_visit_of_no_length(approach) and @from < bus.departed <= @to + 1)
     .sum(bus => bus.boarded)
+  is_in_doubt = taken > 0 and queue.between(@from, @to).any(state => state.stand == :no_bus)
+  if is_in_doubt { taken } else { none }
 }
+
+pub fn Buildup.outlasts_the_records(self, queue: Queue) -> Bool { @to == queue.end() }
 
 // Says that between these times no bus loaded, and none was there once its approach was over.
 spec fn no_bus_stood(pen: Pen, approach: Approach, from: Int, to: Int) -> Bool {

@@ -17,6 +17,11 @@ pub type Approach = Int where 0 <= it <= 600
 // Loading is timed at the pen, so a bus that has begun to load is there, however long the approach.
 pub fn Bus.reaches_pen(self, approach: Approach) -> Int { min(@arrived + approach, @loading) }
 
+// A visit of no length takes its people, but never stands at the pen.
+pub fn Bus.is_visit_of_no_length(self, approach: Approach) -> Bool {
+  @reaches_pen(approach) == @departed
+}
+
 // All that was recorded at one pen, in no particular order.
 pub data Pen {
   name: Text,
@@ -29,4 +34,9 @@ pub fn Pen.times(self) -> List<Time> {
   @counts.map(count => count.minute)
     + @buses.flat_map(bus => [bus.arrived, bus.loading, bus.departed])
     + @seen_empty
+}
+
+// How many of the visits start loading, and so reach the pen, before their approach is over.
+pub fn Pen.visits_reaching_it_sooner(self, approach: Approach) -> Int {
+  @buses.count(bus => bus.reaches_pen(approach) < bus.arrived + approach)
 }

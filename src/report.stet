@@ -1,11 +1,11 @@
 // The report on one pen, as text for a terminal.
 import printf
 import unicode { Align }
-import ./buildups { Buildup, Threshold }
+import ./buildups { Buildup, Share, Threshold }
 import ./clock
 import ./correction { TopUp }
 import ./plans { Plan }
-import ./queue { Queue, State }
+import ./queue { Queue }
 import ./records { Approach, Pen }
 import ./shortfalls { Shortfall }
 import ./timeline { Stand }
@@ -72,7 +72,7 @@ fn summary(pen: Pen, approach: Approach, queue: Queue, overall: Waits) -> Text {
     drive = approach.with_noun("second", "seconds")
     lines.push("Buses are taken to reach the pen {drive} after their recorded arrival.")
 
-    sooner = pen.buses.count(bus => bus.reaches_pen(approach) < bus.arrived + approach)
+    sooner = pen.visits_reaching_it_sooner(approach)
     if sooner > 0 {
       lines.push(
         "Visits taken to reach it sooner, as loading had begun or wasn't recorded: "
@@ -91,20 +91,15 @@ table stand_words(stand: Stand) -> Str {
   :bus_loading => "Bus loading"
 }
 
-// Shows how much of a buildup's delay fell to each thing that stood at the pen.
-fn blame_lines(seconds: [State]) -> List<Text> {
-  total = seconds.sum(state => state.waiting())
+fn blame_lines(shares: [Share]) -> List<Text> {
   var rows: List<List<Text>> = [["At the pen", "Time", "Person-minutes", "Share", "Blamed on"]]
-  for stand in Stand.all {
-    delay = buildups.delay(seconds, stand)
-    if delay == 0 { continue }
-    percent = delay.mul_div(100, total, :half_up) else panic("people wait in a buildup")
+  for share in shares {
     rows.push([
-      stand_words(stand),
-      minutes_and_seconds(seconds.count(state => state.stand == stand)),
-      "{(delay + 30) / 60}",
-      "{percent}%",
-      buildups.blame(stand).words,
+      stand_words(share.stand),
+      minutes_and_seconds(share.seconds),
+      "{share.person_minutes}",
+      "{share.percent}%",
+      buildups.blame(share.stand).words,
     ])
   }
 
@@ -120,19 +115,17 @@ fn buildup_lines(pen: Pen, approach: Approach, queue: Queue, buildup: Buildup) -
     ""
   }
 
-  seconds = queue.between(buildup.from, buildup.to)
-  var details = blame_lines(seconds)
+  var details = blame_lines(buildup.shares(queue))
   details.push("People arrived at {buildup.arrivals_per_minute(queue)} a minute{boarding}.")
 
-  taken = buildup.taken_in_no_time(pen, approach)
-  if taken > 0 and seconds.any(state => state.stand == :no_bus) {
+  if buildup.taken_in_no_time(queue, pen, approach) is some(taken) {
     details.push(
       "Buses took {people(taken)} in visits of no length, "
         + "so the time with no bus may be overstated."
     )
   }
 
-  if buildup.to == queue.end() { details.push("The records end before it cleared.") }
+  if buildup.outlasts_the_records(queue) { details.push("The records end before it cleared.") }
 
   heading = "{from} to {to}, up to {people(buildup.longest)}: {buildup.cause.words}"
   [heading] + details.map(line => "  {line}")
