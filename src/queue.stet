@@ -185,23 +185,12 @@ pub fn Queue.between(self, from: Int, to: Int) -> [State] {
   @states[from - @start + 1..to - @start + 1]
 }
 
-// Returns the position of the first state with the longest queue.
-pub fn Queue.peak(self) -> Int {
-  @states.find_min_by(state => -state.waiting()) else panic("a queue has a first state")
-}
+// The longest queue of the evening, and when it was first that long.
+pub data Peak { at: Int, people: Int }
 
-// Returns the people by whom the count was corrected, up or down, if that's enough to suggest that
-// records are missing. Those who were only moved earlier don't count.
-pub fn Queue.large_corrections(self) -> Int? {
-  // A crowd never strays far from its count without a warning.
-  spec change = @last().arrived - @last().counted
-  claim if result is none {
-    -20 < change < 20 or -@last().counted < 3 * change < @last().counted
-  }
-
-  people = @stretches.sum(stretch => (stretch.corrected - stretch.counted).abs())
-    + @top_ups.sum(top_up => if top_up.is_added { top_up.people } else { 0 })
-  if people >= 20 and 3 * people >= @last().counted { people } else { none }
+pub fn Queue.peak(self) -> Peak {
+  i = @states.find_min_by(state => -state.waiting()) else panic("a queue has a first state")
+  Peak { at: @start + i, people: @states[i].waiting() }
 }
 
 // What happened in the minute from `start`, and how many people were waiting at its end.

@@ -1,9 +1,11 @@
-// The report on one pen, as text for a terminal.
+// The report on one pen, as text for a terminal. This only words and lays out what the other
+// modules have decided.
 import printf
 import unicode { Align }
 import ./buildups { Buildup, Share, Threshold }
 import ./clock
 import ./correction { TopUp }
+import ./doubts
 import ./plans { Plan }
 import ./queue { Queue }
 import ./records { Approach, Pen }
@@ -42,7 +44,7 @@ fn summary(pen: Pen, approach: Approach, queue: Queue, overall: Waits) -> Text {
     "Counted {last.counted.with_commas()}, corrected by {plus_sign(change)}{change.with_commas()}.",
   ]
 
-  if queue.large_corrections() is some(count) {
+  if doubts.large_corrections(queue) is some(count) {
     lines.push(
       "The corrections come to {people(count)}, so doubt these figures, and check the records."
     )
@@ -54,11 +56,8 @@ fn summary(pen: Pen, approach: Approach, queue: Queue, overall: Waits) -> Text {
   )
 
   peak = queue.peak()
-  longest = queue.states[peak].waiting()
-  if longest > 0 {
-    lines.push(
-      "The longest queue was {people(longest)}, at {clock.second_text(queue.start + peak)}."
-    )
+  if peak.people > 0 {
+    lines.push("The longest queue was {people(peak.people)}, at {clock.second_text(peak.at)}.")
   }
 
   if overall.mean() is some(mean) {
@@ -150,12 +149,6 @@ fn still_waiting_note(count: Int) -> Text {
   if count > 0 { "{count} still waiting" } else { "" }
 }
 
-// Returns the time of the last sighting, or of the start, if anyone arrived after it.
-fn unchecked_since(queue: Queue) -> Int? {
-  checked_until = queue.stretches.last()?.to else queue.start
-  if queue.last().arrived > queue.at(checked_until).arrived { checked_until } else { none }
-}
-
 fn plan_row(queue: Queue, plan: Plan) -> List<Text> {
   outcome = plans.outcome(queue, plan)
   service = plan.service
@@ -178,11 +171,11 @@ fn replays(pen: Pen, queue: Queue, overall: Waits, pen_plans: [Plan]) -> Text {
   for plan in pen_plans { rows.push(plan_row(queue, plan)) }
 
   var lines = table_lines(rows)
-  if unchecked_since(queue) is not none {
+  if doubts.unchecked_since(queue) is not none {
     lines.push("Some counts are unchecked, so these waits may be too short.")
   }
 
-  if queue.large_corrections() is not none {
+  if doubts.large_corrections(queue) is not none {
     lines.push("The corrections are large, so doubt these replays.")
   }
 
@@ -208,7 +201,7 @@ fn corrections(pen: Pen, queue: Queue) -> Text {
       "{stretch.counted}",
       signed(stretch.corrected - stretch.counted),
       "{stretch.corrected}",
-      if stretch.counted == 0 and stretch.corrected > 0 { "nobody was counted" } else { "" },
+      if doubts.had_dead_counter(stretch) { "nobody was counted" } else { "" },
     ])
   }
 
@@ -216,7 +209,7 @@ fn corrections(pen: Pen, queue: Queue) -> Text {
   lines.append(queue.top_ups.map(top_up => top_up_line(top_up)))
   lines.append(shortfalls.find(pen, queue).map(shortfall => shortfall_line(shortfall)))
 
-  if unchecked_since(queue) is some(checked_until) {
+  if doubts.unchecked_since(queue) is some(checked_until) {
     since = clock.second_text(checked_until)
     lines.push("Nobody saw the pen empty after {since}, so the counts from then on are unchecked.")
   }
@@ -225,7 +218,7 @@ fn corrections(pen: Pen, queue: Queue) -> Text {
 }
 
 fn by_minute(queue: Queue) -> Text {
-  longest = queue.states[queue.peak()].waiting()
+  longest = queue.peak().people
   var rows: List<List<Text>> = [
     ["Minute", "Counted", "Correction", "Arrived", "Boarded", "No bus", "Queue", ""],
   ]
