@@ -1,5 +1,6 @@
 // Tries whole generated evenings against slow, plain models.
 import ./buildups { Buildup }
+import ./minutes
 import ./queue { Queue, State }
 import ./records { Approach, Count, Pen }
 import ./report
@@ -42,7 +43,7 @@ test "with no sighting, a minute is only raised if its buses took more than had 
 ) {
   pen = Pen { ..drawn.pen(), seen_empty: [] }
   var arrived = 0
-  for minute in Queue.of(pen).minutes() {
+  for minute in minutes.of(Queue.of(pen)) {
     left = pen.buses.filter(bus => bus.departed <= minute.start + 60).sum(bus => bus.boarded)
     expect minute.arrived == max(minute.counted, left - arrived)
     arrived += minute.arrived
@@ -57,7 +58,7 @@ test "waits are those of a line of single people" (drawn: Drawn) {
     while line.size < state.arrived { line.push_back(queue.start + i) }
   }
 
-  var expected = List.filled(queue.minutes().size, Waits {})
+  var expected = List.filled(minutes.of(queue).size, Waits {})
   for bus in pen.buses.sorted_by(each_bus => each_bus.departed) {
     for _ in 0..bus.boarded {
       entered = line.pop_front() else panic("a bus took someone who never came")
@@ -140,7 +141,7 @@ test "a faultless counter is never corrected, and gives the true queue" (evening
   (pen, lengths) = play(evening)
   queue = Queue.of(pen)
   expect queue.states.all(state => state.arrived == state.counted)
-  for i, minute in queue.minutes() {
+  for i, minute in minutes.of(queue) {
     is_loading =
       pen.buses.any(bus => bus.arrived <= minute.start and minute.start + 60 < bus.departed)
     if not is_loading { expect minute.waiting == lengths[i] }
@@ -151,8 +152,8 @@ test "a counter that misses a steady fifth of the people gives the true queue" {
   buses = List.filled_by(6, i => samples.bus(i * 180 + 120, i * 180 + 240, 50))
   faultless = Queue.of(samples.pen([20, 85, 110, 60, 0, 25], buses, [1200]))
   faulty = Queue.of(samples.pen([16, 68, 88, 48, 0, 20], buses, [1200]))
-  expect faulty.minutes().map(minute => minute.waiting)
-    == faultless.minutes().map(minute => minute.waiting)
+  expect minutes.of(faulty).map(minute => minute.waiting)
+    == minutes.of(faultless).map(minute => minute.waiting)
 }
 
 test "a bus's load boards while it's loading, unless the pen has nobody left" (drawn: Drawn) {

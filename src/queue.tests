@@ -1,8 +1,9 @@
+import ./minutes
 import ./records { Bus }
 import ./samples { bus, pen }
 
 fn queue_lengths(recorded: Pen) -> List<Int> {
-  Queue.of(recorded).minutes().map(minute => minute.waiting)
+  minutes.of(Queue.of(recorded)).map(minute => minute.waiting)
 }
 
 test "the queue falls steadily while a bus loads" {
@@ -15,24 +16,13 @@ test "a bus takes nobody until it starts loading" {
 }
 
 test "a bus that stands before anyone comes loads nobody early" {
-  minutes = Queue.of(pen([0, 0, 30], [bus(0, 180, 30)])).minutes()
-  expect minutes.map(minute => (minute.correction, minute.boarded)) == [(0, 0), (0, 0), (0, 30)]
+  queue = Queue.of(pen([0, 0, 30], [bus(0, 180, 30)]))
+  expect minutes.of(queue).map(minute => (minute.correction, minute.boarded))
+    == [(0, 0), (0, 0), (0, 30)]
 }
 
 test "a pen that's seen empty during loading stays empty" {
   expect queue_lengths(pen([40], [bus(60, 300, 40)], [180])) == [40, 20, 0, 0, 0]
-}
-
-test "a minute shows its count, its correction and its time without a bus" {
-  expect Queue.of(pen([50], [bus(45, 120, 75)], [120])).minutes()[0] == Minute {
-    start: 0,
-    counted: 50,
-    correction: 25,
-    arrived: 75,
-    boarded: 15,
-    waiting: 60,
-    seconds_without_bus: 45,
-  }
 }
 
 test "people who are aboard at a sighting boarded steadily, and not in its last second" {

@@ -6,6 +6,7 @@ import ./buildups { Buildup, Share, Threshold }
 import ./clock
 import ./correction { TopUp }
 import ./doubts
+import ./minutes
 import ./plans { Plan }
 import ./queue { Queue }
 import ./records { Approach, Pen }
@@ -223,7 +224,7 @@ fn by_minute(queue: Queue) -> Text {
     ["Minute", "Counted", "Correction", "Arrived", "Boarded", "No bus", "Queue", ""],
   ]
 
-  for minute in queue.minutes() {
+  for minute in minutes.of(queue) {
     bar = if minute.waiting == 0 { 0 } else { (minute.waiting * chart_width).ceil_div(longest) }
     rows.push([
       clock.minute_text(minute.start),
