@@ -12,8 +12,8 @@ fn taken_by(load: Load, from: Int, to: Int, at: Int) -> Int {
   claim departed_by(load.bus, at) <= result <= boardable_by(load.bus, at)
 
   if not is_loading(load.bus, at) { return departed_by(load.bus, at) }
-  start = max(from, load.bus.loading)
-  end = min(to, load.bus.departed)
+  start = max(from, load.bus.loading_at)
+  end = min(to, load.bus.departed_at)
   load.before + (load.after - load.before) * (at - start) / (end - start)
 }
 
@@ -62,7 +62,7 @@ pub fn paced(pen: Pen, recorded: Timeline, arrived: [Int]) -> List<Int> {
   start = recorded.start
 
   // The first bus to start loading fills first. Ties mustn't depend on the order of the rows.
-  buses = pen.buses.sorted_by(bus => (bus.loading, bus.departed, bus.boarded))
+  buses = pen.buses.sorted_by(bus => (bus.loading_at, bus.departed_at, bus.boarded))
   var loads = buses.map(bus => Load { bus }), totals: List<Int> = [0]
   for to in 1..ticks.size {
     invariant loads.map(load => load.bus) == buses

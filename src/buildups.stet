@@ -189,7 +189,7 @@ pub fn Buildup.boardings_per_minute(self, queue: Queue) -> Int? {
 pub fn Buildup.taken_in_no_time(self, queue: Queue, pen: Pen, approach: Approach) -> Int? {
   // `to` is the last second of long queue, so a bus that ends the buildup leaves a second later.
   taken = pen.buses
-    .filter(bus => bus.is_visit_of_no_length(approach) and @from < bus.departed <= @to + 1)
+    .filter(bus => bus.is_visit_of_no_length(approach) and @from < bus.departed_at <= @to + 1)
     .sum(bus => bus.boarded)
   is_in_doubt = taken > 0 and queue.between(@from, @to).any(state => state.stand == :no_bus)
   if is_in_doubt { taken } else { none }
@@ -200,8 +200,8 @@ pub fn Buildup.outlasts_the_records(self, queue: Queue) -> Bool { @to == queue.e
 // Says that between these times no bus loaded, and none was there once its approach was over.
 spec fn no_bus_stood(pen: Pen, approach: Approach, from: Int, to: Int) -> Bool {
   every bus in pen.buses {
-    min(bus.departed, to) <= max(bus.loading, from)
-      and min(bus.departed, to) <= max(bus.arrived + approach, from)
+    min(bus.departed_at, to) <= max(bus.loading_at, from)
+      and min(bus.departed_at, to) <= max(bus.arrived_at + approach, from)
   }
 }
 
@@ -234,6 +234,8 @@ proof fn blame_agrees(pen: Pen, approach: Approach, rebuilt: Queue, buildup: Bui
   seconds = rebuilt.states[buildup.from - rebuilt.start + 1..buildup.to - rebuilt.start + 1]
   prove every bus in pen.buses {
     arrival = max(bus.reaches_pen(approach), buildup.from)
-    if arrival < min(bus.departed, buildup.to) { seconds[arrival - buildup.from].stand != :no_bus }
+    if arrival < min(bus.departed_at, buildup.to) {
+      seconds[arrival - buildup.from].stand != :no_bus
+    }
   }
 }

@@ -25,7 +25,7 @@ test "each buildup has its own cause" {
 }
 
 test "a bus that stands without loading isn't a missing bus" {
-  expect causes(pen([60], [Bus { arrived: 0, loading: 600, departed: 630, boarded: 60 }]))
+  expect causes(pen([60], [Bus { arrived_at: 0, loading_at: 600, departed_at: 630, boarded: 60 }]))
     == [:slow_boarding]
 }
 

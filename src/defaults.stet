@@ -14,8 +14,8 @@ pub fn seats(pen: Pen) -> Positive? { Positive.of(try pen.buses.map(bus => bus.b
 // none if no bus spent time loading anybody.
 pub fn pace(pen: Pen) -> Positive? {
   paces = pen.buses
-    .filter(bus => bus.boarded > 0 and bus.loading < bus.departed)
-    .map(bus => (bus.boarded * 60).ceil_div(bus.departed - bus.loading))
+    .filter(bus => bus.boarded > 0 and bus.loading_at < bus.departed_at)
+    .map(bus => (bus.boarded * 60).ceil_div(bus.departed_at - bus.loading_at))
     .sorted()
   Positive(try paces.get(paces.size / 2))
 }

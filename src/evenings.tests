@@ -44,7 +44,7 @@ test "with no sighting, a minute is only raised if its buses took more than had 
   pen = Pen { ..drawn.pen(), seen_empty: [] }
   var arrived = 0
   for minute in minutes.of(Queue.of(pen)) {
-    left = pen.buses.filter(bus => bus.departed <= minute.start + 60).sum(bus => bus.boarded)
+    left = pen.buses.filter(bus => bus.departed_at <= minute.start + 60).sum(bus => bus.boarded)
     expect minute.arrived == max(minute.counted, left - arrived)
     arrived += minute.arrived
   }
@@ -59,14 +59,14 @@ test "waits are those of a line of single people" (drawn: Drawn) {
   }
 
   var expected = List.filled(minutes.of(queue).size, Waits {})
-  for bus in pen.buses.sorted_by(each_bus => each_bus.departed) {
+  for bus in pen.buses.sorted_by(each_bus => each_bus.departed_at) {
     for _ in 0..bus.boarded {
       entered = line.pop_front() else panic("a bus took someone who never came")
-      expect entered <= bus.departed
+      expect entered <= bus.departed_at
       edit minute = expected[(entered - 1 - queue.start) / 60]
       minute.people += 1
-      minute.total += bus.departed - entered
-      minute.longest = max(minute.longest, bus.departed - entered)
+      minute.total += bus.departed_at - entered
+      minute.longest = max(minute.longest, bus.departed_at - entered)
     }
   }
 
@@ -125,7 +125,7 @@ fn play(evening: [TrueMinute]) -> (Pen, List<Int>) {
     }
 
     for edit bus in pen.buses {
-      boarding = if bus.departed > now { min(waiting, 30 - bus.boarded) } else { 0 }
+      boarding = if bus.departed_at > now { min(waiting, 30 - bus.boarded) } else { 0 }
       bus.boarded += boarding
       waiting -= boarding
     }
@@ -143,7 +143,7 @@ test "a faultless counter is never corrected, and gives the true queue" (evening
   expect queue.states.all(state => state.arrived == state.counted)
   for i, minute in minutes.of(queue) {
     is_loading =
-      pen.buses.any(bus => bus.arrived <= minute.start and minute.start + 60 < bus.departed)
+      pen.buses.any(bus => bus.arrived_at <= minute.start and minute.start + 60 < bus.departed_at)
     if not is_loading { expect minute.waiting == lengths[i] }
   }
 }
@@ -160,8 +160,8 @@ test "a bus's load boards while it's loading, unless the pen has nobody left" (d
   pen = drawn.pen()
   queue = Queue.of(pen)
   for bus in pen.buses {
-    before = queue.at(min(bus.loading, bus.departed - 1))
-    after = queue.at(bus.departed)
+    before = queue.at(min(bus.loading_at, bus.departed_at - 1))
+    after = queue.at(bus.departed_at)
     expect after.boarded - before.boarded >= bus.boarded or after.waiting() == 0
   }
 }
@@ -172,12 +172,14 @@ test "the pace of boarding is steady from one record to the next" (drawn: Drawn)
   for at in queue.start + 1..queue.end() {
     [before, now, after] = [queue.at(at - 1), queue.at(at), queue.at(at + 1)]
     if before.waiting() == 0 or now.waiting() == 0 { continue }
-    if pen.buses.any(bus => at == min(bus.loading, bus.departed - 1) or at == bus.departed) {
+    if pen.buses.any(
+      bus => at == min(bus.loading_at, bus.departed_at - 1) or at == bus.departed_at
+    ) {
       continue
     }
 
     // Whole people make each bus's pace vary by one, and it may drop as the pen empties.
-    rounding = pen.buses.count(bus => bus.loading < at < bus.departed)
+    rounding = pen.buses.count(bus => bus.loading_at < at < bus.departed_at)
     change = (after.boarded - now.boarded) - (now.boarded - before.boarded)
     expect change <= rounding and (change >= -rounding or after.waiting() == 0)
   }

@@ -89,13 +89,13 @@ test "the printed corrections add up to the printed total" (drawn: Drawn) {
       ["Nobody", "saw", "the", "pen", "empty", "after", since, ..] =>
         expect time(since) == checked_until
       [at, people, _, "added,", ..] => {
-        expect time(at) > checked_until and pen.buses.any(bus => bus.departed == time(at))
+        expect time(at) > checked_until and pen.buses.any(bus => bus.departed_at == time(at))
         listed += number(people)
       }
       [at, _, _, "moved", "earlier,", ..] =>
         // After the last sighting, people are only moved within a minute.
         expect (time(at) < checked_until or (time(at) > checked_until and time(at) % 60 != 0))
-          and pen.buses.any(bus => bus.departed == time(at))
+          and pen.buses.any(bus => bus.departed_at == time(at))
       [_, _, _, "on", "a", "bus", ..] => {}  // This changes no count, and has its own test.
       else => {
         row = stretch_row(words) else panic("expected a correction")
@@ -214,8 +214,8 @@ test "a bus's load boards while it's loading, or the report says by how many it 
   queue = Queue.of(pen)
   var expected = List<Text>()
   for at in queue.start..=queue.end() {
-    differences = pen.buses.filter(bus => bus.departed == at).map(bus => {
-      from = if bus.loading == at { at - 1 } else { bus.loading }
+    differences = pen.buses.filter(bus => bus.departed_at == at).map(bus => {
+      from = if bus.loading_at == at { at - 1 } else { bus.loading_at }
       bus.boarded - seconds_between(pen, 0, queue, from, at).sum(second => second.boarded)
     })
 
@@ -268,16 +268,16 @@ fn rounded(amount: Int, divisor: Int) -> Int { (2 * amount + divisor) / (2 * div
 
 // A bus is on the road during its approach, unless it has begun to load.
 fn is_on_the_road(bus: Bus, approach: Int, at: Int) -> Bool {
-  at - bus.arrived < approach and at < bus.loading
+  at - bus.arrived_at < approach and at < bus.loading_at
 }
 
 // What the bus records say of the second that starts at `at`, in the report's words.
 fn at_the_pen(pen: Pen, approach: Int, at: Int) -> Str {
   present = pen.buses.filter(
-    bus => bus.arrived <= at < bus.departed and not is_on_the_road(bus, approach, at)
+    bus => bus.arrived_at <= at < bus.departed_at and not is_on_the_road(bus, approach, at)
   )
   if present.is_empty() { return "No bus" }
-  if present.any(bus => bus.loading <= at) { "Bus loading" } else { "Bus not loading" }
+  if present.any(bus => bus.loading_at <= at) { "Bus loading" } else { "Bus not loading" }
 }
 
 data Second { stood: Text, waiting: Int, arrived: Int, boarded: Int, taken_at_once: Int }
@@ -287,7 +287,7 @@ fn seconds_between(pen: Pen, approach: Int, queue: Queue, from: Int, to: Int) ->
     before = queue.states[from + i - queue.start]
     after = queue.states[from + i + 1 - queue.start]
     passing = pen.buses.filter(
-      bus => bus.departed == from + i + 1 and is_on_the_road(bus, approach, from + i)
+      bus => bus.departed_at == from + i + 1 and is_on_the_road(bus, approach, from + i)
     )
     Second {
       stood: at_the_pen(pen, approach, from + i),
@@ -416,7 +416,7 @@ test "the summary owns up to every visit that isn't on the road for its whole ap
   approach: Approach = each(0, 30, drive)
   text = printed(pen, approach)
   sooner = pen.buses.count(bus => {
-    seconds = List.filled_by(approach, i => bus.arrived + i)
+    seconds = List.filled_by(approach, i => bus.arrived_at + i)
     seconds.any(at => not is_on_the_road(bus, approach, at))
   })
 
@@ -433,8 +433,9 @@ test "the summary owns up to every visit that isn't on the road for its whole ap
   expect not text.contains("sooner")
   for words in section(text, "By minute")[1..] {
     seconds = List.filled_by(60, i => time(words[0]) + i)
-    without_bus =
-      seconds.count(at => not pen.buses.any(bus => bus.arrived + approach <= at < bus.departed))
+    without_bus = seconds.count(
+      at => not pen.buses.any(bus => bus.arrived_at + approach <= at < bus.departed_at)
+    )
     expect words[5] == duration(without_bus)
   }
 }
@@ -496,7 +497,7 @@ test "a report runs from the minute of its first record to that of its last" (dr
   var seconds = pen.seen_empty.map(at => Int(at))
   for count in pen.counts { seconds.extend([count.minute, count.minute + 60]) }
   for bus in pen.buses {
-    seconds.extend([bus.arrived, bus.departed - 1, bus.departed])
+    seconds.extend([bus.arrived_at, bus.departed_at - 1, bus.departed_at])
   }
 
   ["Pen", "North,", from, "to", to, ..] = printed(pen).words().list() else panic("expected a title")

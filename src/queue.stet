@@ -47,13 +47,13 @@ pub spec fn precedes(early: State, late: State) -> Bool {
 // Says that a state agrees with all that the records say of that instant.
 pub spec fn is_true_to(state: State, pen: Pen, approach: Approach, at: Int) -> Bool {
   state.counted == timeline.counted_before(pen, at)
-    and state.departed == pen.buses.sum(bus => if bus.departed <= at { bus.boarded } else { 0 })
-    and state.boarded
-      <= pen.buses.sum(bus => if bus.loading < at or bus.departed <= at { bus.boarded } else { 0 })
+    and state.departed == timeline.left_by(pen, at)
+    and state.boarded <= timeline.room_by(pen, at)
     and (state.stand == :no_bus) == (every bus in pen.buses {
-      (at <= bus.arrived + approach and at <= bus.loading) or bus.departed < at
+      (at <= bus.arrived_at + approach and at <= bus.loading_at) or bus.departed_at < at
     })
-    and (state.stand == :bus_loading) == (any bus in pen.buses { bus.loading < at <= bus.departed })
+    and (state.stand == :bus_loading)
+      == (any bus in pen.buses { bus.loading_at < at <= bus.departed_at })
     and (state.arrived == state.boarded or not pen.seen_empty.any(seen => seen == at))
 }
 
@@ -61,8 +61,8 @@ pub spec fn is_true_to(state: State, pen: Pen, approach: Approach, at: Int) -> B
 // who has left, and if the pen was seen empty, no more than the buses could have taken in.
 pub spec fn count_fits_at(pen: Pen, at: Int) -> Bool {
   counted = timeline.counted_before(pen, at)
-  left = pen.buses.sum(bus => if bus.departed <= at { bus.boarded } else { 0 })
-  room = pen.buses.sum(bus => if bus.loading < at or bus.departed <= at { bus.boarded } else { 0 })
+  left = timeline.left_by(pen, at)
+  room = timeline.room_by(pen, at)
   left <= counted and (counted <= room or not pen.seen_empty.any(seen => seen == at))
 }
 

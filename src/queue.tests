@@ -11,7 +11,8 @@ test "the queue falls steadily while a bus loads" {
 }
 
 test "a bus takes nobody until it starts loading" {
-  queue = Queue.of(pen([600], [Bus { arrived: 10, loading: 20, departed: 40, boarded: 60 }]))
+  queue =
+    Queue.of(pen([600], [Bus { arrived_at: 10, loading_at: 20, departed_at: 40, boarded: 60 }]))
   expect [20, 25, 40].map(at => queue.at(at).boarded) == [0, 15, 60]
 }
 

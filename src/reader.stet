@@ -94,16 +94,16 @@ data BusRow {
 BusRow is csv.Csv
 
 fn BusRow.to_bus(self, day_start: time.TimeOfDay, line: Int) -> Bus {
-  arrived = clock.place(@arrived.value, day_start)
-  loading = clock.place((@loading else @arrived).value, day_start)
-  departed = clock.place(@departed.value, day_start)
-  if not (arrived <= loading <= departed) {
+  arrived_at = clock.place(@arrived.value, day_start)
+  loading_at = clock.place((@loading else @arrived).value, day_start)
+  departed_at = clock.place(@departed.value, day_start)
+  if not (arrived_at <= loading_at <= departed_at) {
     // A bus that stands across the start of the day seems to depart long before it arrives.
-    advice = clock.long_gap([arrived, loading, departed]).map(_ => day_start_advice(@pen))
+    advice = clock.long_gap([arrived_at, loading_at, departed_at]).map(_ => day_start_advice(@pen))
     fail BadRow { line, problem: :out_of_order(advice) }
   }
 
-  Bus { arrived, loading, departed, boarded: @boarded }
+  Bus { arrived_at, loading_at, departed_at, boarded: @boarded }
 }
 
 data SightingRow { pen: Text, time: TimeCell }

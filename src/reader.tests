@@ -22,7 +22,7 @@ test "rows are sorted into pens, and the night runs past midnight" {
   expect records.pens.get("North") == Pen {
     name: "North",
     counts: [Count { minute: 86_340, people: 5 }, Count { minute: 86_400, people: 7 }],
-    buses: [Bus { arrived: 86_340, loading: 86_340, departed: 86_490, boarded: 12 }],
+    buses: [Bus { arrived_at: 86_340, loading_at: 86_340, departed_at: 86_490, boarded: 12 }],
     seen_empty: [100_799],
   }
 }
@@ -30,7 +30,7 @@ test "rows are sorted into pens, and the night runs past midnight" {
 test "a bus with no loading time loads as soon as it arrives" {
   records = with_buses("North,22:00,,22:05,5\nNorth,22:00,22:01,22:05,5")
   pen = records.pens.get("North") else panic("it has a count")
-  expect pen.buses.map(bus => bus.loading - bus.arrived) == [0, 60]
+  expect pen.buses.map(bus => bus.loading_at - bus.arrived_at) == [0, 60]
 }
 
 test "a row that can't be right is refused, with its line" {
@@ -66,7 +66,7 @@ test "a row that repeats another is kept" {
 
 test "fractions of a second are dropped" {
   expect with_buses("North,22:00:00.9,22:00:01.5,22:00:02.999,5").pens.get("North")?.buses
-    == [Bus { arrived: 79_200, loading: 79_201, departed: 79_202, boarded: 5 }]
+    == [Bus { arrived_at: 79_200, loading_at: 79_201, departed_at: 79_202, boarded: 5 }]
 }
 
 test "a spreadsheet's export is read, with its byte-order mark and its line endings" {
@@ -148,7 +148,7 @@ test "a mistake keeps its line, however the header is laid out" {
 
 test "only the hour may have one digit" {
   expect with_buses("North, 9:05 ,9:05:30,0:05,5").pens.get("North")?.buses
-    == [Bus { arrived: 32_700, loading: 32_730, departed: 86_700, boarded: 5 }]
+    == [Bus { arrived_at: 32_700, loading_at: 32_730, departed_at: 86_700, boarded: 5 }]
 
   wrong = each("9:5", "09:5", "9:05:3", "9:5:30", "009:05", ":05", "9", "9:", "-9:05", "9:60")
   expect with_buses("North,9:00,{wrong},10:00,5") fails csv.RecordError {

@@ -5,7 +5,7 @@ import ./samples { bus, coaches, pen, usual }
 fn usual_report(recorded: Pen) -> Text { for_pen(recorded, usual) }
 
 test "a buildup shows what stood at the pen, and for how much of the delay" {
-  recorded = pen([1200], [Bus { arrived: 300, loading: 360, departed: 480, boarded: 120 }])
+  recorded = pen([1200], [Bus { arrived_at: 300, loading_at: 360, departed_at: 480, boarded: 120 }])
   expect long_buildups(recorded, 0, Queue.of(recorded), usual) == """
     Buildups of at least 20 people for at least 5 minutes
       00:00:00 to 00:08:00, up to 1,200 people: mostly missing buses
@@ -66,7 +66,7 @@ test "visits of no length count after a buildup's first time, and up to its seco
 }
 
 test "a bus that only reaches the pen as it departs is warned of, as a visit of no length" {
-  recorded = pen([100], [Bus { arrived: 540, loading: 600, departed: 600, boarded: 60 }])
+  recorded = pen([100], [Bus { arrived_at: 540, loading_at: 600, departed_at: 600, boarded: 60 }])
   expect not for_pen(recorded, usual, approach: 59).contains("visits of no length")
 
   report = for_pen(recorded, usual, approach: each(60, 600))
@@ -123,7 +123,7 @@ test "a plan's name can't control the terminal, or break its row" {
 }
 
 test "visits that reach the pen sooner are counted with commas" {
-  waiting = Bus { arrived: 0, loading: 30, departed: 60, boarded: 0 }
+  waiting = Bus { arrived_at: 0, loading_at: 30, departed_at: 60, boarded: 0 }
   recorded = pen([0], List.filled(1000, bus(0, 60, 0)) + [waiting])
   expect for_pen(recorded, usual, approach: 30).contains("wasn't recorded: 1,000 of 1,001.\n")
 }

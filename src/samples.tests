@@ -25,8 +25,8 @@ pub fn pen(counts: [Headcount], buses: [Bus] = [], seen_empty: [Time] = []) -> P
 }
 
 // A bus that loads from the moment that it arrives.
-pub fn bus(arrived: Time, departed: Time, boarded: Headcount) -> Bus {
-  Bus { arrived, loading: arrived, departed, boarded }
+pub fn bus(arrived_at: Time, departed_at: Time, boarded: Headcount) -> Bus {
+  Bus { arrived_at, loading_at: arrived_at, departed_at, boarded }
 }
 
 // Records fall on a few half minutes, so that they often coincide.
@@ -42,8 +42,9 @@ pub fn pen_of(entries: [Entry]) -> Pen {
     match entry {
       :count(slot, people) => recorded.counts.push(Count { minute: slot / 2 * 60, people })
       :bus(a, b, c, boarded) => {
-        [arrived, loading, departed] = [a * 30, b * 30, c * 30].sorted() else panic("three times")
-        recorded.buses.push(Bus { arrived, loading, departed, boarded })
+        [arrived_at, loading_at, departed_at] =
+          [a * 30, b * 30, c * 30].sorted() else panic("three times")
+        recorded.buses.push(Bus { arrived_at, loading_at, departed_at, boarded })
       }
       :seen_empty(slot) => recorded.seen_empty.push(slot * 30)
     }
@@ -60,11 +61,11 @@ pub fn busy_pen(seed: u64) -> Pen {
   }
 
   for _ in 0..rng.below(9) {
-    arrived = rng.below(720)
-    loading = arrived + rng.below(2) * rng.below(60)
-    departed = loading + rng.below(120)
-    recorded.buses.push(Bus { arrived, loading, departed, boarded: rng.below(41) })
-    if rng.below(4) == 0 { recorded.seen_empty.push(departed) }
+    arrived_at = rng.below(720)
+    loading_at = arrived_at + rng.below(2) * rng.below(60)
+    departed_at = loading_at + rng.below(120)
+    recorded.buses.push(Bus { arrived_at, loading_at, departed_at, boarded: rng.below(41) })
+    if rng.below(4) == 0 { recorded.seen_empty.push(departed_at) }
   }
 
   for _ in 0..rng.below(3) { recorded.seen_empty.push(rng.below(900)) }
@@ -74,9 +75,9 @@ pub fn busy_pen(seed: u64) -> Pen {
 // The same evening with its buses logged to the minute, so that many visits have no length.
 fn without_seconds(recorded: Pen) -> Pen {
   buses = recorded.buses.map(visit => Bus {
-    arrived: visit.arrived / 60 * 60,
-    loading: visit.loading / 60 * 60,
-    departed: visit.departed / 60 * 60,
+    arrived_at: visit.arrived_at / 60 * 60,
+    loading_at: visit.loading_at / 60 * 60,
+    departed_at: visit.departed_at / 60 * 60,
     boarded: visit.boarded,
   })
 

@@ -9,15 +9,16 @@ pub data Shortfall { at: Int, people: Int }
 // Everyone who's shown boarding any bus while this one loads, or in the second before it leaves if
 // it loads in no time.
 spec fn shown_boarding(queue: Queue, bus: Bus) -> Int {
-  from = if bus.loading == bus.departed { bus.departed - 1 } else { bus.loading }
-  queue.states[bus.departed - queue.start].boarded - queue.states[from - queue.start].boarded
+  from = if bus.loading_at == bus.departed_at { bus.departed_at - 1 } else { bus.loading_at }
+  queue.states[bus.departed_at - queue.start].boarded - queue.states[from - queue.start].boarded
 }
 
 pub fn find(pen: Pen, queue: Queue) -> List<Shortfall> {
   // A bus's load boards while it's loading, or the difference is listed.
   claim every bus in pen.buses {
     shown_boarding(queue, bus) >= bus.boarded or any shortfall in result {
-      shortfall.at == bus.departed and shown_boarding(queue, bus) + shortfall.people == bus.boarded
+      shortfall.at == bus.departed_at
+        and shown_boarding(queue, bus) + shortfall.people == bus.boarded
     }
   }
 
@@ -25,15 +26,16 @@ pub fn find(pen: Pen, queue: Queue) -> List<Shortfall> {
   claim every shortfall in result {
     shortfall.people > 0
       and result.count(other => other == shortfall) == pen.buses.count(
-        bus => shortfall.at == bus.departed
+        bus => shortfall.at == bus.departed_at
           and shown_boarding(queue, bus) + shortfall.people == bus.boarded
       )
   }
 
   pen.buses
     .map(bus => {
-      shown = queue.at(bus.departed).boarded - queue.at(min(bus.loading, bus.departed - 1)).boarded
-      Shortfall { at: bus.departed, people: bus.boarded - shown }
+      shown = queue.at(bus.departed_at).boarded
+        - queue.at(min(bus.loading_at, bus.departed_at - 1)).boarded
+      Shortfall { at: bus.departed_at, people: bus.boarded - shown }
     })
     .filter(shortfall => shortfall.people > 0)
     .sorted_by(shortfall => (shortfall.at, -shortfall.people))

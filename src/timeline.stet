@@ -53,10 +53,10 @@ fn spread_counts(pen: Pen, start: Int, end: Int) -> List<Int> {
   totals
 }
 
-pub fn is_loading(bus: Bus, at: Int) -> Bool { bus.loading < at < bus.departed }
+pub fn is_loading(bus: Bus, at: Int) -> Bool { bus.loading_at < at < bus.departed_at }
 
 pub fn departed_by(bus: Bus, at: Int) -> Int {
-  if bus.departed <= at { bus.boarded } else { 0 }
+  if bus.departed_at <= at { bus.boarded } else { 0 }
 }
 
 pub fn boardable_by(bus: Bus, at: Int) -> Int {
@@ -65,18 +65,27 @@ pub fn boardable_by(bus: Bus, at: Int) -> Int {
 
 // Describes the second that ends at `at`.
 pub fn stand_before(buses: [Bus], approach: Approach, at: Int) -> Stand {
-  if buses.any(bus => bus.loading < at <= bus.departed) { return :bus_loading }
-  if buses.any(bus => bus.reaches_pen(approach) < at <= bus.departed) { return :bus_waiting }
+  if buses.any(bus => bus.loading_at < at <= bus.departed_at) { return :bus_loading }
+  if buses.any(bus => bus.reaches_pen(approach) < at <= bus.departed_at) { return :bus_waiting }
   :no_bus
 }
 
 // Says that a tick is true to the records.
 pub spec fn describes(tick: Tick, pen: Pen, at: Int) -> Bool {
   tick.counted == counted_before(pen, at)
-    and tick.departed == pen.buses.sum(bus => if bus.departed <= at { bus.boarded } else { 0 })
-    and tick.boardable
-      == pen.buses.sum(bus => if bus.loading < at or bus.departed <= at { bus.boarded } else { 0 })
+    and tick.departed == left_by(pen, at)
+    and tick.boardable == room_by(pen, at)
     and tick.is_seen_empty == pen.seen_empty.any(seen => seen == at)
+}
+
+// The loads of the buses that have left.
+pub spec fn left_by(pen: Pen, at: Int) -> Int {
+  pen.buses.sum(bus => if bus.departed_at <= at { bus.boarded } else { 0 })
+}
+
+// The loads of the buses that have begun loading.
+pub spec fn room_by(pen: Pen, at: Int) -> Int {
+  pen.buses.sum(bus => if bus.loading_at < at or bus.departed_at <= at { bus.boarded } else { 0 })
 }
 
 // A minute's people are spread evenly over it, to the nearest person, however many rows they're in.
@@ -116,7 +125,7 @@ fn tick_at(pen: Pen, at: Int, counted: Int) -> Tick {
     counted,
     departed: pen.buses.sum(bus => departed_by(bus, at)),
     boardable: pen.buses.sum(bus => boardable_by(bus, at)),
-    loading_ends: pen.buses.filter(bus => is_loading(bus, at)).map(bus => bus.departed).max()
+    loading_ends: pen.buses.filter(bus => is_loading(bus, at)).map(bus => bus.departed_at).max()
       else at,
     is_seen_empty: pen.seen_empty.any(seen => seen == at),
   }
@@ -128,16 +137,16 @@ fn span(pen: Pen) -> (Int, Int) {
   claim result.0 <= result.1 and result.0 % 60 == 0 and result.1 % 60 == 0
   claim every count in pen.counts { result.0 <= count.minute and count.minute + 60 <= result.1 }
   claim every bus in pen.buses {
-    result.0 <= bus.arrived and result.0 < bus.departed <= result.1
+    result.0 <= bus.arrived_at and result.0 < bus.departed_at <= result.1
   }
 
   claim every at in pen.seen_empty { result.0 <= at <= result.1 }
 
   starts: List<Int> = pen.counts.map(count => Int(count.minute))
-    + pen.buses.map(bus => min(bus.arrived, bus.departed - 1))
+    + pen.buses.map(bus => min(bus.arrived_at, bus.departed_at - 1))
     + pen.seen_empty.map(at => Int(at))
   ends: List<Int> = pen.counts.map(count => count.minute + 60)
-    + pen.buses.map(bus => Int(bus.departed))
+    + pen.buses.map(bus => Int(bus.departed_at))
     + pen.seen_empty.map(at => Int(at))
   (some(first), some(last)) = (starts.min(), ends.max()) else return (0, 0)
   (first.floor_div(60) * 60, last.ceil_div(60) * 60)

@@ -9,7 +9,7 @@ test "a minute's count is spread over that minute" {
 }
 
 test "a bus waits, loads and leaves" {
-  recorded = pen([0], [Bus { arrived: 10, loading: 20, departed: 40, boarded: 60 }])
+  recorded = pen([0], [Bus { arrived_at: 10, loading_at: 20, departed_at: 40, boarded: 60 }])
   ticks = Timeline.of(recorded).ticks
   expect [10, 11, 20, 21, 40, 41].map(at => stand_before(recorded.buses, 0, at))
     == [:no_bus, :bus_waiting, :bus_waiting, :bus_loading, :bus_loading, :no_bus]
@@ -19,13 +19,13 @@ test "a bus waits, loads and leaves" {
 }
 
 test "a bus is on the road until its approach is over" {
-  buses = [Bus { arrived: 10, loading: 200, departed: 240, boarded: 60 }]
+  buses = [Bus { arrived_at: 10, loading_at: 200, departed_at: 240, boarded: 60 }]
   expect [11, 100, 101, 200, 201, 240, 241].map(at => stand_before(buses, 90, at))
     == [:no_bus, :no_bus, :bus_waiting, :bus_waiting, :bus_loading, :bus_loading, :no_bus]
 }
 
 test "a bus that has begun to load is at the pen, though its approach isn't over" {
-  buses = [Bus { arrived: 10, loading: 20, departed: 40, boarded: 60 }]
+  buses = [Bus { arrived_at: 10, loading_at: 20, departed_at: 40, boarded: 60 }]
   expect [20, 21, 40, 41].map(at => stand_before(buses, each(10, 11, 30, 600), at))
     == [:no_bus, :bus_loading, :bus_loading, :no_bus]
 }

@@ -30,7 +30,7 @@ test "wherever the day starts, an evening is read in its true order or refused" 
 ) with scenarios {
   pen = late_pen("North", seed)
   times = pen.counts.map(count => count.minute)
-    + pen.buses.flat_map(bus => [bus.arrived, bus.departed])
+    + pen.buses.flat_map(bus => [bus.arrived_at, bus.departed_at])
     + pen.seen_empty
   with_tool(() => {
     write_records([pen], seed)
@@ -86,9 +86,9 @@ fn late_pen(name: Str, seed: u64) -> Pen {
     name,
     counts: pen.counts.map(count => Count { ..count, minute: start + count.minute }),
     buses: pen.buses.map(bus => Bus {
-      arrived: start + bus.arrived,
-      loading: start + bus.loading,
-      departed: start + bus.departed,
+      arrived_at: start + bus.arrived_at,
+      loading_at: start + bus.loading_at,
+      departed_at: start + bus.departed_at,
       boarded: bus.boarded,
     }),
     seen_empty: pen.seen_empty.map(at => start + at),
@@ -105,7 +105,7 @@ fn count_rows(pen: Pen) -> List<Text> {
 
 fn bus_rows(pen: Pen) -> List<Text> {
   pen.buses.map(bus => {
-    times = [bus.arrived, bus.loading, bus.departed].map(at => clock_text(at)).join(",")
+    times = [bus.arrived_at, bus.loading_at, bus.departed_at].map(at => clock_text(at)).join(",")
     "{pen.name},{times},{bus.boarded}"
   })
 }
