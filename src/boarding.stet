@@ -1,5 +1,6 @@
 // How fast the buses take people in. Each loads at a steady pace, which only changes when a steward
 // sees the pen empty, since that shows how many people were aboard by then.
+import ./clock { Time }
 import ./records { Bus, Pen }
 import ./timeline { Tick, Timeline, boardable_by, departed_by, is_loading }
 
@@ -7,7 +8,7 @@ import ./timeline { Tick, Timeline, boardable_by, departed_by, is_loading }
 data Load { bus: Bus, before: Int = 0, after: Int = 0 } where 0 <= before <= after <= bus.boarded
 
 // `at` is in the stretch that runs from `from` to `to`.
-fn taken_by(load: Load, from: Int, to: Int, at: Int) -> Int {
+fn taken_by(load: Load, from: Time, to: Time, at: Time) -> Int {
   require from < at <= to
   claim departed_by(load.bus, at) <= result <= boardable_by(load.bus, at)
 
@@ -17,7 +18,7 @@ fn taken_by(load: Load, from: Int, to: Int, at: Int) -> Int {
   load.before + (load.after - load.before) * (at - start) / (end - start)
 }
 
-fn total_taken(loads: [Load], from: Int, to: Int, at: Int) -> Int {
+fn total_taken(loads: [Load], from: Time, to: Time, at: Time) -> Int {
   require from < at <= to
   spec buses = loads.map(load => load.bus)
   claim buses.sum(bus => departed_by(bus, at)) <= result <= buses.sum(bus => boardable_by(bus, at))
@@ -27,7 +28,7 @@ fn total_taken(loads: [Load], from: Int, to: Int, at: Int) -> Int {
 
 // Returns the loads for the next stretch, which ends at `to` with `boarded` people on the buses.
 // Those who haven't left by then fill the buses that are loading, in order.
-fn next_loads(previous: [Load], to: Int, boarded: Int) -> List<Load> {
+fn next_loads(previous: [Load], to: Time, boarded: Int) -> List<Load> {
   claim result.map(load => load.bus) == previous.map(load => load.bus)
 
   var loads = previous.map(load => Load {
@@ -64,23 +65,23 @@ pub fn paced(pen: Pen, recorded: Timeline, arrived: [Int]) -> List<Int> {
   // The first bus to start loading fills first. Ties mustn't depend on the order of the rows.
   buses = pen.buses.sorted_by(bus => (bus.loading_at, bus.departed_at, bus.boarded))
   var loads = buses.map(bus => Load { bus }), totals: List<Int> = [0]
-  for to in 1..ticks.size {
+  for to_index in 1..ticks.size {
     invariant loads.map(load => load.bus) == buses
     invariant every i, total in totals { ticks[i].departed <= total <= ticks[i].boardable }
 
-    if not ticks[to].is_seen_empty and to < ticks.size - 1 { continue }
-    from = totals.size - 1
-    loads = next_loads(loads, start + to, arrived[to])
-    for i in from + 1..to + 1 {
+    if not ticks[to_index].is_seen_empty and to_index < ticks.size - 1 { continue }
+    from_index = totals.size - 1
+    loads = next_loads(loads, start + to_index, arrived[to_index])
+    for i in from_index + 1..to_index + 1 {
       proof order_is_ignored(pen, buses, ticks[i], start + i)
-      totals.push(total_taken(loads, start + from, start + to, start + i))
+      totals.push(total_taken(loads, start + from_index, start + to_index, start + i))
     }
   }
 
   totals
 }
 
-proof fn order_is_ignored(pen: Pen, buses: [Bus], tick: Tick, at: Int) {
+proof fn order_is_ignored(pen: Pen, buses: [Bus], tick: Tick, at: Time) {
   require is_permutation(buses, pen.buses), timeline.describes(tick, pen, at)
   claim tick.departed == buses.sum(bus => departed_by(bus, at))
   claim tick.boardable == buses.sum(bus => boardable_by(bus, at))

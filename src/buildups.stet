@@ -1,4 +1,5 @@
 // Finds the long buildups in a queue, and says what caused each.
+import ./clock { Time }
 import ./numbers { Positive }
 import ./queue { Queue, State }
 import ./records { Approach, Pen }
@@ -8,35 +9,35 @@ import ./timeline { Stand }
 pub data Threshold { people: Positive, minutes: Positive }
 
 // `from` and `to` are the times that the report prints. `longest` is its longest queue.
-pub data Buildup { from: Int, to: Int, longest: Int, cause: Cause }
+pub data Buildup { from: Time, to: Time, longest: Int, cause: Cause }
 
 // Says that the queue was long for each second from `from` to `to`, and for none next to those, and
 // that this lasted long enough.
-spec fn is_long_buildup(queue: Queue, threshold: Threshold, from: Int, to: Int) -> Bool {
+spec fn is_long_buildup(queue: Queue, threshold: Threshold, from: Time, to: Time) -> Bool {
   states = queue.states
-  before = from - queue.start
-  last = to - queue.start
-  0 <= before
-    and last < states.size
+  from_index = from - queue.start
+  to_index = to - queue.start
+  0 <= from_index
+    and to_index < states.size
     and to - from >= threshold.minutes * 60
-    and (every i in before + 1..last + 1 { in_pen(states[i]) >= threshold.people })
-    and in_pen(states[before]) < threshold.people
-    and (last + 1 == states.size or in_pen(states[last + 1]) < threshold.people)
+    and (every i in from_index + 1..to_index + 1 { in_pen(states[i]) >= threshold.people })
+    and in_pen(states[from_index]) < threshold.people
+    and (to_index + 1 == states.size or in_pen(states[to_index + 1]) < threshold.people)
 }
 
 spec fn in_pen(state: State) -> Int { state.arrived - state.boarded }
 
 // Says that a buildup's cause and its longest queue come from just the seconds between its times.
 spec fn is_judged_fairly(buildup: Buildup, queue: Queue) -> Bool {
-  first = buildup.from - queue.start + 1
-  end = buildup.to - queue.start + 1
-  0 < first < end <= queue.states.size
-    and is_cause_of(buildup.cause, queue.states[first..end])
-    and (every state in queue.states[first..end] { in_pen(state) <= buildup.longest })
-    and any state in queue.states[first..end] { in_pen(state) == buildup.longest }
+  first_index = buildup.from - queue.start + 1
+  end_index = buildup.to - queue.start + 1
+  0 < first_index < end_index <= queue.states.size
+    and is_cause_of(buildup.cause, queue.states[first_index..end_index])
+    and (every state in queue.states[first_index..end_index] { in_pen(state) <= buildup.longest })
+    and any state in queue.states[first_index..end_index] { in_pen(state) == buildup.longest }
 }
 
-fn judge(queue: Queue, from: Int, to: Int) -> Buildup {
+fn judge(queue: Queue, from: Time, to: Time) -> Buildup {
   require queue.start <= from < to
   claim result.from == from and result.to == to and is_judged_fairly(result, queue)
 
@@ -61,21 +62,21 @@ pub fn find(queue: Queue, threshold: Threshold) -> List<Buildup> {
 
   claim every i in 1..result.size { result[i - 1].to < result[i].from }
 
-  var found = List<Buildup>(), first = 0
+  var found = List<Buildup>(), first_index = 0
   for i in 0..queue.states.size + 1 {
-    invariant 0 <= first <= i and (first == 0) == (i == 0)
-    invariant every j in first..i {
+    invariant 0 <= first_index <= i and (first_index == 0) == (i == 0)
+    invariant every j in first_index..i {
       j < queue.states.size and in_pen(queue.states[j]) >= threshold.people
     }
 
-    invariant if 0 < first <= queue.states.size {
-      in_pen(queue.states[first - 1]) < threshold.people
+    invariant if 0 < first_index <= queue.states.size {
+      in_pen(queue.states[first_index - 1]) < threshold.people
     }
 
-    invariant every buildup in found { buildup.to < queue.start + first - 1 }
+    invariant every buildup in found { buildup.to < queue.start + first_index - 1 }
 
     // Every buildup that began before this run of long queue has been found.
-    invariant every from in queue.start..queue.start + first - 1 {
+    invariant every from in queue.start..queue.start + first_index - 1 {
       every to in from..queue.start + queue.states.size {
         if is_long_buildup(queue, threshold, from, to) {
           any buildup in found { buildup.from == from and buildup.to == to }
@@ -84,11 +85,11 @@ pub fn find(queue: Queue, threshold: Threshold) -> List<Buildup> {
     }
 
     if i < queue.states.size and queue.states[i].waiting() >= threshold.people { continue }
-    if (i - first) / 60 >= threshold.minutes {
-      found.push(judge(queue, queue.start + first - 1, queue.start + i - 1))
+    if (i - first_index) / 60 >= threshold.minutes {
+      found.push(judge(queue, queue.start + first_index - 1, queue.start + i - 1))
     }
 
-    first = i + 1
+    first_index = i + 1
   }
 
   found
@@ -198,7 +199,7 @@ pub fn Buildup.taken_in_no_time(self, queue: Queue, pen: Pen, approach: Approach
 pub fn Buildup.outlasts_the_records(self, queue: Queue) -> Bool { @to == queue.end() }
 
 // Says that between these times no bus loaded, and none was there once its approach was over.
-spec fn no_bus_stood(pen: Pen, approach: Approach, from: Int, to: Int) -> Bool {
+spec fn no_bus_stood(pen: Pen, approach: Approach, from: Time, to: Time) -> Bool {
   every bus in pen.buses {
     min(bus.departed_at, to) <= max(bus.loading_at, from)
       and min(bus.departed_at, to) <= max(bus.arrived_at + approach, from)

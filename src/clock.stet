@@ -4,10 +4,16 @@ import time
 const seconds_per_day = 86_400
 
 // Seconds since the midnight before the match. Times on the next morning are above 24 hours.
-pub type Time = Int where 0 <= it < 2 * seconds_per_day
+//
+// `at`, `from`, `to` and `start` are always times. A list with an item for each second begins at
+// its pen's `start`, so an index into one isn't a time. It's a loop's counter, or ends in `_index`.
+pub type Time = Int
+
+// A time that the files can give. A report may start just before these, and end after them.
+pub type RecordedTime = Time where 0 <= it < 2 * seconds_per_day
 
 // A time of day that's earlier than `day_start` belongs to the next morning.
-pub fn place(time_of_day: time.TimeOfDay, day_start: time.TimeOfDay) -> Time {
+pub fn place(time_of_day: time.TimeOfDay, day_start: time.TimeOfDay) -> RecordedTime {
   seconds = time_of_day.ms_since_midnight() / 1000
   if seconds < day_start.ms_since_midnight() / 1000 { seconds + seconds_per_day } else { seconds }
 }
@@ -15,10 +21,10 @@ pub fn place(time_of_day: time.TimeOfDay, day_start: time.TimeOfDay) -> Time {
 // If the start of the day cuts an evening in two, its parts are placed most of a day apart.
 pub const max_gap_hours = 16
 
-pub data Gap { from: Time, to: Time }
+pub data Gap { from: RecordedTime, to: RecordedTime }
 
 // Says that two of the times are more than 16 hours apart, with none of the others between them.
-pub spec fn is_long_gap(times: [Time], from: Time, to: Time) -> Bool {
+pub spec fn is_long_gap(times: [RecordedTime], from: RecordedTime, to: RecordedTime) -> Bool {
   times.has(from)
     and times.has(to)
     and to - from > 16 * 60 * 60
@@ -26,7 +32,7 @@ pub spec fn is_long_gap(times: [Time], from: Time, to: Time) -> Bool {
 }
 
 // The times may come in any order.
-pub fn long_gap(times: [Time]) -> Gap? {
+pub fn long_gap(times: [RecordedTime]) -> Gap? {
   claim if result is some(gap) { is_long_gap(times, gap.from, gap.to) }
   claim if result is none {
     every from in times {
@@ -45,13 +51,13 @@ pub fn long_gap(times: [Time]) -> Gap? {
 }
 
 // Writes a time as HH:MM.
-pub fn minute_text(at: Int) -> Text {
+pub fn minute_text(at: Time) -> Text {
   minutes = at.floor_mod(seconds_per_day) / 60
   "{(minutes / 60).zero_pad(2)}:{(minutes % 60).zero_pad(2)}"
 }
 
 // Writes a time as HH:MM:SS.
-pub fn second_text(at: Int) -> Text { "{minute_text(at)}:{at.floor_mod(60).zero_pad(2)}" }
+pub fn second_text(at: Time) -> Text { "{minute_text(at)}:{at.floor_mod(60).zero_pad(2)}" }
 
 test second_text {
   0      => "00:00:00"

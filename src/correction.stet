@@ -1,19 +1,20 @@
 // Corrects the counter, so that it agrees with the buses and with what the stewards saw.
+import ./clock { Time }
 import ./timeline { Tick, Timeline }
 
 // The time up to a sighting of the empty pen, from the one before or from the start.
-pub data Stretch { from: Int, to: Int, counted: Int, corrected: Int }
+pub data Stretch { from: Time, to: Time, counted: Int, corrected: Int }
 
 // People whom a bus took before the count has them entering. Before a sighting they're moved up
 // from later in the stretch. After the last one they're moved up from later in the same minute, and
 // any who are still missing are added.
-pub data TopUp { at: Int, people: Int, is_added: Bool }
+pub data TopUp { at: Time, people: Int, is_added: Bool }
 
 // `arrived` has a running total for each tick.
 pub data Correction { arrived: List<Int>, stretches: List<Stretch>, top_ups: List<TopUp> }
 
-// The position of the first tick from `i` on that ends a minute.
-pub spec fn minute_end(i: Int) -> Int { (i + 59) / 60 * 60 }
+// The index of the first tick from `i` on that ends a minute.
+pub spec fn minute_end_index(i: Int) -> Int { (i + 59) / 60 * 60 }
 
 pub spec fn is_running_total(totals: [Int]) -> Bool {
   totals.size > 0 and totals[0] == 0 and every early in 0..totals.size {
@@ -41,7 +42,7 @@ pub spec fn listed_change(stretches: [Stretch], top_ups: [TopUp]) -> Int {
 }
 
 // When the last stretch ends. The counts after that are unchecked.
-pub spec fn checked_until(start: Int, stretches: [Stretch]) -> Int {
+pub spec fn checked_until(start: Time, stretches: [Stretch]) -> Time {
   if stretches.size == 0 { start } else { stretches[stretches.size - 1].to }
 }
 
@@ -51,36 +52,36 @@ spec fn fair_share(people: Int, part: Int, whole: Int) -> Int {
   if whole <= 0 { 0 } else { (2 * people * part + whole) / (2 * whole) }
 }
 
-spec fn topped_up(top_ups: [TopUp], at: Int) -> Int {
+spec fn topped_up(top_ups: [TopUp], at: Time) -> Int {
   top_ups.sum(top_up => if top_up.at == at { top_up.people } else { 0 })
 }
 
-spec fn added_before(top_ups: [TopUp], at: Int) -> Int {
+spec fn added_before(top_ups: [TopUp], at: Time) -> Int {
   top_ups.sum(top_up => if top_up.is_added and top_up.at < at { top_up.people } else { 0 })
 }
 
 // Says that the stretches follow one another from the start.
-spec fn are_consecutive(start: Int, stretches: [Stretch]) -> Bool {
+spec fn are_consecutive(start: Time, stretches: [Stretch]) -> Bool {
   every i, stretch in stretches {
     stretch.from == if i == 0 { start } else { stretches[i - 1].to }
   }
 }
 
 // Running totals for each second from `start`, before and after they're corrected.
-pub spec data Totals { start: Int, counted: List<Int>, arrived: List<Int> }
+pub spec data Totals { start: Time, counted: List<Int>, arrived: List<Int> }
 
 // Says that a stretch's figures are true, and that its people arrive in proportion to the count,
 // apart from those who are listed as moved earlier.
 spec fn explains_stretch(stretch: Stretch, top_ups: [TopUp], totals: Totals) -> Bool {
   Totals { start, counted, arrived } = totals
-  from = stretch.from - start
-  to = stretch.to - start
-  0 <= from < to < arrived.size == counted.size
-    and stretch.counted == counted[to] - counted[from]
-    and stretch.corrected == arrived[to] - arrived[from]
-    and every i in from + 1..to {
-      due = fair_share(stretch.corrected, counted[i] - counted[from], stretch.counted)
-      arrived[i] == max(arrived[i - 1], arrived[from] + due) + topped_up(top_ups, start + i)
+  from_index = stretch.from - start
+  to_index = stretch.to - start
+  0 <= from_index < to_index < arrived.size == counted.size
+    and stretch.counted == counted[to_index] - counted[from_index]
+    and stretch.corrected == arrived[to_index] - arrived[from_index]
+    and every i in from_index + 1..to_index {
+      due = fair_share(stretch.corrected, counted[i] - counted[from_index], stretch.counted)
+      arrived[i] == max(arrived[i - 1], arrived[from_index] + due) + topped_up(top_ups, start + i)
     }
 }
 
@@ -113,46 +114,56 @@ fn share(people: Int, part: Int, whole: Int) -> Int {
   people.mul_div(part, whole, :half_up) else panic("a share is no more than the whole")
 }
 
-// Returns how many people had entered by the sighting at tick `to`, given those by tick `from`.
+// Returns how many people had entered by the sighting that ends a stretch, given those by its
+// start.
 //
 // With no bus loading, that's exactly the people who have left. Otherwise the records don't say how
 // much of the load was already aboard. So we believe the counter as far as the buses allow, after
 // raising it by the share that it must have missed by the time that those buses left.
-fn entered_by_sighting(timeline: Timeline, from: Int, to: Int, entered_before: Int) -> Int {
-  require 0 <= from < to < timeline.ticks.size
-  require 0 <= entered_before <= timeline.ticks[from].boardable
+fn entered_by_sighting(
+  timeline: Timeline,
+  from_index: Int,
+  to_index: Int,
+  entered_before: Int,
+) -> Int {
+  require 0 <= from_index < to_index < timeline.ticks.size
+  require 0 <= entered_before <= timeline.ticks[from_index].boardable
   claim entered_before <= result
-  claim timeline.ticks[to].departed <= result <= timeline.ticks[to].boardable
-  claim if count_fits(timeline.ticks) and entered_before == timeline.ticks[from].counted {
-    result == timeline.ticks[to].counted or not timeline.ticks[to].is_seen_empty
+  claim timeline.ticks[to_index].departed <= result <= timeline.ticks[to_index].boardable
+  claim if count_fits(timeline.ticks) and entered_before == timeline.ticks[from_index].counted {
+    result == timeline.ticks[to_index].counted or not timeline.ticks[to_index].is_seen_empty
   }
 
-  first = timeline.ticks[from]
-  sighting = timeline.ticks[to]
-  all_gone = timeline.ticks[sighting.loading_ends - timeline.start]
+  first = timeline.ticks[from_index]
+  sighting = timeline.ticks[to_index]
+  all_gone = timeline.ticks[sighting.loading_ends_at - timeline.start]
   counted = sighting.counted - first.counted
   carried = max(all_gone.departed - entered_before, 0)
   raised = share(carried, counted, all_gone.counted - first.counted)
   (entered_before + max(counted, raised)).clamp(sighting.departed, sighting.boardable)
 }
 
-// `totals` has a running total for each tick. `last_sighting` is 0 if there was none.
-data Scaled { totals: List<Int>, stretches: List<Stretch>, last_sighting: Int }
+// `totals` has a running total for each tick. `last_sighting_index` is 0 if there was none.
+data Scaled { totals: List<Int>, stretches: List<Stretch>, last_sighting_index: Int }
 
 // Says that a stretch runs from one sighting to the next, and that its people are shared out in
 // proportion to the count.
 spec fn is_scaled(stretch: Stretch, timeline: Timeline, totals: [Int]) -> Bool {
   ticks = timeline.ticks
-  from = stretch.from - timeline.start
-  to = stretch.to - timeline.start
-  0 <= from < to < totals.size <= ticks.size
-    and (from == 0 or ticks[from].is_seen_empty)
-    and ticks[to].is_seen_empty
-    and stretch.counted == ticks[to].counted - ticks[from].counted
-    and stretch.corrected == totals[to] - totals[from]
-    and every i in from + 1..to {
-      due = fair_share(stretch.corrected, ticks[i].counted - ticks[from].counted, stretch.counted)
-      totals[i] == totals[from] + due and not ticks[i].is_seen_empty
+  from_index = stretch.from - timeline.start
+  to_index = stretch.to - timeline.start
+  0 <= from_index < to_index < totals.size <= ticks.size
+    and (from_index == 0 or ticks[from_index].is_seen_empty)
+    and ticks[to_index].is_seen_empty
+    and stretch.counted == ticks[to_index].counted - ticks[from_index].counted
+    and stretch.corrected == totals[to_index] - totals[from_index]
+    and every i in from_index + 1..to_index {
+      due = fair_share(
+        stretch.corrected,
+        ticks[i].counted - ticks[from_index].counted,
+        stretch.counted,
+      )
+      totals[i] == totals[from_index] + due and not ticks[i].is_seen_empty
     }
 }
 
@@ -168,26 +179,27 @@ fn scaled_counts(timeline: Timeline) -> Scaled {
   claim are_consecutive(timeline.start, result.stretches)
   claim every stretch in result.stretches {
     is_scaled(stretch, timeline, result.totals)
-      and stretch.to <= timeline.start + result.last_sighting
+      and stretch.to <= timeline.start + result.last_sighting_index
   }
 
-  claim 0 <= result.last_sighting < timeline.ticks.size
-  claim result.last_sighting == 0 or timeline.ticks[result.last_sighting].is_seen_empty
-  claim timeline.start + result.last_sighting == checked_until(timeline.start, result.stretches)
-  claim every i in result.last_sighting + 1..timeline.ticks.size {
+  claim 0 <= result.last_sighting_index < timeline.ticks.size
+  claim result.last_sighting_index == 0 or timeline.ticks[result.last_sighting_index].is_seen_empty
+  claim timeline.start + result.last_sighting_index
+    == checked_until(timeline.start, result.stretches)
+  claim every i in result.last_sighting_index + 1..timeline.ticks.size {
     not timeline.ticks[i].is_seen_empty
   }
 
-  claim every i in result.last_sighting..timeline.ticks.size {
+  claim every i in result.last_sighting_index..timeline.ticks.size {
     result.totals[i] == timeline.ticks[i].counted + listed_change(result.stretches, [])
   }
 
   ticks = timeline.ticks
   var scaled: List<Int> = [0], stretches = List<Stretch>()
-  for to in 1..ticks.size {
+  for to_index in 1..ticks.size {
     // `scaled` reaches as far as the latest sighting, and the stretches describe it.
     invariant every stretch in stretches { is_scaled(stretch, timeline, scaled) }
-    invariant every i in scaled.size..to { not ticks[i].is_seen_empty }
+    invariant every i in scaled.size..to_index { not ticks[i].is_seen_empty }
     invariant if count_fits(ticks) {
       every i, total in scaled { total == ticks[i].counted }
     }
@@ -195,23 +207,23 @@ fn scaled_counts(timeline: Timeline) -> Scaled {
     invariant scaled[scaled.size - 1]
       == ticks[scaled.size - 1].counted + listed_change(stretches, [])
 
-    if not ticks[to].is_seen_empty { continue }
-    from = scaled.size - 1
-    entered = entered_by_sighting(timeline, from, to, scaled[from])
+    if not ticks[to_index].is_seen_empty { continue }
+    from_index = scaled.size - 1
+    entered = entered_by_sighting(timeline, from_index, to_index, scaled[from_index])
     stretches.push(Stretch {
-      from: timeline.start + from,
-      to: timeline.start + to,
-      counted: ticks[to].counted - ticks[from].counted,
-      corrected: entered - scaled[from],
+      from: timeline.start + from_index,
+      to: timeline.start + to_index,
+      counted: ticks[to_index].counted - ticks[from_index].counted,
+      corrected: entered - scaled[from_index],
     })
 
-    scaled.append(scaled_stretch(ticks[from..to + 1], scaled[from], entered))
+    scaled.append(scaled_stretch(ticks[from_index..to_index + 1], scaled[from_index], entered))
   }
 
-  last = scaled.size - 1
-  uncounted = scaled[last] - ticks[last].counted
-  totals = scaled + ticks[last + 1..].map(tick => tick.counted + uncounted)
-  Scaled { totals, stretches, last_sighting: last }
+  last_sighting_index = scaled.size - 1
+  uncounted = scaled[last_sighting_index] - ticks[last_sighting_index].counted
+  totals = scaled + ticks[last_sighting_index + 1..].map(tick => tick.counted + uncounted)
+  Scaled { totals, stretches, last_sighting_index }
 }
 
 // Returns the running totals for all but the first of a stretch's ticks. They rise from `before` to
@@ -246,11 +258,11 @@ fn scaled_stretch(ticks: [Tick], before: Int, after: Int) -> List<Int> {
 }
 
 spec fn ends_at_next_sighting(stretch: Stretch, timeline: Timeline) -> Bool {
-  from = stretch.from - timeline.start
-  to = stretch.to - timeline.start
-  0 <= from < to < timeline.ticks.size
-    and timeline.ticks[to].is_seen_empty
-    and every i in from + 1..to { not timeline.ticks[i].is_seen_empty }
+  from_index = stretch.from - timeline.start
+  to_index = stretch.to - timeline.start
+  0 <= from_index < to_index < timeline.ticks.size
+    and timeline.ticks[to_index].is_seen_empty
+    and every i in from_index + 1..to_index { not timeline.ticks[i].is_seen_empty }
 }
 
 pub fn correct(timeline: Timeline) -> Correction {
@@ -286,39 +298,42 @@ pub fn correct(timeline: Timeline) -> Correction {
   }
 
   claim every top_up in result.top_ups {
-    end = minute_end(top_up.at - timeline.start)
-    if top_up.is_added { result.arrived[end] == timeline.ticks[end].departed }
+    end_index = minute_end_index(top_up.at - timeline.start)
+    if top_up.is_added {
+      result.arrived[end_index] == timeline.ticks[end_index].departed
+    }
   }
 
   ticks = timeline.ticks
-  Scaled { totals: scaled, stretches, last_sighting } = scaled_counts(timeline)
+  Scaled { totals: scaled, stretches, last_sighting_index } = scaled_counts(timeline)
   var arrived: List<Int> = [0], top_ups = List<TopUp>(), added = 0
   for i in 1..ticks.size {
     invariant arrived.size == i and is_running_total(arrived)
     invariant added == top_ups.sum(top_up => if top_up.is_added { top_up.people } else { 0 })
-    invariant added == 0 or i - 1 > last_sighting
+    invariant added == 0 or i - 1 > last_sighting_index
     invariant arrived[i - 1] == max(scaled[i - 1] + added, ticks[i - 1].departed)
-    invariant i - 1 <= last_sighting or arrived[i - 1] <= scaled[minute_end(i - 1)] + added
+    invariant i - 1 <= last_sighting_index
+      or arrived[i - 1] <= scaled[minute_end_index(i - 1)] + added
     invariant every j in 0..i {
       ticks[j].departed <= arrived[j]
-        and (j > last_sighting or arrived[j] == max(scaled[j], ticks[j].departed))
+        and (j > last_sighting_index or arrived[j] == max(scaled[j], ticks[j].departed))
     }
 
     invariant every top_up in top_ups {
       top_up.people > 0
         and 0 < top_up.at - timeline.start < i
-        and (top_up.at - timeline.start > last_sighting or not top_up.is_added)
+        and (top_up.at - timeline.start > last_sighting_index or not top_up.is_added)
         and arrived[top_up.at - timeline.start] == ticks[top_up.at - timeline.start].departed
     }
 
     // Once people are added, nobody is left to come in that minute.
     invariant every top_up in top_ups {
-      end = minute_end(top_up.at - timeline.start)
+      end_index = minute_end_index(top_up.at - timeline.start)
       not top_up.is_added
-        or if end < i {
-          arrived[end] == ticks[end].departed
+        or if end_index < i {
+          arrived[end_index] == ticks[end_index].departed
         } else {
-          scaled[end] + added == ticks[i - 1].departed
+          scaled[end_index] + added == ticks[i - 1].departed
         }
     }
 
@@ -331,7 +346,7 @@ pub fn correct(timeline: Timeline) -> Correction {
     departed = ticks[i].departed
     expected = max(arrived[i - 1], scaled[i] + added)
     by_minute_end = scaled[i.round_up(60)] + added
-    uncounted = if i > last_sighting { max(departed - by_minute_end, 0) } else { 0 }
+    uncounted = if i > last_sighting_index { max(departed - by_minute_end, 0) } else { 0 }
     moved = departed - expected - uncounted
     spec earlier = top_ups
     if moved > 0 { top_ups.push(TopUp { at, people: moved, is_added: false }) }
@@ -353,8 +368,8 @@ pub fn correct(timeline: Timeline) -> Correction {
     arrived.push(max(expected, departed))
   }
 
-  prove every j in 1..last_sighting + 1 { added_before(top_ups, timeline.start + j) == 0 }
-  prove every j in 1..last_sighting + 1 {
+  prove every j in 1..last_sighting_index + 1 { added_before(top_ups, timeline.start + j) == 0 }
+  prove every j in 1..last_sighting_index + 1 {
     arrived[j] == max(arrived[j - 1], scaled[j]) + topped_up(top_ups, timeline.start + j)
   }
 

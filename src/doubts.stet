@@ -1,5 +1,6 @@
 // The signs that a pen's count can't be trusted. The report warns of each, and none changes a
 // figure.
+import ./clock { Time }
 import ./correction { Stretch }
 import ./queue { Queue }
 
@@ -25,7 +26,7 @@ pub fn large_corrections(queue: Queue) -> Int? {
 }
 
 // Returns the time of the last sighting, or of the start, if anyone arrived after it.
-pub fn unchecked_since(queue: Queue) -> Int? {
+pub fn unchecked_since(queue: Queue) -> Time? {
   checked_until = queue.stretches.last()?.to else queue.start
   if queue.last().arrived > queue.at(checked_until).arrived { checked_until } else { none }
 }

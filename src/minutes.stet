@@ -1,11 +1,12 @@
 // Sums up a queue a minute at a time, for the report's table.
+import ./clock { Time }
 import ./queue { Queue }
 import ./records { Approach, Pen }
 import ./timeline
 
 // What happened in the minute from `start`, and how many people were waiting at its end.
 pub data Minute {
-  start: Int,
+  start: Time,
   counted: Int,
   correction: Int,
   arrived: Int,

@@ -2,6 +2,7 @@
 part proofs/approach
 
 import ./boarding
+import ./clock { Time }
 import ./correction { Correction, Stretch, TopUp }
 import ./records { Approach, Pen }
 import ./timeline { Stand, Tick, Timeline }
@@ -13,7 +14,7 @@ pub fn State.waiting(self) -> Int { @arrived - @boarded }
 
 // There's a state for each second from `start`, for a whole number of minutes, and at both ends.
 pub type Queue {
-  pub readonly start: Int,
+  pub readonly start: Time,
   pub readonly states: List<State>,
   pub readonly stretches: List<Stretch>,
   pub readonly top_ups: List<TopUp>,
@@ -45,7 +46,7 @@ pub spec fn precedes(early: State, late: State) -> Bool {
 }
 
 // Says that a state agrees with all that the records say of that instant.
-pub spec fn is_true_to(state: State, pen: Pen, approach: Approach, at: Int) -> Bool {
+pub spec fn is_true_to(state: State, pen: Pen, approach: Approach, at: Time) -> Bool {
   state.counted == timeline.counted_before(pen, at)
     and state.departed == timeline.left_by(pen, at)
     and state.boarded <= timeline.room_by(pen, at)
@@ -59,7 +60,7 @@ pub spec fn is_true_to(state: State, pen: Pen, approach: Approach, at: Int) -> B
 
 // Says that the counter contradicts no bus and no steward at this instant. It has counted everyone
 // who has left, and if the pen was seen empty, no more than the buses could have taken in.
-pub spec fn count_fits_at(pen: Pen, at: Int) -> Bool {
+pub spec fn count_fits_at(pen: Pen, at: Time) -> Bool {
   counted = timeline.counted_before(pen, at)
   left = timeline.left_by(pen, at)
   room = timeline.room_by(pen, at)
@@ -130,8 +131,10 @@ pub fn Queue.of(pen: Pen, approach: Approach = 0) -> Queue {
 
   // Adding people never makes a queue: all who came by the end of that minute have left by then.
   claim every top_up in result.top_ups {
-    end = correction.minute_end(top_up.at - result.start)
-    if top_up.is_added { result.states[end].arrived == result.states[end].departed }
+    end_index = correction.minute_end_index(top_up.at - result.start)
+    if top_up.is_added {
+      result.states[end_index].arrived == result.states[end_index].departed
+    }
   }
 
   // The approach has no part in who arrives or boards.
@@ -180,17 +183,17 @@ pub fn Queue.of(pen: Pen, approach: Approach = 0) -> Queue {
 
 pub fn Queue.last(self) -> State { @states[@states.size - 1] }
 
-pub fn Queue.end(self) -> Int { @start + @states.size - 1 }
+pub fn Queue.end(self) -> Time { @start + @states.size - 1 }
 
-pub fn Queue.at(self, time: Int) -> State { @states[time - @start] }
+pub fn Queue.at(self, time: Time) -> State { @states[time - @start] }
 
 // Returns a state for each second from one time to another, as it was at that second's end.
-pub fn Queue.between(self, from: Int, to: Int) -> [State] {
+pub fn Queue.between(self, from: Time, to: Time) -> [State] {
   @states[from - @start + 1..to - @start + 1]
 }
 
 // The longest queue of the evening, and when it was first that long.
-pub data Peak { at: Int, people: Int }
+pub data Peak { at: Time, people: Int }
 
 pub fn Queue.peak(self) -> Peak {
   i = @states.find_min_by(state => -state.waiting()) else panic("a queue has a first state")

@@ -1,7 +1,7 @@
 // Short ways to write a pen's records in a test. Times are in seconds.
 import random
 import ./buildups { Threshold }
-import ./clock { Time }
+import ./clock { RecordedTime }
 import ./plans { Plan }
 import ./records { Bus, Count, Headcount, Pen }
 import ./replay { Service }
@@ -15,7 +15,7 @@ pub const usual = Threshold { people: 20, minutes: 5 }
 pub const small = Threshold { people: 5, minutes: 1 }
 
 // The counts are for one minute after another, from time 0.
-pub fn pen(counts: [Headcount], buses: [Bus] = [], seen_empty: [Time] = []) -> Pen {
+pub fn pen(counts: [Headcount], buses: [Bus] = [], seen_empty: [RecordedTime] = []) -> Pen {
   Pen {
     name: "North",
     counts: List.filled_by(counts.size, i => Count { minute: i * 60, people: counts[i] }),
@@ -25,7 +25,7 @@ pub fn pen(counts: [Headcount], buses: [Bus] = [], seen_empty: [Time] = []) -> P
 }
 
 // A bus that loads from the moment that it arrives.
-pub fn bus(arrived_at: Time, departed_at: Time, boarded: Headcount) -> Bus {
+pub fn bus(arrived_at: RecordedTime, departed_at: RecordedTime, boarded: Headcount) -> Bus {
   Bus { arrived_at, loading_at: arrived_at, departed_at, boarded }
 }
 

@@ -1,10 +1,11 @@
 // Finds the buses whose people the queue doesn't show boarding while they loaded. That can happen
 // because buses that load together are only kept to their total.
+import ./clock { Time }
 import ./queue { Queue }
 import ./records { Bus, Pen }
 
 // `at` is when the bus left.
-pub data Shortfall { at: Int, people: Int }
+pub data Shortfall { at: Time, people: Int }
 
 // Everyone who's shown boarding any bus while this one loads, or in the second before it leaves if
 // it loads in no time.

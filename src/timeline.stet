@@ -1,4 +1,5 @@
 // What one pen's records say about each second of the evening, before any correction.
+import ./clock { Time }
 import ./records { Approach, Bus, Pen }
 
 // What stood at the pen. `bus_waiting` means that a bus had reached it, but none was loading.
@@ -8,14 +9,15 @@ pub type Stand = no_bus | bus_waiting | bus_loading
 // boarded, and at most `boardable`.
 pub data Tick {
   counted: Int,
-  departed: Int,      // people on the buses that have left
-  boardable: Int,     // the same, and all of each load that's being boarded
-  loading_ends: Int,  // when the buses that are loading will all have left, or now if there's none
+  departed: Int,   // people on the buses that have left
+  boardable: Int,  // the same, and all of each load that's being boarded
+  // when the buses that are loading will all have left, or now if there's none
+  loading_ends_at: Time,
   is_seen_empty: Bool,
 }
 
 // There's a tick for each second from `start`, for a whole number of minutes, and at both ends.
-pub type Timeline { pub readonly start: Int, pub readonly ticks: List<Tick> }
+pub type Timeline { pub readonly start: Time, pub readonly ticks: List<Tick> }
   claim @start % 60 == 0 and @ticks.size % 60 == 1
   claim @ticks[0].counted == 0 and @ticks[0].boardable == 0
   claim every tick in @ticks { 0 <= tick.departed <= tick.boardable }
@@ -30,7 +32,7 @@ pub spec fn precedes(early: Tick, late: Tick) -> Bool {
 }
 
 // Returns the running total of the count, for each second from `start` to `end`.
-fn spread_counts(pen: Pen, start: Int, end: Int) -> List<Int> {
+fn spread_counts(pen: Pen, start: Time, end: Time) -> List<Int> {
   require start <= end, start % 60 == 0
   claim result.size == end - start + 1
   claim every i, counted in result { counted == counted_before(pen, start + i) }
@@ -53,25 +55,25 @@ fn spread_counts(pen: Pen, start: Int, end: Int) -> List<Int> {
   totals
 }
 
-pub fn is_loading(bus: Bus, at: Int) -> Bool { bus.loading_at < at < bus.departed_at }
+pub fn is_loading(bus: Bus, at: Time) -> Bool { bus.loading_at < at < bus.departed_at }
 
-pub fn departed_by(bus: Bus, at: Int) -> Int {
+pub fn departed_by(bus: Bus, at: Time) -> Int {
   if bus.departed_at <= at { bus.boarded } else { 0 }
 }
 
-pub fn boardable_by(bus: Bus, at: Int) -> Int {
+pub fn boardable_by(bus: Bus, at: Time) -> Int {
   if is_loading(bus, at) { bus.boarded } else { departed_by(bus, at) }
 }
 
 // Describes the second that ends at `at`.
-pub fn stand_before(buses: [Bus], approach: Approach, at: Int) -> Stand {
+pub fn stand_before(buses: [Bus], approach: Approach, at: Time) -> Stand {
   if buses.any(bus => bus.loading_at < at <= bus.departed_at) { return :bus_loading }
   if buses.any(bus => bus.reaches_pen(approach) < at <= bus.departed_at) { return :bus_waiting }
   :no_bus
 }
 
 // Says that a tick is true to the records.
-pub spec fn describes(tick: Tick, pen: Pen, at: Int) -> Bool {
+pub spec fn describes(tick: Tick, pen: Pen, at: Time) -> Bool {
   tick.counted == counted_before(pen, at)
     and tick.departed == left_by(pen, at)
     and tick.boardable == room_by(pen, at)
@@ -79,44 +81,44 @@ pub spec fn describes(tick: Tick, pen: Pen, at: Int) -> Bool {
 }
 
 // The loads of the buses that have left.
-pub spec fn left_by(pen: Pen, at: Int) -> Int {
+pub spec fn left_by(pen: Pen, at: Time) -> Int {
   pen.buses.sum(bus => if bus.departed_at <= at { bus.boarded } else { 0 })
 }
 
 // The loads of the buses that have begun loading.
-pub spec fn room_by(pen: Pen, at: Int) -> Int {
+pub spec fn room_by(pen: Pen, at: Time) -> Int {
   pen.buses.sum(bus => if bus.loading_at < at or bus.departed_at <= at { bus.boarded } else { 0 })
 }
 
 // A minute's people are spread evenly over it, to the nearest person, however many rows they're in.
-pub spec fn counted_before(pen: Pen, at: Int) -> Int {
+pub spec fn counted_before(pen: Pen, at: Time) -> Int {
   minute = minute_of(at)
   given_before(pen, minute) + (2 * given_for(pen, minute) * (at - minute) + 60) / 120
 }
 
-spec fn minute_of(at: Int) -> Int { at - at.floor_mod(60) }
+spec fn minute_of(at: Time) -> Time { at - at.floor_mod(60) }
 
-spec fn given_before(pen: Pen, minute: Int) -> Int {
+spec fn given_before(pen: Pen, minute: Time) -> Int {
   pen.counts.sum(count => if count.minute < minute { count.people } else { 0 })
 }
 
 // The total of the rows that the counts file has for one minute.
-pub spec fn given_for(pen: Pen, minute: Int) -> Int {
+pub spec fn given_for(pen: Pen, minute: Time) -> Int {
   pen.counts.sum(count => if count.minute == minute { count.people } else { 0 })
 }
 
 // Spreading a minute's people over it never moves one to another minute.
-pub proof fn minutes_keep_their_counts(pen: Pen, minute: Int) {
+pub proof fn minutes_keep_their_counts(pen: Pen, minute: Time) {
   require minute % 60 == 0
   claim counted_before(pen, minute + 60) - counted_before(pen, minute) == given_for(pen, minute)
 }
 
-proof fn totals_only_grow(pen: Pen, early: Tick, early_at: Int, late: Tick, late_at: Int) {
+proof fn totals_only_grow(pen: Pen, early: Tick, early_at: Time, late: Tick, late_at: Time) {
   require early_at <= late_at, describes(early, pen, early_at), describes(late, pen, late_at)
   claim precedes(early, late)
 }
 
-fn tick_at(pen: Pen, at: Int, counted: Int) -> Tick {
+fn tick_at(pen: Pen, at: Time, counted: Int) -> Tick {
   proved require counted == counted_before(pen, at)
   claim describes(result, pen, at)
   claim 0 <= result.departed <= result.boardable
@@ -125,7 +127,7 @@ fn tick_at(pen: Pen, at: Int, counted: Int) -> Tick {
     counted,
     departed: pen.buses.sum(bus => departed_by(bus, at)),
     boardable: pen.buses.sum(bus => boardable_by(bus, at)),
-    loading_ends: pen.buses.filter(bus => is_loading(bus, at)).map(bus => bus.departed_at).max()
+    loading_ends_at: pen.buses.filter(bus => is_loading(bus, at)).map(bus => bus.departed_at).max()
       else at,
     is_seen_empty: pen.seen_empty.any(seen => seen == at),
   }
@@ -133,7 +135,7 @@ fn tick_at(pen: Pen, at: Int, counted: Int) -> Tick {
 
 // Returns the whole minutes that hold all of a pen's records. Nobody has entered or left by the
 // start, so a bus that leaves as it arrives needs the second before.
-fn span(pen: Pen) -> (Int, Int) {
+fn span(pen: Pen) -> (Time, Time) {
   claim result.0 <= result.1 and result.0 % 60 == 0 and result.1 % 60 == 0
   claim every count in pen.counts { result.0 <= count.minute and count.minute + 60 <= result.1 }
   claim every bus in pen.buses {

@@ -15,7 +15,7 @@ test "a bus waits, loads and leaves" {
     == [:no_bus, :bus_waiting, :bus_waiting, :bus_loading, :bus_loading, :no_bus]
   expect [20, 25, 40].map(i => (ticks[i].departed, ticks[i].boardable))
     == [(0, 0), (0, 60), (60, 60)]
-  expect [20, 25, 50].map(i => ticks[i].loading_ends) == [20, 40, 50]
+  expect [20, 25, 50].map(i => ticks[i].loading_ends_at) == [20, 40, 50]
 }
 
 test "a bus is on the road until its approach is over" {

@@ -1,19 +1,20 @@
 // Matches arrivals to departures, first in first out. A wait lasts until the person's bus leaves.
+import ./clock { Time }
 import ./queue { Queue, State }
 
 // People who entered in the same second and left in the same second, with `ahead` people before
-// them in line. `entered` and `left` are positions in the queue's states.
-data Group { ahead: Int, people: Int, entered: Int, left: Int }
+// them in line. The indexes are into the queue's states.
+data Group { ahead: Int, people: Int, entered_index: Int, left_index: Int }
 
 // Says that whoever was nth to enter was nth to leave, for each person in a group.
 spec fn keeps_its_place(group: Group, states: [State]) -> Bool {
   group.people > 0
-    and 0 < group.entered < states.size
-    and 0 < group.left < states.size
-    and states[group.entered - 1].arrived <= group.ahead
-    and group.ahead + group.people <= states[group.entered].arrived
-    and states[group.left - 1].departed <= group.ahead
-    and group.ahead + group.people <= states[group.left].departed
+    and 0 < group.entered_index < states.size
+    and 0 < group.left_index < states.size
+    and states[group.entered_index - 1].arrived <= group.ahead
+    and group.ahead + group.people <= states[group.entered_index].arrived
+    and states[group.left_index - 1].departed <= group.ahead
+    and group.ahead + group.people <= states[group.left_index].departed
 }
 
 fn match_in_order(queue: Queue) -> List<Group> {
@@ -25,24 +26,25 @@ fn match_in_order(queue: Queue) -> List<Group> {
   claim result.sum(group => group.people) == queue.last().departed
 
   // Nobody leaves before arriving, and nobody is overtaken.
-  claim every group in result { group.entered <= group.left }
+  claim every group in result { group.entered_index <= group.left_index }
   claim every i in 1..result.size {
-    result[i - 1].entered <= result[i].entered and result[i - 1].left <= result[i].left
+    result[i - 1].entered_index <= result[i].entered_index
+      and result[i - 1].left_index <= result[i].left_index
   }
 
   states = queue.states
-  var groups = List<Group>(), matched = 0, entered = 1, left = 1
+  var groups = List<Group>(), matched = 0, entered_index = 1, left_index = 1
   while matched < queue.last().departed {
-    invariant 0 < entered <= states.size and 0 < left <= states.size
-    decreases queue.last().departed - matched + 2 * states.size - entered - left
+    invariant 0 < entered_index <= states.size and 0 < left_index <= states.size
+    decreases queue.last().departed - matched + 2 * states.size - entered_index - left_index
 
-    if states[entered].arrived <= matched {
-      entered += 1
-    } else if states[left].departed <= matched {
-      left += 1
+    if states[entered_index].arrived <= matched {
+      entered_index += 1
+    } else if states[left_index].departed <= matched {
+      left_index += 1
     } else {
-      people = min(states[entered].arrived, states[left].departed) - matched
-      groups.push(Group { ahead: matched, people, entered, left })
+      people = min(states[entered_index].arrived, states[left_index].departed) - matched
+      groups.push(Group { ahead: matched, people, entered_index, left_index })
       matched += people
     }
   }
@@ -90,7 +92,7 @@ pub fn Waits.mean(self) -> Int? {
 }
 
 // What became of the people who arrived in the minute from `start`.
-pub data MinuteWaits { start: Int, arrived: Int, served: Waits, still_waiting: Int }
+pub data MinuteWaits { start: Time, arrived: Int, served: Waits, still_waiting: Int }
 
 pub data Estimate { overall: Waits, by_minute: List<MinuteWaits> }
 
@@ -129,15 +131,16 @@ pub fn estimate(queue: Queue) -> Estimate {
   states = queue.states
   groups = match_in_order(queue)
   var overall = Waits {}, served = List.filled(states.size / 60, Waits {})
-  for at, group in groups {
-    invariant overall.people == groups[..at].sum(earlier => earlier.people)
+  for done, group in groups {
+    invariant overall.people == groups[..done].sum(earlier => earlier.people)
     invariant every j, waits in served { are_waits_of_minute(waits, states, j, overall.people) }
 
-    i = (group.entered - 1) / 60
+    i = (group.entered_index - 1) / 60
+    wait = group.left_index - group.entered_index
     spec overall_before = overall
     spec minute_before = served[i]
-    overall.add(group.people, group.left - group.entered)
-    served[i].add(group.people, group.left - group.entered)
+    overall.add(group.people, wait)
+    served[i].add(group.people, wait)
     proof adding_the_next_group(queue, group, 0, overall_before, overall)
     proof adding_the_next_group(queue, group, states[i * 60].arrived, minute_before, served[i])
   }
@@ -160,15 +163,16 @@ pub fn estimate(queue: Queue) -> Estimate {
 }
 
 proof fn a_group_waits_together(queue: Queue, group: Group, ahead: Int) {
-  require keeps_its_place(group, queue.states), group.entered <= group.left
+  require keeps_its_place(group, queue.states), group.entered_index <= group.left_index
   require group.ahead <= ahead < group.ahead + group.people
-  claim wait_of(queue.states, ahead) == group.left - group.entered
+  claim wait_of(queue.states, ahead) == group.left_index - group.entered_index
 
   // The evening has three parts: before the group entered, while it waited, and after it left.
   states = queue.states
-  prove wait_of(states[..group.entered], ahead) == 0
-  prove wait_of(states[group.entered..group.left], ahead) == group.left - group.entered
-  prove wait_of(states[group.left..], ahead) == 0  // The wait ends as the bus leaves.
+  prove wait_of(states[..group.entered_index], ahead) == 0
+  prove wait_of(states[group.entered_index..group.left_index], ahead)
+    == group.left_index - group.entered_index
+  prove wait_of(states[group.left_index..], ahead) == 0  // The wait ends as the bus leaves.
 }
 
 proof fn adding_the_next_group(
@@ -178,20 +182,22 @@ proof fn adding_the_next_group(
   before: Waits,
   after: Waits,
 ) {
-  require keeps_its_place(group, queue.states), group.entered <= group.left, first <= group.ahead
+  require keeps_its_place(group, queue.states),
+    group.entered_index <= group.left_index,
+    first <= group.ahead
   require are_waits_of(before, queue.states, first, group.ahead)
   require after.people == before.people + group.people
-  require after.total == before.total + group.people * (group.left - group.entered)
-  require after.longest == max(before.longest, group.left - group.entered)
+  require after.total == before.total + group.people * (group.left_index - group.entered_index)
+  require after.longest == max(before.longest, group.left_index - group.entered_index)
   claim are_waits_of(after, queue.states, first, group.ahead + group.people)
 
   end = group.ahead + group.people
   prove every ahead in group.ahead..end {
-    wait_of(queue.states, ahead) == group.left - group.entered
+    wait_of(queue.states, ahead) == group.left_index - group.entered_index
   } by {
     a_group_waits_together(queue, group, ahead)
   }
 
   prove range_list(group.ahead, end).sum(ahead => wait_of(queue.states, ahead))
-    == group.people * (group.left - group.entered)
+    == group.people * (group.left_index - group.entered_index)
 }
