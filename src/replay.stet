@@ -1,5 +1,5 @@
-// Replays a pen's corrected arrivals with other buses than those that came. Times are seconds from
-// the start of the pen's report, as positions in the queue's states are.
+// Replays a pen's corrected arrivals with other buses than those that came.
+import ./clock { Time }
 import ./numbers { Positive }
 import ./queue { Queue }
 import ./waits { Waits }
@@ -26,20 +26,21 @@ pub data Service {
 }
 
 // One bus takes the people from place `first` in line up to place `end`. Places count from 0.
-pub data Visit { first: Int, end: Int, opens: Int, leaves: Int }
+pub data Visit { first: Int, end: Int, opens: Time, leaves: Time }
 
 // The people who have entered the pen by this time, which may be outside the report.
-pub spec fn entered_by(queue: Queue, at: Int) -> Int {
-  if at < 0 { 0 } else { queue.states[min(at, queue.states.size - 1)].arrived }
+pub spec fn entered_by(queue: Queue, at: Time) -> Int {
+  if at < queue.start { return 0 }
+  queue.states[min(at - queue.start, queue.states.size - 1)].arrived
 }
 
 // When the person at this place in line entered the pen.
-pub fn entry(queue: Queue, place: Int) -> Int {
+pub fn entry(queue: Queue, place: Int) -> Time {
   require 0 <= place < queue.last().arrived
-  claim 0 < result < queue.states.size
-  claim queue.states[result - 1].arrived <= place < queue.states[result].arrived
+  claim queue.start < result < queue.start + queue.states.size
+  claim entered_by(queue, result - 1) <= place < entered_by(queue, result)
 
-  queue.states.partition_point(state => state.arrived <= place)
+  queue.start + queue.states.partition_point(state => state.arrived <= place)
 }
 
 // How many people have left.
@@ -47,8 +48,8 @@ pub fn taken(visits: [Visit]) -> Int { visits.last()?.end else 0 }
 
 // When the soonest of `count` buses or bays is free, if each is busy until `away` seconds after its
 // visit leaves. Visits leave in order, so it's an unused one, or the one from `count` visits ago.
-fn soonest_free(earlier: [Visit], count: Positive, away: Int) -> Int {
-  if earlier.size < count { 0 } else { earlier[earlier.size - count].leaves + away }
+fn soonest_free(start: Time, earlier: [Visit], count: Positive, away: Int) -> Time {
+  if earlier.size < count { start } else { earlier[earlier.size - count].leaves + away }
 }
 
 // Says that each visit takes the next people in line, once they've entered, and that none leaves
@@ -59,7 +60,7 @@ pub spec fn keeps_the_line(queue: Queue, visits: [Visit]) -> Bool {
   })
     and (every visit in visits {
       0 <= visit.first < visit.end <= entered_by(queue, visit.leaves)
-        and 0 <= visit.opens < visit.leaves
+        and queue.start <= visit.opens < visit.leaves
     })
     and every early in 0..visits.size {
       every late in early..visits.size { visits[early].leaves <= visits[late].leaves }
@@ -68,9 +69,9 @@ pub spec fn keeps_the_line(queue: Queue, visits: [Visit]) -> Bool {
 
 // Says that `count` buses or bays can serve these visits in rotation. Each is free again, `away`
 // seconds after its visit leaves, before it starts to pull in for its next.
-spec fn take_turns(visits: [Visit], count: Int, away: Int, changeover: Int) -> Bool {
+spec fn take_turns(start: Time, visits: [Visit], count: Int, away: Int, changeover: Int) -> Bool {
   every i, visit in visits {
-    changeover <= visit.opens
+    start + changeover <= visit.opens
       and (i < count or visits[i - count].leaves + away + changeover <= visit.opens)
   }
 }
@@ -87,19 +88,20 @@ spec fn keeps_the_pace(queue: Queue, visit: Visit, pace: Int) -> Bool {
 // The soonest that the people from place `first` up to place `end` can all be aboard. Those who
 // enter after the doors open can't use the time before that. They're taken a second at a time, as
 // there may be millions of them.
-fn all_aboard(queue: Queue, first: Int, end: Int, opens: Int, pace: Positive) -> Int {
-  require 0 <= opens, first < end
+fn all_aboard(queue: Queue, first: Int, end: Int, opens: Time, pace: Positive) -> Time {
+  require queue.start <= opens, 0 <= first < end <= queue.last().arrived
   claim opens < result and end <= entered_by(queue, result - 1)
   claim keeps_the_pace(queue, Visit { first, end, opens, leaves: result }, pace)
 
   var aboard = opens + ((end - first) * 60).ceil_div(pace)
-  for at in opens + 1..entry(queue, end - 1) + 1 {
+  for at in opens + 1..queue.end() + 1 {
     invariant at <= aboard and (end - first) * 60 <= (aboard - opens) * pace
     invariant every earlier in opens + 1..at {
       (end - entered_by(queue, earlier - 1)) * 60 <= (aboard - earlier) * pace
     }
 
-    latecomers = end - queue.states[at - 1].arrived
+    latecomers = end - queue.at(at - 1).arrived
+    if latecomers <= 0 { break }
     aboard = max(aboard, at + (latecomers * 60).ceil_div(pace))
   }
 
@@ -108,19 +110,19 @@ fn all_aboard(queue: Queue, first: Int, end: Int, opens: Int, pace: Positive) ->
 
 fn next_visit(queue: Queue, service: Service, fleet: Fleet, earlier: [Visit]) -> Visit {
   first = taken(earlier)
-  bus_free = soonest_free(earlier, fleet, service.trip * 60)
-  bay_free = soonest_free(earlier, service.bays, 0)
+  bus_free = soonest_free(queue.start, earlier, fleet, service.trip * 60)
+  bay_free = soonest_free(queue.start, earlier, service.bays, 0)
   opens = max(max(bus_free, bay_free) + service.changeover, entry(queue, first))
 
   // Nobody enters after the report's end.
   hold_ends = opens + service.hold * 60
-  entered = queue.states[min(hold_ends, queue.states.size - 1)].arrived
+  entered = queue.at(min(hold_ends, queue.end())).arrived
   load = min(entered - first, service.seats)
   end = first + load
 
   loaded = all_aboard(queue, first, end, opens, service.pace)
   closes = if load == service.seats { loaded } else { max(loaded, hold_ends) }
-  Visit { first, end, opens, leaves: max(closes, earlier.last()?.leaves else 0) }
+  Visit { first, end, opens, leaves: max(closes, earlier.last()?.leaves else queue.start) }
 }
 
 pub fn run(queue: Queue, service: Service, fleet: Fleet) -> List<Visit> {
@@ -128,15 +130,15 @@ pub fn run(queue: Queue, service: Service, fleet: Fleet) -> List<Visit> {
   claim keeps_the_line(queue, result)
   claim every visit in result { visit.end - visit.first <= service.seats }
   claim every visit in result { keeps_the_pace(queue, visit, service.pace) }
-  claim take_turns(result, fleet, service.trip * 60, service.changeover)
-  claim take_turns(result, service.bays, 0, service.changeover)
+  claim take_turns(queue.start, result, fleet, service.trip * 60, service.changeover)
+  claim take_turns(queue.start, result, service.bays, 0, service.changeover)
 
   // People are only left behind if the next visit would leave too late.
   claim taken(result) == queue.last().arrived
-    or queue.start + next_visit(queue, service, fleet, result).leaves > queue.end() + 4 * 60 * 60
-  claim every visit in result { queue.start + visit.leaves <= queue.end() + 4 * 60 * 60 }
+    or next_visit(queue, service, fleet, result).leaves > queue.end() + 4 * 60 * 60
+  claim every visit in result { visit.leaves <= queue.end() + 4 * 60 * 60 }
 
-  deadline = queue.states.size - 1 + overtime_seconds
+  deadline = queue.end() + overtime_seconds
   var visits = List<Visit>()
   while taken(visits) < queue.last().arrived {
     decreases queue.last().arrived - taken(visits)
@@ -174,9 +176,9 @@ pub fn waits_in(queue: Queue, visits: [Visit]) -> Waits {
       invariant served.people == visit.first
         or entered_by(queue, visit.leaves - served.longest - 1) <= visit.first
 
-      entered = entry(queue, served.people)
-      people = min(queue.states[entered].arrived, visit.end) - served.people
-      served.add(people, visit.leaves - entered)
+      entered_at = entry(queue, served.people)
+      people = min(queue.at(entered_at).arrived, visit.end) - served.people
+      served.add(people, visit.leaves - entered_at)
     }
   }
 

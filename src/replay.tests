@@ -54,11 +54,12 @@ data Modeled { visits: List<Visit> = [], waits: List<Int> = [] }
 // Follows the owner's steps word for word, with a line of single people and each bus and bay apart.
 fn model(queue: Queue, service: Service, fleet: Int) -> Modeled {
   var line = Deque<Int>()
-  for second, state in queue.states {
-    while line.size < state.arrived { line.push_back(second) }
+  for i, state in queue.states {
+    while line.size < state.arrived { line.push_back(queue.start + i) }
   }
 
-  var buses = List.filled(fleet, 0), bays = List.filled(service.bays, 0), modeled = Modeled {}
+  var buses = List.filled(fleet, queue.start), bays = List.filled(service.bays, queue.start)
+  var modeled = Modeled {}
   while line.size > 0 {
     bus = buses.find_min_by(free => free) else panic("there's a bus")
     bay = bays.find_min_by(free => free) else panic("there's a bay")
@@ -77,7 +78,7 @@ fn model(queue: Queue, service: Service, fleet: Int) -> Modeled {
 
     if aboard.size < service.seats { leaves = max(leaves, opens + service.hold * 60) }
     if modeled.visits.last() is some(previous) { leaves = max(leaves, previous.leaves) }
-    if queue.start + leaves - queue.end() > 4 * 60 * 60 { break }
+    if leaves - queue.end() > 4 * 60 * 60 { break }
 
     bays[bay] = leaves
     buses[bus] = leaves + service.trip * 60
