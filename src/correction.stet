@@ -5,9 +5,8 @@ import ./timeline { Tick, Timeline }
 // The time up to a sighting of the empty pen, from the one before or from the start.
 pub data Stretch { from: Time, to: Time, counted: Int, corrected: Int }
 
-// People whom a bus took before the count has them entering. Before a sighting they're moved up
-// from later in the stretch. After the last one they're moved up from later in the same minute, and
-// any who are still missing are added.
+// People whom a bus took before the count has them entering. They're either moved up from later in
+// the count or added to it, as `remedy_for` decides.
 pub data TopUp { at: Time, people: Int, is_added: Bool }
 
 // `arrived` has a running total for each tick.
@@ -65,8 +64,7 @@ pub fn correct(timeline: Timeline) -> Correction {
   Scaled { totals: scaled, stretches, last_sighting_index } = scaled_counts(timeline)
   var arrived: List<Int> = [0], top_ups = List<TopUp>(), added = 0
   for i in 1..ticks.size {
-    // The arrivals are the scaled count and those added so far, or what the buses took if it's
-    // more.
+    // The arrivals are the scaled count and those added so far, or else what the buses took.
     invariant arrived.size == i and is_running_total(arrived)
     invariant added == top_ups.sum(top_up => if top_up.is_added { top_up.people } else { 0 })
     invariant arrived[i - 1] == max(scaled[i - 1] + added, ticks[i - 1].departed)
@@ -107,6 +105,8 @@ pub fn correct(timeline: Timeline) -> Correction {
 
     // People who were moved earlier don't enter again when the count reaches them.
     entered = max(arrived[i - 1], scaled[i] + added)
+
+    // If the buses have left with more people than that, the missing ones enter now.
     missing = max(ticks[i].departed - entered, 0)
     rest_of_minute = scaled[i.round_up(60)] + added - entered
     remedy = remedy_for(missing, rest_of_minute, i <= last_sighting_index)
@@ -130,9 +130,8 @@ data Remedy { moved: Int, added: Int }
 // Decides where to find the people whom a bus took before the count has them entering.
 //
 // If a sighting is still to come, the stretch's total is already right, so they're all moved up
-// from later in it. After the last sighting, each minute's count is believed. So only the people
-// who are counted in the rest of this minute can be moved up, and any more must have passed
-// uncounted.
+// from later in it. After the last sighting, each minute's count is believed. So only those who are
+// counted in the rest of this minute can be moved up, and the counter must have missed any more.
 fn remedy_for(missing: Int, rest_of_minute: Int, is_sighting_to_come: Bool) -> Remedy {
   moved = if is_sighting_to_come { missing } else { min(missing, rest_of_minute) }
   Remedy { moved, added: missing - moved }

@@ -65,7 +65,7 @@ test "a bus takes the rest of its minute's people first, and only then are any a
     == [TopUp { at: 30, people: 30, is_added: false }, TopUp { at: 30, people: 10, is_added: true }]
 }
 
-// This is an open question in NOTES.md. All 60 might really have entered before the sighting.
+// All 60 might really have entered before the sighting, and README.md warns of that.
 test "a sighting in the middle of a minute splits that minute's count evenly" {
   correction = corrected(pen([60], [bus(0, 30, 60)], [30]))
   expect by_minute(correction) == [90]

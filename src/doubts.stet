@@ -1,5 +1,4 @@
-// The signs that a pen's count can't be trusted. The report warns of each, and none changes a
-// figure.
+// The signs that a pen's count can't be trusted. Each gets a warning, and changes no figure.
 import ./clock { Time }
 import ./correction { Stretch }
 import ./queue { Queue }

@@ -21,7 +21,7 @@ fn number(word: Str) -> Int {
   word.trim_suffix(".").replace(",", "").to_int() else panic("expected a number")
 }
 
-// Reads HH:MM or HH:MM:SS. Generated evenings start at midnight, or in the minute before it.
+// Reads HH:MM or HH:MM:SS. Generated evenings are near time 0, so an hour of 23 is before it.
 fn time(word: Str) -> Int {
   parts = word.trim_suffix(":").trim_suffix(",").split(':').map(part => number(part))
   seconds = parts[0] * 3600 + parts[1] * 60 + (parts.get(2) else 0)

@@ -67,7 +67,7 @@ pub spec fn count_fits_at(pen: Pen, at: Time) -> Bool {
   left <= counted and (counted <= room or not pen.seen_empty.any(seen => seen == at))
 }
 
-// The buses keep to their pace, unless they run out of people.
+// The buses keep to their pace, unless they run out of people. At a sighting, everyone has boarded.
 fn boarded_by(tick: Tick, paced: Int, arrived: Int, boarded_before: Int) -> Int {
   if tick.is_seen_empty { arrived } else { max(boarded_before, min(paced, arrived)) }
 }

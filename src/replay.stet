@@ -120,9 +120,10 @@ fn next_visit(queue: Queue, service: Service, fleet: Fleet, earlier: [Visit]) ->
   load = min(entered - first, service.seats)
   end = first + load
 
+  // A bus that's ready to leave still waits for the one before it.
   loaded = all_aboard(queue, first, end, opens, service.pace)
-  closes = if load == service.seats { loaded } else { max(loaded, hold_ends) }
-  Visit { first, end, opens, leaves: max(closes, earlier.last()?.leaves else queue.start) }
+  ready = if load == service.seats { loaded } else { max(loaded, hold_ends) }
+  Visit { first, end, opens, leaves: max(ready, earlier.last()?.leaves else queue.start) }
 }
 
 pub fn run(queue: Queue, service: Service, fleet: Fleet) -> List<Visit> {

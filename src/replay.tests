@@ -51,7 +51,7 @@ test "a pen that nobody entered needs no visit" {
 
 data Modeled { visits: List<Visit> = [], waits: List<Int> = [] }
 
-// Follows the owner's steps word for word, with a line of single people and each bus and bay apart.
+// Follows the three steps in README.md, with a line of single people and each bus and bay apart.
 fn model(queue: Queue, service: Service, fleet: Int) -> Modeled {
   var line = Deque<Int>()
   for i, state in queue.states {

@@ -58,7 +58,7 @@ test "a bus that leaves early in a minute takes that minute's people before any 
   expect not report.contains("missing buses")
 }
 
-test "visits of no length count after a buildup's first time, and up to its second" {
+test "a visit of no length counts at a buildup's printed end, but not at its printed start" {
   // The first bus takes the few who were waiting, just as the crowd starts to come.
   report = usual_report(pen([7, 3000], [bus(60, 60, 7), bus(61, 61, 10), bus(600, 600, 1190)]))
   expect report.contains("00:01:00 to 00:10:00, up to 2,990 people: missing buses")

@@ -11,9 +11,10 @@ pub data Tick {
   counted: Int,
   departed: Int,   // people on the buses that have left
   boardable: Int,  // the same, and all of each load that's being boarded
-  // when the buses that are loading will all have left, or now if there's none
-  loading_ends_at: Time,
   is_seen_empty: Bool,
+
+  // When the buses that are loading will all have left, or now if there's none.
+  loading_ends_at: Time,
 }
 
 // There's a tick for each second from `start`, for a whole number of minutes, and at both ends.

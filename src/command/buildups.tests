@@ -46,7 +46,7 @@ test "a buildup warns of buses that were logged in and out at the same time" wit
   })
 }
 
-test "that warning leaves out buses that stood, and buildups that always had one" with scenarios {
+test "the warning leaves out buses that stood, and buildups that always had one" with scenarios {
   with_tool(() => {
     write_counts(["A,22:00,60", "B,22:00,60"])
     write_buses([
