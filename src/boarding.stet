@@ -73,6 +73,7 @@ pub fn paced(pen: Pen, recorded: Timeline, arrived: [Int]) -> List<Int> {
     from_index = totals.size - 1
     loads = next_loads(loads, start + to_index, arrived[to_index])
     for i in from_index + 1..to_index + 1 {
+      // The ticks add up the buses in the order of their rows, and the loads are sorted.
       proof order_is_ignored(pen, buses, ticks[i], start + i)
       totals.push(total_taken(loads, start + from_index, start + to_index, start + i))
     }

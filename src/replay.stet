@@ -167,6 +167,8 @@ pub fn waits_in(queue: Queue, visits: [Visit]) -> Waits {
   var served = Waits {}
   for i, visit in visits {
     invariant served.people == taken(visits[..i]) and served.longest >= 0
+
+    // Nobody on the visits so far has waited longer than the longest wait.
     invariant all_leave_within(queue, visits[..i], served.longest)
 
     spec longest_before = served.longest
